@@ -1,0 +1,83 @@
+// Every time on the page is a whole number of frames. This file reads and writes those times.
+
+// The two NTSC rates run slower than the frames that their timecode counts, by one part in 1,000.
+pub table Rate | label: Str | per_second: FramesPerSecond | second_ms: Int {
+  ntsc_film    | "23.976"   | 24                          | 1001
+  film         | "24"       | 24                          | 1000
+  pal          | "25"       | 25                          | 1000
+  ntsc         | "29.97"    | 30                          | 1001
+  video        | "30"       | 30                          | 1000
+}
+
+pub type FramesPerSecond = Int where 24 <= it <= 30
+
+// Timecode has two digits for the hour.
+const seconds_in_timecode = 100 * 3600
+const decimal_marks = ascii_set(".,")
+
+// Reads a frame number (300 or 300f), seconds (12.5s), a clock time (0:12.5 or 1:00:12) or a
+// timecode (01:00:12:12). A fraction of a second goes to the nearest frame.
+pub fn Rate.read(self, text: Str) -> Int? {
+  claim if result is some(frame) { frame >= 0 }
+
+  frame = try match text.count(":") {
+    0 if text.ends_with("s") => @read_clock(text.trim_suffix("s"))
+    0 => read_digits(text.trim_suffix("f"))
+    1 | 2 => @read_clock(text)
+    3 => @read_timecode(text)
+    else => none
+  }
+
+  if 0 <= frame < seconds_in_timecode * @per_second { frame } else { none }
+}
+
+fn Rate.read_timecode(self, text: Str) -> Int? {
+  (clock, last) = text.cut_last(':')
+  frames = try read_digits(try last)
+  if frames >= @per_second { return none }
+  (try read_seconds(clock)) * @per_second + frames
+}
+
+fn Rate.read_clock(self, text: Str) -> Int? {
+  (clock, fraction) = text.cut_in(decimal_marks)
+  digits = fraction else "0"
+  if not 1 <= digits.size <= 3 { return none }
+  thousandths = try read_digits(digits.pad_end(3, fill: '0'))
+  (try read_seconds(clock)) * @per_second + (thousandths * @per_second + 500) / 1000
+}
+
+// Only the first field may be 60 or more, as in 90:00.
+fn read_seconds(text: Str) -> Int? {
+  var seconds = 0
+  for index, field in text.split(':').list() {
+    number = try read_digits(field)
+    if index > 0 and number >= 60 { return none }
+    seconds = seconds * 60 + number
+  }
+
+  seconds
+}
+
+fn read_digits(text: Str) -> Int? { Int(try u32.of(try text.parse_digits(10))) }
+
+// Non-drop timecode, as in 00:01:02:12.
+pub fn Rate.timecode(self, frame: Int) -> Text {
+  "{full_clock(frame / @per_second)}:{(frame % @per_second).zero_pad(2)}"
+}
+
+// The second that a frame is in, as in 1:02.
+pub fn Rate.short_clock(self, frame: Int) -> Text {
+  seconds = frame / @per_second
+  if seconds >= 3600 { return full_clock(seconds).trim_prefix("0") }
+  "{seconds / 60}:{(seconds % 60).zero_pad(2)}"
+}
+
+// The time that has really passed when a frame shows, as in 00:01:02,500.
+pub fn Rate.timestamp(self, frame: Int, decimal_mark: Str) -> Text {
+  ms = (frame * @second_ms + @per_second / 2) / @per_second
+  "{full_clock(ms / 1000)}{decimal_mark}{(ms % 1000).zero_pad(3)}"
+}
+
+fn full_clock(seconds: Int) -> Text {
+  [seconds / 3600, seconds / 60 % 60, seconds % 60].map(field => field.zero_pad(2)).join(":")
+}
