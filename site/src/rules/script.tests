@@ -1,0 +1,30 @@
+fn times(text: Str) -> List<Text> {
+  Script(text, :pal).anchors.map(anchor => "{anchor.role.name} {anchor.frame} at {anchor.gap}")
+}
+
+expect times("[10] A: one [20] two [30] [40] three [50]")
+  == ["start 10 at 0", "both 20 at 1", "end 30 at 2", "start 40 at 2", "end 50 at 3"]
+
+expect times("one\n[1s]\nA: two [30] | three | [40] four")
+  == ["start 25 at 1", "end 30 at 2", "start 40 at 3"]
+
+expect times("A: [ 0:02 ] one") == ["start 50 at 0"]
+
+test "each word knows its speaker, and what parts it from the last" {
+  script = Script("so\nANN: a b\nc\n// A note\nANN: d | e\nBO: f\n\nANN: g", :pal)
+  expect script.speakers == ["ANN", "BO"]
+  expect script.words.map(word => "{word.join.name} {word.text} {word.speaker else -1}") == [
+    "forced so -1", "new_speaker a 0", "space b 0", "new_line c 0", "new_line d 0", "forced e 0",
+    "new_speaker f 1", "forced g 0",
+  ]
+}
+
+test "times that can't be used are reported, and aren't dialogue" {
+  text = "[50] one [1:75] two [20] three [90]"
+  script = Script(text, :pal)
+  expect script.words.map(word => word.text) == ["one", "two", "three"]
+  expect script.unreadable_times.map(span => span.text_in(text)) == ["[1:75]"]
+  expect script.set_aside.map(anchor => anchor.span.text_in(text)) == ["[20]"]
+}
+
+expect Script("cafe\u{301} né 👍🏽", :pal).words.map(word => word.length) == [4, 2, 1]
