@@ -2,6 +2,7 @@
 import unicode
 import ./anchors { Anchor, Role, are_consistent }
 import ./clock { Rate }
+import ./seams { Seam }
 import ./tokens { Span, Token }
 
 // What comes between a word and the one before it, from the weakest break to the strongest.
@@ -13,6 +14,8 @@ pub data Word {
   length: Size,
   span: Span,
   join: Join,
+  // How natural it is to break just before this word.
+  seam: Seam,
   // A position in the script's speakers, unless nobody has been named yet.
   speaker: Int?,
 }
@@ -76,7 +79,13 @@ fn Reader.read_line(edit self, text: Str, line: [Token]) {
 fn Reader.add_word(edit self, text: Str, span: Span) {
   is_new_speaker = @words.last() is some(last) and last.speaker != @speaker
   join: Join = if is_new_speaker and @next_join is not :forced { :new_speaker } else { @next_join }
-  @words.push(Word { text, length: unicode.grapheme_count(text), span, join, speaker: @speaker })
+  seam = match @words.last() {
+    some(last) if join is :space | :new_line => seams.between(last.text, text, join is :new_line)
+    else => Seam.sentence
+  }
+
+  length = unicode.grapheme_count(text)
+  @words.push(Word { text, length, span, join, seam, speaker: @speaker })
   @next_join = :space
 }
 
