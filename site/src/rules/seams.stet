@@ -6,10 +6,10 @@ pub table Seam       | cost: Int {
   sentence           | 0
   typed_line         | 1
   clause             | 3
-  before_conjunction | 6
-  before_preposition | 9
-  plain              | 15
-  tight              | 30
+  before_conjunction | 5
+  before_preposition | 10
+  plain              | 20
+  tight              | 40
 }
 
 const titles = word_set("mr. mrs. ms. dr. st. prof. capt. sgt. lt. vs.")

@@ -1,0 +1,94 @@
+// Divides words into cards. Each card has a cost, and the division with the least total wins.
+import ./cards { Card, Layout }
+import ./script { Word }
+
+const card_cost = 10
+const seam_weight = 5
+
+// A card this short flashes by, so it's better joined to a neighbor.
+const scrap_length = 10
+const scrap_cost = 12
+
+// This pays for an extra card that starts a clause, but not for one that splits a phrase.
+const cut_reward = 40
+
+// The cards have each of the words from..to once, in order.
+pub spec fn cover(cards: [Card], from: Int, to: Int) -> Bool {
+  cards.size > 0
+    and cards[0].from == from
+    and cards[cards.size - 1].to == to
+    and every i in 1..cards.size { cards[i - 1].to == cards[i].from }
+    and every card in cards { from <= card.from and card.to <= to }
+}
+
+// `at_cuts` has the words that are spoken as the picture cuts, which are good ones to start a card.
+pub fn divide(
+  words: [Word],
+  from: Int,
+  to: Int,
+  line_length: Int,
+  at_cuts: Set<Int>,
+) -> List<Card> {
+  require 0 <= from < to <= words.size
+  claim cover(result, from, to)
+
+  best = best_layouts(words, from, to, line_length, at_cuts)
+  var chosen = List<Card>(), at = from
+  while at < to {
+    invariant if chosen.is_empty() { at == from } else { at <= to and cover(chosen, from, at) }
+
+    card = best[to - 1 - at].card
+    chosen.push(card)
+    at = card.to
+  }
+
+  chosen
+}
+
+// For each word, from the last to the first: the best card to start there, and its cost together
+// with that of all the cards after it.
+fn best_layouts(
+  words: [Word],
+  from: Int,
+  to: Int,
+  line_length: Int,
+  at_cuts: Set<Int>,
+) -> List<Layout> {
+  require 0 <= from < to <= words.size
+  claim result.size == to - from
+  claim every i in 0..result.size {
+    result[i].card.from == to - 1 - i and result[i].card.to <= to
+  }
+
+  var best = List<Layout>()
+  for first in reverse from..to {
+    layout = best_from(words[..to], first, line_length, best)
+    reward = if at_cuts.has(first) { cut_reward } else { 0 }
+    best.push(Layout { ..layout, cost: layout.cost - reward })
+  }
+
+  best
+}
+
+fn best_from(words: [Word], first: Int, line_length: Int, later: [Layout]) -> Layout {
+  claim result.card.from == first and result.card.to <= words.size
+
+  var best: Layout? = none
+  for end in first + 1..=words.size {
+    layout = cards.lay_out(words, first, end, line_length) else break
+    rest = if end == words.size { 0 } else { later[words.size - 1 - end].cost }
+    cost = cost_of(layout, words) + rest
+    if best is none or best is some(other) and cost < other.cost {
+      best = Layout { ..layout, cost }
+    }
+
+    if words.get(end)?.join == :forced { break }
+  }
+
+  best else panic("a single word always makes a card")
+}
+
+fn cost_of(layout: Layout, words: [Word]) -> Int {
+  scrap = if layout.card.length(words) < scrap_length { scrap_cost } else { 0 }
+  card_cost + layout.cost + scrap + seam_weight * words[layout.card.from].seam.cost
+}
