@@ -1,0 +1,97 @@
+// A passage is the words between two anchors. Each is divided and timed by itself.
+import ./cards { Card }
+import ./division
+import ./script { Word }
+import ./sharing
+import ./snapping { Bounds }
+import ./style { Style }
+import ./subtitles { Subtitle, cover, never_overlap }
+
+// The words from..to, which have to be shown between two frames. A typed start is `earliest`, and a
+// typed end is `latest`.
+pub data Passage {
+  from: Int,
+  to: Int,
+  earliest: Int,
+  latest: Int,
+  is_start_typed: Bool,
+  is_end_typed: Bool,
+} where 0 <= from < to and 0 <= earliest < latest
+
+pub spec fn Passage.is_filled_by(self, timed: [Subtitle]) -> Bool {
+  cover(timed, @from, @to) and never_overlap(timed) and every each in timed {
+    @earliest <= each.start
+      and each.end <= @latest
+      and (not @is_start_typed or each.card.from != @from or each.start == @earliest)
+      and (not @is_end_typed or each.card.to != @to or each.end == @latest)
+  }
+}
+
+pub fn Passage.subtitle(self, words: [Word], cuts: [Int], style: Style) -> List<Subtitle> {
+  require @to <= words.size
+  claim @is_filled_by(result)
+
+  chosen = @divide(words, style, Set<Int>())
+  needs = chosen.map(card => style.frames_to_read(card.length(words)))
+  edges = @place_edges(needs, Set.of(@cuts_within(cuts)), style.reach)
+  List.filled_by(chosen.size, i => Subtitle {
+    card: chosen[i],
+    start: edges[i],
+    end: edges[i + 1],
+    is_start_typed: @is_start_typed and i == 0,
+    is_end_typed: @is_end_typed and i == chosen.size - 1,
+  })
+}
+
+fn Passage.cuts_within(self, cuts: [Int]) -> List<Int> {
+  cuts[cuts.partition_point(cut => cut < @earliest)..cuts.partition_point(cut => cut <= @latest)]
+}
+
+fn Passage.divide(self, words: [Word], style: Style, at_cuts: Set<Int>) -> List<Card> {
+  require @to <= words.size
+  claim division.cover(result, @from, @to) and result.size <= @latest - @earliest
+
+  chosen = division.divide(words, @from, @to, style.line_length, at_cuts)
+  if chosen.size <= @latest - @earliest { return chosen }
+
+  // There isn't even a frame for each card. Long lines are better than a lost word or a moved
+  // anchor.
+  [Card { from: @from, split: (@from + @to + 1) / 2, to: @to }]
+}
+
+fn Passage.place_edges(self, needs: [Int], cuts: Set<Int>, reach: Int) -> List<Int> {
+  require 1 <= needs.size <= @latest - @earliest
+  require needs.all(need => need >= 1)
+  claim result.size == needs.size + 1 and sharing.rise(result)
+  claim @earliest <= result[0] and result[needs.size] <= @latest
+  claim if @is_start_typed { result[0] == @earliest }
+  claim if @is_end_typed { result[needs.size] == @latest }
+
+  // If the anchors leave time to read everything, neither sharing nor snapping spoils that.
+  claim if needs.sum() <= @latest - @earliest {
+    every i in 0..needs.size { result[i + 1] - result[i] >= needs[i] }
+  }
+
+  (start, end) = @extent(needs.sum())
+
+  // An edge that meets a neighbor's anchor is as good as typed.
+  bounds = Bounds {
+    earliest: @earliest,
+    latest: @latest,
+    is_start_fixed: start == @earliest and (@is_start_typed or @from > 0),
+    is_end_fixed: end == @latest,
+  }
+
+  snapping.snap(sharing.share(start, end, needs), needs, bounds, cuts, reach)
+}
+
+// The words fill their room, unless an end is open and they'd need under half of it. Then they go
+// at an easy pace, and the rest is silence.
+fn Passage.extent(self, need: Int) -> (Int, Int) {
+  if (@is_start_typed and @is_end_typed) or @latest - @earliest <= 2 * need {
+    return (@earliest, @latest)
+  }
+
+  easy = need + need / 4
+  if @is_end_typed { (@latest - easy, @latest) } else { (@earliest, @earliest + easy) }
+}

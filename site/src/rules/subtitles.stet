@@ -1,0 +1,35 @@
+import ./cards { Card }
+import ./script { Word }
+
+// A card that shows from the frame `start`, and is gone on the frame `end`.
+pub data Subtitle { card: Card, start: Int, end: Int, is_start_typed: Bool, is_end_typed: Bool }
+
+// The subtitles have each of the words from..to once, in order.
+pub spec fn cover(subtitles: [Subtitle], from: Int, to: Int) -> Bool {
+  if subtitles.is_empty() { return from == to }
+  subtitles[0].card.from == from
+    and subtitles[subtitles.size - 1].card.to == to
+    and every i in 1..subtitles.size { subtitles[i - 1].card.to == subtitles[i].card.from }
+    and every each in subtitles { from <= each.card.from and each.card.to <= to }
+}
+
+// Each lasts at least a frame, and is gone before any later one shows.
+pub spec fn never_overlap(subtitles: [Subtitle]) -> Bool {
+  every i in 0..subtitles.size {
+    0 <= subtitles[i].start < subtitles[i].end
+      and every j in 0..i { subtitles[j].end <= subtitles[i].start }
+  }
+}
+
+pub fn Subtitle.frames(self) -> Int { @end - @start }
+
+// When one of its words is spoken, supposing that they come at an even pace.
+pub fn Subtitle.frame_of(self, word: Int, words: [Word]) -> Int {
+  said = cards.length_of(words[@card.from..word]) + 1
+  @start + @frames() * said / (@card.length(words) + 1)
+}
+
+// The cuts that happen while it shows. They have to be in order.
+pub fn Subtitle.cuts_crossed(self, cuts: [Int]) -> List<Int> {
+  cuts[cuts.partition_point(cut => cut <= @start)..cuts.partition_point(cut => cut < @end)]
+}

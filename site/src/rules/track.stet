@@ -1,0 +1,61 @@
+// Turns a whole script into subtitles. The claims on `subtitle` are the page's main promises.
+import ./anchors { Anchor }
+import ./passages { Passage }
+import ./script { Script }
+import ./style { Style }
+import ./subtitles { Subtitle, cover, never_overlap }
+
+// The room for words that no anchor follows, which is over a year of frames.
+const open_end = 1_000_000_000
+
+// No subtitle runs through the anchor, and those that it starts or ends do so on its very frame.
+spec fn keeps(subtitle: Subtitle, anchor: Anchor) -> Bool {
+  not subtitle.card.from < anchor.gap < subtitle.card.to
+    and (not anchor.role.starts
+      or subtitle.card.from != anchor.gap
+      or subtitle.start == anchor.frame)
+    and (not anchor.role.ends or subtitle.card.to != anchor.gap or subtitle.end == anchor.frame)
+}
+
+// The cuts have to be in order.
+pub fn subtitle(script: Script, cuts: [Int], style: Style) -> List<Subtitle> {
+  claim cover(result, 0, script.words.size)
+  claim never_overlap(result)
+  claim every each in result {
+    every anchor in script.anchors { keeps(each, anchor) }
+  }
+
+  var track = List<Subtitle>()
+  for index in 0..script.anchors.size + 1 {
+    invariant cover(track, 0, words_done(script, index)) and never_overlap(track)
+    invariant if 0 < index <= script.anchors.size {
+      every each in track { each.end <= script.anchors[index - 1].frame }
+    }
+
+    passage = passage_before(script, index) else continue
+    track.extend(passage.subtitle(script.words, cuts, style))
+  }
+
+  track
+}
+
+spec fn words_done(script: Script, index: Int) -> Int {
+  if index == 0 { 0 } else { script.anchors.get(index - 1)?.gap else script.words.size }
+}
+
+// The words between an anchor and the one before it, if there are any. An index past the last
+// anchor stands for the script's end.
+fn passage_before(script: Script, index: Int) -> Passage? {
+  (opening, closing) = (script.anchors.get(index - 1), script.anchors.get(index))
+  (from, to) = (opening?.gap else 0, closing?.gap else script.words.size)
+  if from == to { return none }
+  earliest = opening?.frame else 0
+  Passage {
+    from,
+    to,
+    earliest,
+    latest: closing?.frame else (earliest + open_end),
+    is_start_typed: opening?.role.starts else false,
+    is_end_typed: closing?.role.ends else false,
+  }
+}
