@@ -27,11 +27,55 @@ pub spec fn Passage.is_filled_by(self, timed: [Subtitle]) -> Bool {
   }
 }
 
+// If a subtitle runs across a cut, the words are divided again with a break near that cut. That's
+// kept only if it crosses fewer cuts and hurries nothing more.
 pub fn Passage.subtitle(self, words: [Word], cuts: [Int], style: Style) -> List<Subtitle> {
   require @to <= words.size
   claim @is_filled_by(result)
 
-  chosen = @divide(words, style, Set<Int>())
+  first = @attempt(words, cuts, style, Set<Int>())
+  at_cuts = first.flat_map(each => {
+    each.cuts_crossed(cuts).filter_map(cut => break_near(each, cut, words, style.reach))
+  })
+
+  if at_cuts.is_empty() { return first }
+
+  second = @attempt(words, cuts, style, Set.of(at_cuts))
+  is_better = count_crossings(second, cuts) < count_crossings(first, cuts)
+    and count_hurried(second, words, style) <= count_hurried(first, words, style)
+  if is_better { second } else { first }
+}
+
+// Of the words that are spoken within reach of a cut, the most natural one to break before.
+fn break_near(subtitle: Subtitle, cut: Int, words: [Word], reach: Int) -> Int? {
+  var near = List<(Int, Int, Int)>()
+  for word in subtitle.card.from + 1..subtitle.card.to {
+    distance = (subtitle.frame_of(word, words) - cut).abs()
+    if distance <= reach { near.push((words[word].seam.cost, distance, word)) }
+  }
+
+  near.min().map(((_, _, word)) => word)
+}
+
+fn count_crossings(timed: [Subtitle], cuts: [Int]) -> Int {
+  timed.sum(each => each.cuts_crossed(cuts).size)
+}
+
+fn count_hurried(timed: [Subtitle], words: [Word], style: Style) -> Int {
+  timed.count(each => each.frames() < style.frames_to_read(each.card.length(words)))
+}
+
+fn Passage.attempt(
+  self,
+  words: [Word],
+  cuts: [Int],
+  style: Style,
+  at_cuts: Set<Int>,
+) -> List<Subtitle> {
+  require @to <= words.size
+  claim @is_filled_by(result)
+
+  chosen = @divide(words, style, at_cuts)
   needs = chosen.map(card => style.frames_to_read(card.length(words)))
   edges = @place_edges(needs, Set.of(@cuts_within(cuts)), style.reach)
   List.filled_by(chosen.size, i => Subtitle {

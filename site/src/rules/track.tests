@@ -49,3 +49,102 @@ test "a snap never leaves a neighbor too short to read" {
 test "anchors hold even with fewer frames than subtitles" {
   expect timed("[10] a | b | c [12]") == ["10-12 a b / c"]
 }
+
+test "a subtitle is split at a cut that falls between its clauses" {
+  text = "[0] We rowed all night, and the fog never lifted. [120]"
+  expect timed(text, cuts: [56]) == ["0-56 We rowed all night,", "56-120 and the fog never lifted."]
+  expect timed(text, cuts: [90]) == ["0-120 We rowed all night, / and the fog never lifted."]
+}
+
+test "it stays whole if the new boundary couldn't snap" {
+  expect timed("[0] We rowed all night, and the fog never lifted. [90]", cuts: [47])
+    == ["0-90 We rowed all night, / and the fog never lifted."]
+}
+
+type Step = say(u8) | speaker(Bool) | start(u8) | end(u8) | bar
+
+// A script as someone would type it, with the words and times that they meant.
+data Typed {
+  text: Text = "",
+  words: List<Text> = [],
+  starts: List<(Int, Int)> = [],
+  ends: List<(Int, Int)> = [],
+}
+
+const phrases = [
+  "No.", "and the fog never lifted", "Well,", "né à Zürich", "[door slams]", "Is that all?",
+  "a-word-that-is-longer-than-some-lines", "we rowed to the far side of the bay.",
+]
+
+fn type_out(steps: [Step]) -> Typed {
+  var typed = Typed {}, frame = 0
+  for step in steps {
+    if step is :start(later) | :end(later) { frame += Int(later) + 20 }
+    match step {
+      :say(n) => typed.say(phrases[Int(n) % phrases.size])
+      :speaker(is_ann) => typed.text.add(if is_ann { "\nANN:" } else { "\nBO:" })
+      :bar => typed.text.add("|")
+      :start(_) => {
+        typed.starts.push((typed.words.size, frame))
+        typed.text.add("\n[{frame}]")
+        typed.say("So")
+      }
+      :end(_) => {
+        typed.say("then.")
+        typed.text.add("[{frame}]\n")
+        typed.ends.push((typed.words.size, frame))
+      }
+    }
+
+    // This leaves a frame for every word, as long lines would otherwise be allowed.
+    frame += 9
+  }
+
+  typed
+}
+
+fn Typed.say(edit self, phrase: Str) {
+  @text.add(" {phrase}")
+  for word in phrase.words() { @words.push(word) }
+}
+
+test "what's typed is what's shown, from the text to the lines" (
+  steps: List<Step>,
+  shots: List<u8>,
+  style: Style,
+) {
+  typed = type_out(steps)
+  cuts = List.filled_by(shots.size, i => shots[..i + 1].sum(shot => Int(shot) + 1))
+  read = Script(typed.text, style.rate)
+  track = subtitle(read, cuts, style)
+
+  lines = track.flat_map(each => each.card.lines(read.words)).map(line => line.text)
+  expect lines.map(line => line.trim_prefix("- ")).join(" ") == typed.words.join(" ")
+  expect lines.all(line => line.char_count() <= style.line_length or not line.has(' '))
+  for start in typed.starts {
+    expect track.any(each => (each.card.from, each.start) == start)
+  }
+
+  for end in typed.ends { expect track.any(each => (each.card.to, each.end) == end) }
+}
+
+test "cuts never make a readable script too fast" (
+  steps: List<Step>,
+  shots: List<u8>,
+  style: Style,
+) {
+  read = Script(type_out(steps).text, style.rate)
+  cuts = List.filled_by(shots.size, i => shots[..i + 1].sum(shot => Int(shot) + 1))
+  if can_read(subtitle(read, [], style), read, style) {
+    expect can_read(subtitle(read, cuts, style), read, style)
+  }
+}
+
+fn can_read(track: [Subtitle], read: Script, style: Style) -> Bool {
+  track.all(each => {
+    said = read.words[each.card.from..each.card.to].map(word => word.text).join(" ")
+    frames = each.end - each.start
+    frames >= style.shortest
+      and said.char_count() * style.rate.per_second <= frames * style.reading_speed
+  })
+}
