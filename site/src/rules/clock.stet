@@ -1,4 +1,5 @@
 // Every time on the page is a whole number of frames. This file reads and writes those times.
+import json { Json }
 
 // The two NTSC rates run slower than the frames that their timecode counts, by one part in 1,000.
 pub table Rate | label: Str | per_second: FramesPerSecond | second_ms: Int {
@@ -8,6 +9,8 @@ pub table Rate | label: Str | per_second: FramesPerSecond | second_ms: Int {
   ntsc         | "29.97"    | 30                          | 1001
   video        | "30"       | 30                          | 1000
 }
+
+pub Rate is Json
 
 pub type FramesPerSecond = Int where 24 <= it <= 30
 

@@ -1,4 +1,5 @@
 // The house style: the limits that the subtitles are made to.
+import json { Json }
 import ./clock { Rate }
 
 pub type LineLength = Int where 16 <= it <= 60, "Choose from 16 to 60."
@@ -17,6 +18,8 @@ pub data Style {
   // How many frames a boundary may move to meet a cut.
   reach: Reach = 12,
 }
+
+pub Style is Json
 
 // What "long enough to read" means, for a subtitle of `length` characters.
 pub spec fn is_readable(style: Style, length: Int, frames: Int) -> Bool {

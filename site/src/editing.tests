@@ -1,0 +1,40 @@
+import test_tabs { css, open_tab }
+import ./helpers { open_scene }
+
+with test_tabs
+
+test "the script shows its speakers, its times and where it's divided" {
+  tab = open_scene(
+    "[1:05] ANN: We rowed all night, and the fog never lifted. [1:10]\nBO: It never does. [3]",
+    cuts: "1616",
+  )
+  expect tab.texts(css(".marked .speaker")) == ["ANN:", "BO:"]
+  expect tab.texts(css(".marked .time")) == ["[1:05]", "[1:10]"]
+  expect tab.texts(css(".unused-time")) == ["[3]"]
+  expect tab.texts(css(".after-break")) == ["and the fog never lifted."]
+  expect tab.texts(css(".clock")) == ["1:05", "1:10"]
+}
+
+test "a fast passage is underlined until enough has been trimmed" {
+  tab = open_scene("Slowly. [2s] Twenty letters, yes. [3s] Slowly.")
+  expect tab.texts(css(".marked .rushed")) == ["Twenty letters, yes."]
+  expect tab.texts(css(".trim")) == ["trim 3"]
+  tab.type("Script", "Slowly. [2s] Twenty letters, y. [3s] Slowly.")
+  expect tab.texts(css(".trim")) == ["trim 1"]
+  tab.type("Script", "Slowly. [2s] Twenty letters y. [3s] Slowly.")
+  expect tab.count(css(".marked .rushed")) == 0 and tab.count(css(".trim")) == 0
+}
+
+test "the work outlasts a reload, even if it's empty" {
+  script = each("ANN: Hello.", "")
+  tab = open_scene(script, cuts: "48")
+  tab.reload()
+  expect tab.value("Script") == script and tab.value("Cuts") == "48"
+}
+
+test "two tabs keep each other's changes" {
+  (first, second) = (open_tab("/"), open_tab("/"))
+  first.type("Script", "ANN: Hello.")
+  second.type("Cuts", "12")
+  expect first.value("Cuts") == "12" and second.value("Script") == "ANN: Hello."
+}

@@ -1,0 +1,9 @@
+import test_tabs { BrowserTab, open_tab }
+
+// Opens the page, and types a scene over the sample.
+pub fn open_scene(script: Str, cuts: Str = "") -> BrowserTab {
+  tab = open_tab("/")
+  tab.type("Cuts", cuts)
+  tab.type("Script", script)
+  tab
+}

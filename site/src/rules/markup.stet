@@ -1,0 +1,87 @@
+// Works out how the script's own text is drawn: its colors, its underlines and where it's divided.
+import ./pace { Rush }
+import ./script { Script }
+import ./subtitles { Subtitle }
+import ./tokens { Span, Token }
+
+// Words that are together on a line of the script, and in one subtitle.
+pub data Speech {
+  subtitle: Int,
+  // Whether the page chose to divide the line just before them.
+  is_after_break: Bool,
+  is_rushed: Bool,
+  // What to do about the rush that they end.
+  label: Text? = none,
+}
+
+pub type Look = space | speech(Speech) | speaker(Int?) | time | unused_time | aside
+pub data Piece { span: Span, look: Look }
+
+// A line of the script, and the frame of its first word. Its pieces' spans count from its start.
+pub data Row { span: Span, text: Text, pieces: List<Piece> = [], start: Int? = none }
+
+pub fn rows(text: Str, read: Script, track: [Subtitle], rushes: [Rush]) -> List<Row> {
+  used_times = Set.of(read.anchors.map(anchor => anchor.span))
+  var marked = tokens.line_spans(text).map(span => Row { span, text: span.text_in(text) })
+  var line = 0, word = 0
+  for token in read.tokens {
+    while marked[line].span.to < token.span.to { line += 1 }
+    if token.kind is :word {
+      speech = speech_for(word, track, rushes)
+      marked[line].add_word(token.span, speech, track[speech.subtitle].frame_of(word, read.words))
+      word += 1
+    } else {
+      marked[line].add(token.span, look_of_mark(token, text, read, used_times))
+    }
+  }
+
+  for edit row in marked { row.add_space_up_to(row.text.size) }
+
+  marked
+}
+
+fn speech_for(word: Int, track: [Subtitle], rushes: [Rush]) -> Speech {
+  subtitle = track.partition_point(each => each.card.to <= word)
+  if rushes.get(rushes.partition_point(each => each.to <= word)) is some(rush)
+      and rush.from <= word {
+    label = if word == rush.to - 1 { some(rush.label()) } else { none }
+    return Speech { subtitle, is_after_break: false, is_rushed: true, label }
+  }
+
+  Speech { subtitle, is_after_break: false, is_rushed: false }
+}
+
+fn look_of_mark(token: Token, text: Str, read: Script, used_times: Set<Span>) -> Look {
+  match token.kind {
+    :speaker => :speaker(read.speakers.find(script.name_in(token.span.text_in(text))))
+    :time => if used_times.has(token.span) { :time } else { :unused_time }
+    else => :aside
+  }
+}
+
+fn Row.add_word(edit self, span: Span, speech: Speech, frame: Int) {
+  @start = @start else frame
+  if edit @pieces.last() is some(last)
+      and edit last.look is :speech(earlier)
+      and earlier.subtitle == speech.subtitle {
+    earlier.label = speech.label
+    last.span.to = span.to - @span.from
+    return
+  }
+
+  is_after_break = @pieces.last()?.look is some(:speech(_))
+  @add(span, :speech(Speech { ..speech, is_after_break }))
+}
+
+fn Row.add(edit self, span: Span, take look: Look) {
+  (from, to) = (span.from - @span.from, span.to - @span.from)
+  @add_space_up_to(from)
+  @pieces.push(Piece { span: Span { from, to }, look })
+}
+
+fn Row.add_space_up_to(edit self, to: Int) {
+  from = @pieces.last()?.span.to else 0
+  if from < to {
+    @pieces.push(Piece { span: Span { from, to }, look: :space })
+  }
+}

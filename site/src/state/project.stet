@@ -1,0 +1,29 @@
+// What the editor has typed, which is saved in the browser, and all that follows from it.
+import json { Json }
+import storage
+import ../rules/cuts
+import ../rules/pace
+import ../rules/script { Script }
+import ../rules/style { Style }
+import ../rules/track
+import ./sample
+
+pub data Project { script: Text = "", cuts: Text = "", style: Style = Style {} }
+Project is Json
+
+live saved =
+  storage.slot("project", Project { script: sample.script, cuts: sample.cuts }, area: :unsent)
+
+pub live script_text = @saved.value.script
+pub live cuts_text = @saved.value.cuts
+pub live house_style = @saved.value.style
+pub live rate = @house_style.rate
+
+pub live dialogue = Script(@script_text, @rate)
+pub live cut_list = cuts.read(@cuts_text, @rate)
+pub live subtitles = track.subtitle(@dialogue, @cut_list.frames, @house_style)
+pub live rushes = pace.rushes(@subtitles, @dialogue.words, @house_style)
+
+pub fn set_script(text: Str) { @saved.change(it => it.script = text) }
+
+pub fn set_cuts(text: Str) { @saved.change(it => it.cuts = text) }
