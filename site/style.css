@@ -24,3 +24,8 @@
 }
 
 .app > main { flex: 1; min-height: 0; }
+
+/* On a narrow screen the parts are one above another, and the whole page scrolls. */
+.app.is-stacked { height: auto; }
+.app.is-stacked .preview { height: calc(52vw + 4rem); max-height: 24rem; }
+.app.is-stacked .editor { height: 32rem; }

@@ -1,0 +1,41 @@
+import test_tabs { BrowserTab, css, wait }
+import ./helpers { open_scene }
+
+with test_tabs
+
+const scene = "[1s] ANN: Déjà vu? [3s]\n[4s] BO: We rowed all night, and the fog never lifted. [8s]"
+
+fn caption(tab: BrowserTab) -> List<Text> { tab.texts(css(".caption p")) }
+
+fn timecode(tab: BrowserTab) -> Text { tab.texts(css(".timecode")).join("") }
+
+test "the preview plays each subtitle at its time, and stops at the end" {
+  tab = open_scene(scene, cuts: "84")
+  for _ in 0..3 { tab.click("Previous subtitle") }
+  expect timecode(tab) == "00:00:00:00" and caption(tab).is_empty()
+
+  tab.click("Play")
+  wait(1200ms)
+  expect caption(tab) == ["Déjà vu?"] and tab.is_visible("Shot 1")
+  wait(2500ms)
+  expect caption(tab).is_empty() and tab.is_visible("Shot 2")
+  wait(4100ms)
+  expect caption(tab) == ["We rowed all night,", "and the fog never lifted."]
+  wait(2s)
+  expect timecode(tab) == "00:00:09:00" and tab.is_visible("frame 216")
+
+  tab.click("Play")
+  wait(1200ms)
+  tab.click("Pause")
+  wait(5s)
+  expect caption(tab) == ["Déjà vu?"]
+  tab.click("Next subtitle")
+  expect timecode(tab) == "00:00:04:00"
+}
+
+test "an empty script can be played" {
+  tab = open_scene("")
+  tab.click("Play")
+  wait(2s)
+  expect tab.is_visible("Play") and caption(tab).is_empty()
+}

@@ -1,0 +1,47 @@
+// Finds the way between a frame, the subtitle that shows on it and a place in the script.
+import ./clock { Rate }
+import ./script { Word }
+import ./subtitles { Subtitle }
+
+// A stretch of frames, such as all those that can be played.
+pub data Stretch { first: Int, last: Int } where first < last
+
+// How far along the stretch a frame is. It's outside 0 to 100 for a frame that's outside it.
+pub fn Stretch.percent(self, frame: Int) -> F64 {
+  100.0 * F64(frame - @first) / F64(@last - @first)
+}
+
+// From zero to a second after the last subtitle or cut. A long empty lead is left off, since a reel
+// often begins at 01:00:00:00.
+pub fn whole(track: [Subtitle], cuts: [Int], rate: Rate) -> Stretch {
+  ends = [track.first()?.start, track.last()?.end, cuts.min(), cuts.max()].filter_map(end => end)
+  (first, last) = (ends.min() else 0, ends.max() else 0)
+  second = rate.per_second
+  Stretch { first: if first > 30 * second { first - second } else { 0 }, last: last + second }
+}
+
+pub fn showing_at(track: [Subtitle], frame: Int) -> Int? {
+  index = track.partition_point(each => each.end <= frame)
+  if (try track.get(index)).start <= frame { index } else { none }
+}
+
+pub fn word_at(subtitle: Subtitle, words: [Word], frame: Int) -> Int {
+  for word in reverse subtitle.card.from..subtitle.card.to {
+    if subtitle.frame_of(word, words) <= frame { return word }
+  }
+
+  subtitle.card.from
+}
+
+// The frame of the word that the caret is in or before. Past a line's last word, it's that word's.
+pub fn frame_at_caret(track: [Subtitle], words: [Word], text: Str, caret: Int) -> Int? {
+  var word = words.partition_point(each => each.span.to < caret)
+  if words.get(word - 1) is some(before) {
+    is_next_far = words.get(word).map(next => text[before.span.to..next.span.from].has('\n'))
+    if is_next_far is none or (is_next_far == true and not text[before.span.to..caret].has('\n')) {
+      word -= 1
+    }
+  }
+
+  (try track.get(track.partition_point(each => each.card.to <= word))).frame_of(word, words)
+}

@@ -1,0 +1,22 @@
+import ./style { Style }
+import ./track
+
+const text = "[10] A: one two [90]\n[100] B: six [150]\n"
+const dialogue = script.Script(text, :film)
+const timed = track.subtitle(dialogue, [], Style {})
+
+expect whole([], [], :film) == Stretch { first: 0, last: 24 }
+expect whole(timed, [], :film) == Stretch { first: 0, last: 174 }
+expect whole([], [86_400, 86_500], :film) == Stretch { first: 86_376, last: 86_524 }
+
+expect [9, 10, 89, 90, 100, 150].map(frame => showing_at(timed, frame) else -1)
+  == [-1, 0, 0, -1, 1, -1]
+
+expect [10, 49, 50, 89].map(frame => word_at(timed[0], dialogue.words, frame)) == [0, 0, 1, 1]
+
+test "the caret finds a word on its own line" {
+  (caret, frame) = each((0, 10), (11, 10), (12, 50), (20, 50), (21, 100), (text.size, 100))
+  expect frame_at_caret(timed, dialogue.words, text, caret) == frame
+}
+
+expect frame_at_caret([], [], "A:", 1) is none

@@ -1,0 +1,55 @@
+// Where the playhead is, and whether it's moving.
+import ../rules/reel
+import ./project
+
+// A hidden tab gets no frames, and shouldn't leap ahead when it's shown again.
+const longest_gap_ms = 500.0
+
+pub var is_playing = false
+
+// Until someone moves it, the playhead rests on the first subtitle.
+var sought: Int? = none
+
+pub live whole = reel.whole(project.subtitles, project.cut_list.frames, project.rate)
+
+pub live frame =
+  (@sought else project.subtitles.first()?.start else 0).clamp(@whole.first, @whole.last)
+
+pub live showing = reel.showing_at(project.subtitles, @frame)
+
+task advance {
+  run while @is_playing
+
+  var last_time = await Window.next_frame()
+  var frames_owed = 0.0
+  while @frame < @whole.last {
+    now = await Window.next_frame()
+    frames_owed += min(now - last_time, longest_gap_ms) * F64(project.rate.per_second)
+      / F64(project.rate.second_ms)
+    last_time = now
+    frames = frames_owed.floor().to_int() else panic("the gap between frames is finite")
+    frames_owed -= F64(frames)
+    @sought = @frame + frames
+  }
+
+  @is_playing = false
+}
+
+pub fn toggle() {
+  if not @is_playing and @frame == @whole.last { seek(@whole.first) }
+  @is_playing = not @is_playing
+}
+
+pub fn pause() { @is_playing = false }
+
+pub fn seek(target: Int) { @sought = target.clamp(@whole.first, @whole.last) }
+
+pub fn to_previous() {
+  now = @frame
+  seek(project.subtitles.last_where(each => each.end <= now)?.start else @whole.first)
+}
+
+pub fn to_next() {
+  now = @frame
+  seek(project.subtitles.first_where(each => each.start > now)?.start else @whole.last)
+}
