@@ -39,3 +39,30 @@ test "an empty script can be played" {
   wait(2s)
   expect tab.is_visible("Play") and caption(tab).is_empty()
 }
+
+test "the cursor follows the words, and typing stops it there" {
+  tab = open_scene(scene)
+  for _ in 0..3 { tab.click("Previous subtitle") }
+  tab.click("Play")
+  wait(1200ms)
+  expect tab.texts(css("#spoken")) == ["Déjà"] and tab.texts(css(".speech.showing")) == ["Déjà vu?"]
+  wait(1300ms)
+  expect tab.texts(css("#spoken")) == ["vu?"]
+
+  tab.press_in("Script", "x")
+  expect tab.value("Script") == scene.replace("vu?", "xvu?") and tab.is_visible("Play")
+}
+
+test "the preview follows the caret" {
+  tab = open_scene("[1s] Ééééééé [2s] a [3s] b")
+  expect caption(tab) == ["b"]
+  for _ in 0..7 { tab.press_in("Script", "left") }
+  expect caption(tab) == ["a"] and timecode(tab) == "00:00:02:00"
+}
+
+test "a long script scrolls to the spoken word" {
+  tab = open_scene("First.{"\n".repeat(60)}Last.")
+  tab.click("Previous subtitle")
+  expect tab.texts(css("#spoken")) == ["First."]
+  expect tab.bounding_box(css("#spoken")).overlaps(tab.bounding_box(css("#script-scroller")))
+}

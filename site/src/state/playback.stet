@@ -7,6 +7,9 @@ const longest_gap_ms = 500.0
 
 pub var is_playing = false
 
+// Whether the caret follows the playhead. While someone is writing, it's the other way round.
+pub var leads_caret = false
+
 // Until someone moves it, the playhead rests on the first subtitle.
 var sought: Int? = none
 
@@ -16,6 +19,11 @@ pub live frame =
   (@sought else project.subtitles.first()?.start else 0).clamp(@whole.first, @whole.last)
 
 pub live showing = reel.showing_at(project.subtitles, @frame)
+
+pub live spoken = @showing.map(index => {
+  words = project.dialogue.words
+  words[reel.word_at(project.subtitles[index], words, @frame)].span
+})
 
 task advance {
   run while @is_playing
@@ -38,11 +46,24 @@ task advance {
 pub fn toggle() {
   if not @is_playing and @frame == @whole.last { seek(@whole.first) }
   @is_playing = not @is_playing
+  @leads_caret = true
 }
 
 pub fn pause() { @is_playing = false }
 
-pub fn seek(target: Int) { @sought = target.clamp(@whole.first, @whole.last) }
+pub fn seek(target: Int) {
+  @sought = target.clamp(@whole.first, @whole.last)
+  @leads_caret = true
+}
+
+// Stops, and leaves the caret to whoever is writing.
+pub fn let_go() { (@is_playing, @leads_caret) = (false, false) }
+
+pub fn follow_caret(caret: Int) {
+  let_go()
+  @sought =
+    reel.frame_at_caret(project.subtitles, project.dialogue.words, project.script_text, caret)
+}
 
 pub fn to_previous() {
   now = @frame

@@ -83,6 +83,8 @@ label { font-weight: 650; }
 .unused-time { border-radius: 4px; background: #fbdcd6; color: var(--rush); text-decoration: line-through; }
 .aside { color: #776f5d; }
 .speech, .trim { position: relative; }
+.showing { border-radius: 3px; background: #fdeab5; }
+#spoken { padding: 0; border-radius: 3px; background: var(--playhead); color: inherit; }
 
 .after-break::before {
   content: "";

@@ -1,6 +1,9 @@
 // The script is typed in an ordinary textarea whose text is clear, over a marked-up copy of it. So
 // undo, selection and input methods are all the browser's own.
-import ../rules/markup { Row }
+import ../rules/markup { Row, Speech }
+import ../rules/tokens { Span }
+import ../state/playback
+import ./caret
 import ../state/project
 import ./voices { voice }
 
@@ -8,6 +11,16 @@ const example = "[0:01] ANNA: Type the dialogue here.\nBEN: And a time, now and 
 
 pub view Editor() {
   live rows = markup.rows(project.script_text, project.dialogue, project.subtitles, project.rushes)
+
+  task follow_playhead {
+    run while playback.leads_caret
+    restart on playback.spoken
+
+    word = playback.spoken else return
+    caret.select(Span { from: word.from, to: word.from })
+    await next_draw()
+    caret.show_spoken_word()
+  }
 
   <section class="editor light">
     <header>
@@ -18,7 +31,7 @@ pub view Editor() {
         <li><code class="aside">"|"</code>" break"</li>
       </ul>
     </header>
-    <div class="scroller">
+    <div class="scroller" id="script-scroller">
       <div class="sheet">
         <div class="marked" aria-hidden="true">
           for index, row in @rows key index { <MarkedRow row={row}/> }
@@ -29,12 +42,23 @@ pub view Editor() {
           spellcheck="false"
           placeholder={example}
           value={project.script_text}
-          on.input={project.set_script(value)}
+          on.input={
+            project.set_script(value)
+            playback.follow_caret(caret.position())
+          }
+          on.pointerdown={playback.let_go()}
+          on.click={playback.follow_caret(caret.position())}
+          on.keydown={if moves_caret(event.key) { playback.let_go() }}
+          on.keyup={if moves_caret(event.key) { playback.follow_caret(caret.position()) }}
         ></textarea>
       </div>
     </div>
     <CutsField/>
   </section>
+}
+
+fn moves_caret(key: Str) -> Bool {
+  key.starts_with("Arrow") or key is "Home" | "End" | "PageUp" | "PageDown"
 }
 
 view MarkedRow(row: Row) {
@@ -50,19 +74,38 @@ view MarkedRow(row: Row) {
         :time => <span class="time">{text}</span>
         :unused_time => <span class="unused-time">{text}</span>
         :aside => <span class="aside">{text}</span>
-        :speech(speech) => {
-          <span
-            class="speech"
-            class.after-break={speech.is_after_break}
-            class.rushed={speech.is_rushed}
-          >
-            {text}
-          </span>
-          if speech.label is some(label) { <span class="trim"><b>{label}</b></span> }
-        }
+        :speech(speech) => <Words
+          text={text}
+          from={row.span.from + piece.span.from}
+          speech={speech}
+        />
       }
     }
   </div>
+}
+
+// `from` is where the text starts in the script.
+view Words(text: Str, from: Int, speech: Speech) {
+  live is_showing = playback.showing == speech.subtitle
+
+  <span
+    class="speech"
+    class.after-break={speech.is_after_break}
+    class.rushed={speech.is_rushed}
+    class.showing={@is_showing}
+  >
+    if @is_showing
+        and playback.spoken is some(word)
+        and from <= word.from
+        and word.to <= from + text.size {
+      "{text[..word.from - from]}"
+      <mark id="spoken">{text[word.from - from..word.to - from]}</mark>
+      "{text[word.to - from..]}"
+    } else {
+      "{text}"
+    }
+  </span>
+  if speech.label is some(label) { <span class="trim"><b>{label}</b></span> }
 }
 
 view CutsField() {
