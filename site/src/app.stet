@@ -1,6 +1,8 @@
 import site
 import extra/panes { Pane, Panes }
+import widgets/tooltips
 import ./views/editor { Editor }
+import ./views/list { SubtitleList }
 import ./views/preview { Preview }
 
 // The first screen depends on what's saved in the browser, so it can't be drawn ahead of time.
@@ -11,6 +13,7 @@ const columns = [
   Pane { label: "Results pane", least: 420 },
 ]
 
+const rows = [Pane { label: "Preview pane", least: 180 }, Pane { label: "List pane", least: 120 }]
 const wide_screen = "(min-width: 860px)"
 
 var is_wide = Window.matches_media(wide_screen)
@@ -28,13 +31,23 @@ view Page() {
       if @is_wide {
         <Panes panes={columns}>
           view pane(index) {
-            if index == 0 { <Editor/> } else { <Preview/> }
+            if index == 0 { <Editor/> } else { <Results/> }
           }
         </Panes>
       } else {
         <Preview/>
         <Editor/>
+        <SubtitleList/>
       }
     </main>
+    <tooltips.Tooltips/>
   </div>
+}
+
+view Results() {
+  <Panes panes={rows} is_stacked={true}>
+    view pane(index) {
+      if index == 0 { <Preview/> } else { <SubtitleList/> }
+    }
+  </Panes>
 }

@@ -2,6 +2,7 @@
 import json { Json }
 import storage
 import ../rules/cuts
+import ../rules/listing
 import ../rules/pace
 import ../rules/script { Script }
 import ../rules/style { Style }
@@ -22,6 +23,7 @@ pub live rate = @house_style.rate
 pub live dialogue = Script(@script_text, @rate)
 pub live cut_list = cuts.read(@cuts_text, @rate)
 pub live subtitles = track.subtitle(@dialogue, @cut_list.frames, @house_style)
+pub live entries = listing.entries(@subtitles, @dialogue, @cut_list.frames, @house_style)
 pub live rushes = pace.rushes(@subtitles, @dialogue.words, @house_style)
 
 pub fn set_script(text: Str) { @saved.change(it => it.script = text) }

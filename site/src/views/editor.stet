@@ -47,7 +47,7 @@ pub view Editor() {
             playback.follow_caret(caret.position())
           }
           on.pointerdown={playback.let_go()}
-          on.click={playback.follow_caret(caret.position())}
+          on.mouseup={playback.follow_caret(caret.position())}
           on.keydown={if moves_caret(event.key) { playback.let_go() }}
           on.keyup={if moves_caret(event.key) { playback.follow_caret(caret.position()) }}
         ></textarea>

@@ -1,0 +1,57 @@
+// The timed list, as it's shown and as it's copied out.
+import fields
+import ./cards { Line }
+import ./script { Script }
+import ./style { Style }
+import ./subtitles { Subtitle }
+
+// Why a subtitle starts or ends where it does.
+pub type Hold = typed | on_cut | free
+
+pub data Entry {
+  key number: Int,
+  start: Int,
+  end: Int,
+  start_hold: Hold,
+  end_hold: Hold,
+  lines: List<Line>,
+  speakers: Text,
+  // In characters a second.
+  speed: F64,
+  is_hurried: Bool,
+}
+
+pub Entry is fields.Fields
+
+pub fn entries(track: [Subtitle], read: Script, cuts: [Int], style: Style) -> List<Entry> {
+  claim result.size == track.size
+  claim every i in 0..track.size {
+    result[i].start == track[i].start and result[i].end == track[i].end
+  }
+
+  cut_set = Set.of(cuts)
+  List.filled_by(track.size, index => entry_for(track[index], index + 1, read, cut_set, style))
+}
+
+fn entry_for(subtitle: Subtitle, number: Int, read: Script, cuts: Set<Int>, style: Style) -> Entry {
+  lines = subtitle.card.lines(read.words)
+  length = subtitle.card.length(read.words)
+  speakers = Set.of(lines.filter_map(line => line.speaker)).keys()
+  Entry {
+    number,
+    start: subtitle.start,
+    end: subtitle.end,
+    start_hold: hold(subtitle.is_start_typed, cuts.has(subtitle.start)),
+    end_hold: hold(subtitle.is_end_typed, cuts.has(subtitle.end)),
+    lines,
+    speakers: speakers.map(speaker => read.speakers[speaker]).join(" / "),
+    speed: F64(length * style.rate.per_second) / F64(subtitle.frames()),
+    is_hurried: subtitle.frames() < style.frames_to_read(length),
+  }
+}
+
+table hold(is_typed: Bool, is_on_cut: Bool) -> Hold {
+  true | _    => :typed
+  _    | true => :on_cut
+  _    | _    => :free
+}
