@@ -38,7 +38,10 @@ pub fn between(before: Str, after: Str, is_new_line: Bool) -> Seam {
   if is_loose_mark(after) or titles.has(left) or leaning.has(left) { return :tight }
   if conjunctions.has(left) or prepositions.has(left) { return :tight }
   if conjunctions.has(right) { return :before_conjunction }
-  if prepositions.has(right) { :before_preposition } else { :plain }
+  if prepositions.has(right) { return :before_preposition }
+
+  // A phrase's last word shouldn't be stranded at the start of a line.
+  if ending_of(after) is none { :plain } else { :tight }
 }
 
 fn ending_of(word: Str) -> Seam? {
@@ -63,3 +66,4 @@ expect between("home", "with", false) == :before_preposition
 expect between("went", "home", false) == :plain and between("the", "sea", true) == :typed_line
 expect between("Dr.", "Voss", false) == :tight and between("The", "sea", false) == :tight
 expect between("Quoi", "?", false) == :tight
+expect between("came", "back,", false) == :tight
