@@ -29,6 +29,7 @@
 .app.is-stacked { height: auto; }
 .app.is-stacked .preview { height: calc(52vw + 4rem); max-height: 24rem; }
 .app.is-stacked .editor { height: 32rem; }
+.app.is-stacked .output { height: 26rem; }
 
 #subtitles { height: 100%; max-height: 100%; border: 0; border-radius: 0; }
 #subtitles td { padding-block: 0.3rem; }

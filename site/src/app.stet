@@ -2,7 +2,7 @@ import site
 import extra/panes { Pane, Panes }
 import widgets/tooltips
 import ./views/editor { Editor }
-import ./views/list { SubtitleList }
+import ./views/output { Output }
 import ./views/preview { Preview }
 
 // The first screen depends on what's saved in the browser, so it can't be drawn ahead of time.
@@ -37,7 +37,7 @@ view Page() {
       } else {
         <Preview/>
         <Editor/>
-        <SubtitleList/>
+        <Output/>
       }
     </main>
     <tooltips.Tooltips/>
@@ -47,7 +47,7 @@ view Page() {
 view Results() {
   <Panes panes={rows} is_stacked={true}>
     view pane(index) {
-      if index == 0 { <Preview/> } else { <SubtitleList/> }
+      if index == 0 { <Preview/> } else { <Output/> }
     }
   </Panes>
 }

@@ -1,6 +1,7 @@
 // What the editor has typed, which is saved in the browser, and all that follows from it.
 import json { Json }
 import storage
+import ../rules/checks
 import ../rules/cuts
 import ../rules/listing
 import ../rules/pace
@@ -25,6 +26,8 @@ pub live cut_list = cuts.read(@cuts_text, @rate)
 pub live subtitles = track.subtitle(@dialogue, @cut_list.frames, @house_style)
 pub live entries = listing.entries(@subtitles, @dialogue, @cut_list.frames, @house_style)
 pub live rushes = pace.rushes(@subtitles, @dialogue.words, @house_style)
+pub live findings = checks.find(@dialogue, @cut_list, @subtitles, @rushes, @house_style)
+pub live problem_count = @findings.count(check => check.severity is :problem)
 
 pub fn set_script(text: Str) { @saved.change(it => it.script = text) }
 

@@ -22,3 +22,13 @@ pub fn show_spoken_word() {
   word = document.query_selector("#spoken") else return
   scrolling.keep_in_view(box, word)
 }
+
+// Selects some of the script, ready to be typed over.
+pub fn edit_span(span: Span) {
+  field = document.element("textarea#script")
+  select(span)
+  field.focus(prevent_scroll: true)
+  number = field.value.first_bytes(span.from).count("\n") + 1
+  line = document.query_selector(".marked > :nth-child({number})") else return
+  line.scroll_into_view(block: :center)
+}

@@ -1,0 +1,35 @@
+import test_tabs { css }
+import ./helpers { open_scene }
+
+with test_tabs
+
+test "each mistake is explained, and quoted" {
+  long = "x".repeat(43)
+  tab = open_scene(
+    "Oh. [0]\n[2s] Hello there. [4s]\nBob: Hi. [1s] [0:75]\n\n{long}\n[50s]",
+    cuts: "72 7o",
+  )
+  tab.click("Checks 8")
+  expect tab.texts(css(".check")) == [
+    "“7o” in the cuts isn't a frame or a timecode, so it's left out.",
+    "This time isn't used, since it leaves no time for the words before it. [0]",
+    "This time isn't used, since it conflicts with the one at 00:00:02:00. [1s]",
+    "This time can't be read. Write one like [1:05], [1:05.5] or [00:01:05:23]. [0:75]",
+    "This time isn't used, since no words follow it. An end time goes straight after a word. [50s]",
+    "This subtitle stays up across the cut at frame 72. Hello there.",
+    "This is shown as dialogue. If it's a speaker, write BOB: in capitals. Bob:",
+    "This is too long for a line of 42. Put a space or a | in it. {long}",
+  ]
+
+  tab.click(css(".check", showing: "7o"))
+  expect tab.is_focused("Cuts")
+}
+
+test "pressing a check selects its words, so typing replaces them" {
+  tab = open_scene("Été. [2s] Far too many words for one second. [3s]")
+  tab.click("Checks 1")
+  tab.click(css(".check", showing: "Trim 17 characters, or give it 24 more frames."))
+  tab.press("x")
+  expect tab.value("Script") == "Été. [2s] x [3s]"
+  expect tab.is_visible("Nothing needs a look.")
+}

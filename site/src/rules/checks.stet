@@ -1,0 +1,100 @@
+// Lists what the editor should look at before the subtitles go out.
+import unicode
+import ./anchors { Anchor }
+import ./cuts { Cuts }
+import ./pace { Rush }
+import ./script { Script, Word }
+import ./style { Style }
+import ./subtitles { Subtitle }
+import ./tokens { Span }
+
+pub type Severity = problem | caution
+
+// `span` is the place in the script. A check with none is about the list of cuts.
+pub data Check { severity: Severity, message: Text, span: Span? }
+
+// The problems come first, and each kind is in the script's order.
+pub fn find(
+  read: Script,
+  cuts: Cuts,
+  track: [Subtitle],
+  rushes: [Rush],
+  style: Style,
+) -> List<Check> {
+  words = read.words
+  all = read.unreadable_times.map(span => unreadable_time(span, style))
+    + read.set_aside.map(anchor => set_aside(anchor, read, style))
+    + cuts.unreadable.map(
+      entry => problem("“{entry}” in the cuts isn't a frame or a timecode, so it's left out.", none)
+    )
+    + rushes.map(rush => problem(rush.advice(), span_of(words[rush.from..rush.to])))
+    + track.filter_map(each => crossing(each, words, cuts.frames))
+    + words.filter_map(word => long_word(word, style))
+    + words.filter_map(missed_speaker)
+  all.sorted_by(check => (Int(check.severity), check.span?.from else 0))
+}
+
+fn unreadable_time(span: Span, style: Style) -> Check {
+  problem(
+    "This time can't be read. Write one like [1:05], [1:05.5] or [00:01:05:{style.rate.per_second - 1}].",
+    span,
+  )
+}
+
+fn set_aside(anchor: Anchor, read: Script, style: Style) -> Check {
+  problem("This time isn't used, since {why_set_aside(anchor, read, style)}.", anchor.span)
+}
+
+fn why_set_aside(anchor: Anchor, read: Script, style: Style) -> Text {
+  if anchor.role.starts and anchor.gap == read.words.size {
+    return "no words follow it. An end time goes straight after a word"
+  }
+
+  rival = read.anchors.first_where(
+    other => not other.can_precede(anchor) and not anchor.can_precede(other)
+  ) else return "it leaves no time for the words before it"
+  "it conflicts with the one at {style.rate.timecode(rival.frame)}"
+}
+
+fn crossing(subtitle: Subtitle, words: [Word], cuts: [Int]) -> Check? {
+  which = match subtitle.cuts_crossed(cuts) {
+    [] => return none
+    [only] => "the cut at frame {only}"
+    several => "the cuts at frames {several.map(cut => "{cut}").join(", ")}"
+  }
+
+  caution(
+    "This subtitle stays up across {which}.",
+    span_of(words[subtitle.card.from..subtitle.card.to]),
+  )
+}
+
+fn long_word(word: Word, style: Style) -> Check? {
+  if word.length <= style.line_length { return none }
+  caution(
+    "This is too long for a line of {style.line_length}. Put a space or a | in it.",
+    word.span,
+  )
+}
+
+fn missed_speaker(word: Word) -> Check? {
+  starts_line = word.join is :new_line | :forced
+  if not starts_line
+      or not word.text.ends_with(":")
+      or not unicode.is_upper(word.text.char_list()[0]) {
+    return none
+  }
+
+  caution(
+    "This is shown as dialogue. If it's a speaker, write {unicode.upper(word.text)} in capitals.",
+    word.span,
+  )
+}
+
+fn span_of(words: [Word]) -> Span {
+  Span { from: words[0].span.from, to: words[words.size - 1].span.to }
+}
+
+fn problem(message: Str, span: Span?) -> Check { Check { severity: :problem, message, span } }
+
+fn caution(message: Str, span: Span) -> Check { Check { severity: :caution, message, span } }
