@@ -1,5 +1,6 @@
 import site
 import extra/panes { Pane, Panes }
+import widgets/toasts
 import widgets/tooltips
 import ./views/editor { Editor }
 import ./views/output { Output }
@@ -40,6 +41,7 @@ view Page() {
         <Output/>
       }
     </main>
+    <toasts.ToastList/>
     <tooltips.Tooltips/>
   </div>
 }

@@ -1,10 +1,11 @@
 import test_tabs { BrowserTab, open_tab }
 
-// Opens the page, and types a scene over the sample.
+// Opens the page, and pastes a scene over the sample.
 pub fn open_scene(script: Str, cuts: Str = "") -> BrowserTab {
   tab = open_tab("/")
   tab.set_frame_rate(20)
   tab.type("Cuts", cuts)
-  tab.type("Script", script)
+  tab.type("Script", "")
+  if not script.is_empty() { tab.paste("Script", script) }
   tab
 }

@@ -10,3 +10,4 @@ header {
 
 header :global([role="tablist"]) { border: 0; box-shadow: none; }
 .panel { margin: 0; padding: 0; }
+header :global(.export) { --gap: 0.2rem; flex-wrap: nowrap; }

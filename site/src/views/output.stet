@@ -2,6 +2,7 @@
 import widgets/tabs
 import ../state/project
 import ./check_list { CheckList }
+import ./exporting { ExportButtons }
 import ./list { SubtitleList }
 
 type Tab = subtitles | checks
@@ -32,6 +33,7 @@ pub view Output() {
           }
         }
       </tabs.Tabs>
+      <ExportButtons/>
     </header>
     <tabs.Panel id="output" class="panel">
       match @open {

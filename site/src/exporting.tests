@@ -1,0 +1,64 @@
+import test_tabs
+import ./helpers { open_scene }
+
+with test_tabs
+
+const scene = "[25] ANN: Tea & <cake>?\nBO: No. [3s]\n[1:00] Well, maybe. [1:02]"
+
+test "the list is copied as SRT" {
+  tab = open_scene(scene)
+  tab.click("Copy SRT")
+  expect tab.is_visible("Copied 2 subtitles as SRT.")
+  expect tab.copied() == """
+    1
+    00:00:01,042 --> 00:00:03,000
+    - Tea & <cake>?
+    - No.
+
+    2
+    00:01:00,000 --> 00:01:02,000
+    Well, maybe.
+
+    """
+}
+
+test "the list is copied with timecodes, and a warning if it has problems" {
+  tab = open_scene(scene, cuts: "oops")
+  tab.click("More ways to export")
+  tab.click("Copy as timecode list")
+  expect tab.is_visible("Copied 2 subtitles as timecode list, with 1 problem still in Checks.")
+  expect tab.copied() == """
+    1  00:00:01:01  00:00:03:00  ANN / BO
+    - Tea & <cake>?
+    - No.
+
+    2  00:01:00:00  00:01:02:00  BO
+    Well, maybe.
+
+    """
+}
+
+test "the list is downloaded as WebVTT" {
+  tab = open_scene(scene)
+  tab.click("More ways to export")
+  tab.click("Download WebVTT")
+  expect tab.downloads().map(file => file.name) == ["subtitles.vtt"]
+  expect tab.downloads()[0].text() == """
+    WEBVTT
+
+    1
+    00:00:01.042 --> 00:00:03.000
+    - Tea &amp; &lt;cake&gt;?
+    - No.
+
+    2
+    00:01:00.000 --> 00:01:02.000
+    Well, maybe.
+
+    """
+}
+
+test "there's nothing to copy without dialogue" {
+  tab = open_scene("ANN:")
+  expect tab.is_disabled("Copy SRT") and tab.is_disabled("More ways to export")
+}
