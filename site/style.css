@@ -23,10 +23,11 @@
   min-height: 36rem;
 }
 
-.app > main { flex: 1; min-height: 0; }
+.app > main { display: grid; flex: 1; grid-template: minmax(0, 1fr) auto / minmax(0, 1fr); min-height: 0; }
 
 /* On a narrow screen the parts are one above another, and the whole page scrolls. */
 .app.is-stacked { height: auto; }
+.app.is-stacked > main { display: block; }
 .app.is-stacked .preview { height: calc(52vw + 4rem); max-height: 24rem; }
 .app.is-stacked .editor { height: 32rem; }
 .app.is-stacked .output { height: 26rem; }

@@ -5,6 +5,7 @@ import widgets/tooltips
 import ./views/editor { Editor }
 import ./views/output { Output }
 import ./views/preview { Preview }
+import ./views/timeline { Timeline }
 
 // The first screen depends on what's saved in the browser, so it can't be drawn ahead of time.
 const config = site.Config { base: "./", render: :in_browser }
@@ -35,8 +36,10 @@ view Page() {
             if index == 0 { <Editor/> } else { <Results/> }
           }
         </Panes>
+        <Timeline ticks={10}/>
       } else {
         <Preview/>
+        <Timeline ticks={4}/>
         <Editor/>
         <Output/>
       }

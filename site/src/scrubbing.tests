@@ -1,0 +1,49 @@
+import test_tabs { BrowserTab, css }
+import ./helpers { open_scene }
+
+with test_tabs
+
+const scene = "[48] ANN: First line. | Other line. [144]\n[1:00] BO: Much later. [1:02]"
+
+// The frames that each match is drawn from and to, when the timeline shows `frames` from zero.
+fn drawn_at(tab: BrowserTab, selector: Str, frames: Int = 480) -> List<(Int, Int)> {
+  lanes = tab.bounding_box(css(".lanes"))
+  scale = F64(frames) / lanes.width
+  tab.bounding_boxes(css(selector)).map(box => {
+    (nearest((box.x - lanes.x) * scale), nearest((box.x + box.width - lanes.x) * scale))
+  })
+}
+
+fn nearest(frame: F64) -> Int { frame.round().to_int() else panic("a box is finite") }
+
+test "the timeline draws subtitles, cuts and the playhead at their frames" {
+  tab = open_scene(scene, cuts: "100, 300")
+  tab.type("Position", "10")
+  expect drawn_at(tab, ".block") == [(48, 100), (100, 144)]
+  expect drawn_at(tab, ".cut").map(span => span.0) == [100, 300]
+  expect drawn_at(tab, ".playhead") == [(10, 10)]
+  tab.click("Zoom in")
+  expect drawn_at(tab, ".block", frames: 240) == [(48, 100), (100, 144)]
+
+  tab.type("Position", "1450")
+  expect tab.texts(css(".block")) == ["Much later."] and tab.texts(css(".tick")).has("1:00")
+}
+
+test "dragging along it moves the playhead, until the drag ends or is interrupted" {
+  tab = open_scene(scene)
+  tab.type("Position", "0")
+  (lanes, quarter) = (css(".lanes"), tab.bounding_box(css(".lanes")).width / 4.0)
+  tab.click("Play")
+  tab.point_at(lanes, quarter, 40.0)
+  tab.pointer_down()
+  expect tab.is_visible("frame 120") and tab.is_visible("Play")
+  tab.point_at(lanes, 2.0 * quarter, 40.0)
+  tab.pointer_up()
+  tab.point_at(lanes, 3.0 * quarter, 40.0)
+  expect tab.is_visible("frame 240")
+
+  tab.finger_down(lanes, quarter, 40.0)
+  tab.cancel_touch()
+  tab.point_at(lanes, 2.0 * quarter, 40.0)
+  expect tab.is_visible("frame 120")
+}
