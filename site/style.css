@@ -34,3 +34,4 @@
 
 #subtitles { height: 100%; max-height: 100%; border: 0; border-radius: 0; }
 #subtitles td { padding-block: 0.3rem; }
+#subtitles :is(th, td):last-child { padding-inline-end: 1rem; }

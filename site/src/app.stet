@@ -6,6 +6,7 @@ import ./views/editor { Editor }
 import ./views/output { Output }
 import ./views/preview { Preview }
 import ./views/timeline { Timeline }
+import ./views/top_bar { TopBar }
 
 // The first screen depends on what's saved in the browser, so it can't be drawn ahead of time.
 const config = site.Config { base: "./", render: :in_browser }
@@ -29,6 +30,7 @@ task follow_width {
 
 view Page() {
   <div class="app dark" class.is-stacked={not @is_wide}>
+    <TopBar/>
     <main>
       if @is_wide {
         <Panes panes={columns}>

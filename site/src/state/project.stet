@@ -32,3 +32,5 @@ pub live problem_count = @findings.count(check => check.severity is :problem)
 pub fn set_script(text: Str) { @saved.change(it => it.script = text) }
 
 pub fn set_cuts(text: Str) { @saved.change(it => it.cuts = text) }
+
+pub fn set_style(chosen: Style) { @saved.change(it => it.style = chosen) }

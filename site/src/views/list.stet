@@ -12,7 +12,7 @@ const room_above = 64.0
 pub view SubtitleList() {
   live columns = [
     data_table.column("number", "No.", width: 64, numeric: true),
-    data_table.column("start", "In and out", sortable: false, width: 128),
+    data_table.column("times", "In and out", sortable: false, width: 128, has_data: false),
     data_table.column("text", "Text", sortable: false, has_data: false),
     data_table.column("speed", "Chars/s", width: 96, numeric: true),
   ]
@@ -55,7 +55,7 @@ view Cell(entry: Entry, field: Text) {
         "{entry.number}"
       </button>
     }
-    "start" => {
+    "times" => {
       <Edge frame={entry.start} hold={entry.start_hold}/>
       <Edge frame={entry.end} hold={entry.end_hold}/>
     }

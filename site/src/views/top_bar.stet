@@ -1,0 +1,12 @@
+import icons { Icon }
+import ./settings { Settings }
+
+pub view TopBar() {
+  <header>
+    <h1><Icon name={icons.captions}/>"Subtitle Script Editor"</h1>
+    <p class="wide-only">"Type the dialogue and a few times. The rest is worked out."</p>
+    <div class="tools">
+      <Settings/>
+    </div>
+  </header>
+}
