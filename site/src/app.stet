@@ -1,5 +1,6 @@
 import site
 import extra/panes { Pane, Panes }
+import widgets/dialog
 import widgets/toasts
 import widgets/tooltips
 import ./views/editor { Editor }
@@ -46,6 +47,7 @@ view Page() {
         <Output/>
       }
     </main>
+    <dialog.ConfirmDialog/>
     <toasts.ToastList/>
     <tooltips.Tooltips/>
   </div>

@@ -59,6 +59,8 @@ pub fn seek(target: Int) {
 // Stops, and leaves the caret to whoever is writing.
 pub fn let_go() { (@is_playing, @leads_caret) = (false, false) }
 
+pub fn reset() { (@is_playing, @leads_caret, @sought) = (false, true, none) }
+
 pub fn follow_caret(caret: Int) {
   let_go()
   @sought =

@@ -16,10 +16,14 @@ Project is Json
 live saved =
   storage.slot("project", Project { script: sample.script, cuts: sample.cuts }, area: :unsent)
 
+pub live everything = @saved.value
 pub live script_text = @saved.value.script
 pub live cuts_text = @saved.value.cuts
 pub live house_style = @saved.value.style
 pub live rate = @house_style.rate
+
+pub live has_own_work = not (@script_text.is_blank() or @script_text == sample.script)
+  or not (@cuts_text.is_blank() or @cuts_text == sample.cuts)
 
 pub live dialogue = Script(@script_text, @rate)
 pub live cut_list = cuts.read(@cuts_text, @rate)
@@ -34,3 +38,5 @@ pub fn set_script(text: Str) { @saved.change(it => it.script = text) }
 pub fn set_cuts(text: Str) { @saved.change(it => it.cuts = text) }
 
 pub fn set_style(chosen: Style) { @saved.change(it => it.style = chosen) }
+
+pub fn set_everything(next: Project) { @saved.set(next) }

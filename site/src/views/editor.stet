@@ -1,5 +1,7 @@
 // The script is typed in an ordinary textarea whose text is clear, over a marked-up copy of it. So
 // undo, selection and input methods are all the browser's own.
+import uploads
+import ./files
 import ../rules/markup { Row, Speech }
 import ../rules/tokens { Span }
 import ../state/playback
@@ -32,7 +34,7 @@ pub view Editor() {
       </ul>
     </header>
     <div class="scroller" id="script-scroller">
-      <div class="sheet">
+      <uploads.DropZone class="sheet" on.files={files.open_first(value)}>
         <div class="marked" aria-hidden="true">
           for index, row in @rows key index { <MarkedRow row={row}/> }
         </div>
@@ -51,7 +53,7 @@ pub view Editor() {
           on.keydown={if moves_caret(event.key) { playback.let_go() }}
           on.keyup={if moves_caret(event.key) { playback.follow_caret(caret.position()) }}
         ></textarea>
-      </div>
+      </uploads.DropZone>
     </div>
     <CutsField/>
   </section>

@@ -1,4 +1,5 @@
 import icons { Icon }
+import ./files { FileButtons }
 import ./settings { Settings }
 
 pub view TopBar() {
@@ -6,6 +7,7 @@ pub view TopBar() {
     <h1><Icon name={icons.captions}/>"Subtitle Script Editor"</h1>
     <p class="wide-only">"Type the dialogue and a few times. The rest is worked out."</p>
     <div class="tools">
+      <FileButtons/>
       <Settings/>
     </div>
   </header>

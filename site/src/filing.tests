@@ -1,0 +1,49 @@
+import test_tabs { css, open_tab }
+import ./helpers { open_scene }
+
+with test_tabs
+
+test "New asks before it clears anyone's own work" {
+  tab = open_tab("/")
+  tab.click("New")
+  expect tab.value("Script") == "" and tab.value("Cuts") == "" and tab.is_focused("Script")
+
+  tab.type("Script", "Mine.")
+  tab.click("New")
+  tab.press("escape")
+  expect tab.value("Script") == "Mine."
+  tab.click("New")
+  tab.click("Replace")
+  expect tab.value("Script") == ""
+}
+
+test "a saved project opens in another browser" {
+  tab = open_scene("ANN: Hello.", cuts: "48")
+  tab.click("House style")
+  tab.type("Frames a second", "25")
+  tab.click("Save")
+
+  other = open_tab("/", browser: "other")
+  other.add_file("reel.json", "application/json", tab.downloads()[0].body)
+  other.drop_files("Script", ["reel.json"])
+  expect other.value("Script") == "ANN: Hello." and other.value("Cuts") == "48"
+  expect other.is_visible("25 fps · 17 chars/s")
+}
+
+test "a text file from Windows opens as the script" {
+  tab = open_tab("/")
+  tab.add_file("reel.txt", "text/plain", "\u{feff}[1s] ANN: One.\r\n\r\nTwo.".bytes)
+  tab.drop_files("Script", ["reel.txt"])
+  expect tab.texts(css(".said")) == ["One.", "Two."]
+  tab.click("Next subtitle")
+  tab.press_in("Script", "x")
+  expect tab.value("Script") == "[1s] ANN: One.\n\nxTwo."
+}
+
+test "any other file is refused, and changes nothing" {
+  tab = open_scene("Mine.")
+  tab.add_file("other.json", "application/json", `{"name": "something else"}`.bytes)
+  tab.drop_files("Script", ["other.json"])
+  expect tab.is_visible("other.json isn't a saved project or a script in UTF-8 text.")
+  expect tab.value("Script") == "Mine."
+}

@@ -1,0 +1,92 @@
+// Starts a new script, or opens or saves one. The browser holds just one at a time.
+import browser
+import icons { Icon }
+import json
+import uploads
+import widgets/dialog
+import widgets/toasts
+import ../state/playback
+import ../state/project { Project }
+import ../state/sample
+
+pub view FileButtons() {
+  <button class="ghost small" aria-label="New" on.click={start_blank()}>
+    <Icon name={icons.file_plus}/><span class="wide-only">"New"</span>
+  </button>
+  <uploads.FileButton
+    class="ghost small"
+    aria-label="Open"
+    data-tip="Open a saved project, or a script in plain text"
+    accept=".json,.txt"
+    multiple={false}
+    on.files={open_first(value)}
+  >
+    <Icon name={icons.folder_open}/><span class="wide-only">"Open"</span>
+  </uploads.FileButton>
+  <button
+    class="ghost small"
+    aria-label="Save"
+    data-tip="Save the script, cuts and style in one file"
+    on.click={save()}
+  >
+    <Icon name={icons.save}/><span class="wide-only">"Save"</span>
+  </button>
+}
+
+action start_blank() {
+  skip if running
+
+  if await replace_with(Project { style: project.house_style }) { Window.focus("script") }
+}
+
+pub action load_sample() {
+  skip if running
+
+  _ = await replace_with(Project { script: sample.script, cuts: sample.cuts })
+}
+
+pub action open_first(files: List<File>) {
+  skip if running
+
+  file = files.first() else return
+  name = Files.name(file)
+  if await Files.read_text(file) is some(text) and project_in(name, text) is some(opened) {
+    _ = await replace_with(opened)
+  } else {
+    toasts.show("{name} isn't a saved project or a script in UTF-8 text.", kind: :error)
+  }
+}
+
+fn project_in(file_name: Str, text: Str) -> Project? {
+  opened = if file_name.lower_ascii().ends_with(".json") {
+    try json.try_decode<Project>(text)
+  } else {
+    Project { script: text, style: project.house_style }
+  }
+
+  if opened.script.is_blank() and opened.cuts.is_blank() { return none }
+
+  // A textarea has only one kind of line break, and positions in the script have to match its own.
+  Project { ..opened, script: opened.script.replace("\r\n", "\n").replace("\r", "\n") }
+}
+
+fn save() {
+  Files.download(File([json.encode(project.everything)], "subtitle-script.json"))
+}
+
+// Returns false if the editor chose to keep their work.
+fn replace_with(next: Project) -> Bool {
+  if project.has_own_work {
+    is_sure = await dialog.confirm(
+      "Replace this script?",
+      detail: "Its dialogue and cuts will be lost, unless you've saved them to a file.",
+      accept: "Replace",
+      is_destructive: true,
+    )
+    if not is_sure { return false }
+  }
+
+  project.set_everything(next)
+  playback.reset()
+  true
+}
