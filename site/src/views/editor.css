@@ -33,7 +33,7 @@ label { font-weight: 650; }
 
 .scroller { overflow: hidden auto; }
 .editor:has(#script:focus-visible) header { box-shadow: inset 0 -2px var(--ring); }
-.sheet { position: relative; display: block; min-height: 100%; padding: 0; border: 0; border-radius: 0; }
+.sheet { position: relative; min-height: 100%; }
 
 /* These two have to wrap at the very same places. */
 .marked, #script {

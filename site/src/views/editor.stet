@@ -1,6 +1,5 @@
 // The script is typed in an ordinary textarea whose text is clear, over a marked-up copy of it. So
 // undo, selection and input methods are all the browser's own.
-import uploads
 import ./files
 import ../rules/markup { Row, Speech }
 import ../rules/tokens { Span }
@@ -34,7 +33,7 @@ pub view Editor() {
       </ul>
     </header>
     <div class="scroller" id="script-scroller">
-      <uploads.DropZone class="sheet" on.files={files.open_first(value)}>
+      <div class="sheet" on.drop={files.open_first(event.files)}>
         <div class="marked" aria-hidden="true">
           for index, row in @rows key index { <MarkedRow row={row}/> }
         </div>
@@ -53,7 +52,7 @@ pub view Editor() {
           on.keydown={if moves_caret(event.key) { playback.let_go() }}
           on.keyup={if moves_caret(event.key) { playback.follow_caret(caret.position()) }}
         ></textarea>
-      </uploads.DropZone>
+      </div>
     </div>
     <CutsField/>
   </section>
