@@ -4,6 +4,7 @@ import widgets/dialog
 import widgets/toasts
 import widgets/tooltips
 import ./views/editor { Editor }
+import ./views/keys
 import ./views/output { Output }
 import ./views/preview { Preview }
 import ./views/timeline { Timeline }
@@ -30,7 +31,7 @@ task follow_width {
 }
 
 view Page() {
-  <div class="app dark" class.is-stacked={not @is_wide}>
+  <div class="app dark" class.is-stacked={not @is_wide} on.keydown={keys.press(event)}>
     <TopBar/>
     <main>
       if @is_wide {

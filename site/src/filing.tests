@@ -47,3 +47,11 @@ test "any other file is refused, and changes nothing" {
   expect tab.is_visible("other.json isn't a saved project or a script in UTF-8 text.")
   expect tab.value("Script") == "Mine."
 }
+
+test "the sample can be brought back from Help" {
+  tab = open_scene("")
+  tab.click("Help")
+  tab.click("Load the sample scene")
+  expect tab.texts(css(".caption p")) == ["You kept the light on."]
+  expect tab.texts(css(".trim")) == ["trim 9"] and tab.is_visible("Checks 1")
+}

@@ -66,3 +66,31 @@ test "a long script scrolls to the spoken word" {
   expect tab.texts(css("#spoken")) == ["First."]
   expect tab.bounding_box(css("#spoken")).overlaps(tab.bounding_box(css("#script-scroller")))
 }
+
+test "the keys step through the subtitles, which show from their first frame to their last" {
+  tab = open_scene(scene)
+  tab.click("Go to subtitle 1")
+  tab.press("down")
+  expect timecode(tab) == "00:00:04:00" and caption(tab).size == 2
+  tab.press("left")
+  expect timecode(tab) == "00:00:03:23" and caption(tab).is_empty()
+  tab.press("up")
+  expect timecode(tab) == "00:00:01:00"
+  tab.press("space")
+  expect tab.is_visible("Pause")
+
+  tab.type("Position", "71")
+  expect caption(tab) == ["Déjà vu?"]
+  tab.press_in("Position", "right")
+  expect timecode(tab) == "00:00:03:00" and caption(tab).is_empty()
+}
+
+test "a key does one thing at a time" {
+  tab = open_scene(scene)
+  tab.press_in("Script", "space")
+  expect tab.is_visible("Play")
+  tab.press("ctrl+enter")
+  expect tab.is_visible("Pause") and tab.value("Script") == "{scene} "
+  tab.press_in("Pause", "space")
+  expect tab.is_visible("Play")
+}

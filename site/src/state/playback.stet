@@ -49,7 +49,10 @@ pub fn toggle() {
   @leads_caret = true
 }
 
-pub fn pause() { @is_playing = false }
+pub fn scrub_to(target: Int) {
+  @is_playing = false
+  seek(target)
+}
 
 pub fn seek(target: Int) {
   @sought = target.clamp(@whole.first, @whole.last)

@@ -86,7 +86,7 @@ view Slider() {
     min={playback.whole.first}
     max={playback.whole.last}
     value={playback.frame}
-    on.input={scrub_to(value)}
+    on.input={playback.scrub_to(value)}
   />
 }
 
@@ -95,7 +95,8 @@ view Lanes(shown: Stretch, tick: Int) {
 
   fn scrub(event: PointerEvent) {
     frames = shown.last - shown.first
-    scrub_to(shown.first + (event.x / event.width * F64(frames)).round().to_int_clamped(0, frames))
+    offset = (event.x / event.width * F64(frames)).round().to_int_clamped(0, frames)
+    playback.scrub_to(shown.first + offset)
   }
 
   <div
@@ -124,11 +125,6 @@ view Lanes(shown: Stretch, tick: Int) {
     }
     <Playhead shown={shown}/>
   </div>
-}
-
-fn scrub_to(frame: Int) {
-  playback.pause()
-  playback.seek(frame)
 }
 
 view Block(entry: Entry, shown: Stretch) {

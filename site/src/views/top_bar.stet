@@ -1,5 +1,6 @@
 import icons { Icon }
 import ./files { FileButtons }
+import ./help { Help }
 import ./settings { Settings }
 
 pub view TopBar() {
@@ -9,6 +10,7 @@ pub view TopBar() {
     <div class="tools">
       <FileButtons/>
       <Settings/>
+      <Help/>
     </div>
   </header>
 }
