@@ -32,6 +32,20 @@
 .app.is-stacked .editor { height: 32rem; }
 .app.is-stacked .output { height: 26rem; }
 
-#subtitles { height: 100%; max-height: 100%; border: 0; border-radius: 0; }
+/* The table of subtitles fills its pane, and gives its text whatever width is left. */
+#subtitles { height: 100%; max-height: 100%; margin: 0; padding: 0; border: 0; border-radius: 0; }
+#subtitles table { min-width: 0; }
+#subtitles :is(th, td) { padding-inline: 0.75rem; }
 #subtitles td { padding-block: 0.3rem; }
+#subtitles th:nth-child(1) { width: 4rem; }
+#subtitles th:nth-child(2) { width: 8.25rem; }
+#subtitles th:nth-child(4) { width: 5.75rem; }
 #subtitles :is(th, td):last-child { padding-inline-end: 1rem; }
+
+@container output (max-width: 35rem) {
+  #subtitles table { font-size: 0.8rem; }
+  #subtitles :is(th, td) { padding-inline: 0.3rem; }
+  #subtitles th:nth-child(1) { width: 3rem; }
+  #subtitles th:nth-child(2) { width: 7.25rem; }
+  #subtitles :is(th, td):nth-child(4) { display: none; }
+}

@@ -11,10 +11,10 @@ const room_above = 64.0
 
 pub view SubtitleList() {
   live columns = [
-    data_table.column("number", "No.", width: 64, numeric: true),
-    data_table.column("times", "In and out", sortable: false, width: 128, has_data: false),
+    data_table.column("number", "No.", numeric: true),
+    data_table.column("times", "In and out", sortable: false, has_data: false),
     data_table.column("text", "Text", sortable: false, has_data: false),
-    data_table.column("speed", "Chars/s", width: 96, numeric: true),
+    data_table.column("speed", "Chars/s", numeric: true),
   ]
   live table =
     data_table.table(project.entries, entry => "{entry.number}", @columns, is_paged: false)

@@ -1,4 +1,9 @@
-.output { display: grid; grid-template: auto minmax(0, 1fr) / minmax(0, 1fr); height: 100%; }
+.output {
+  display: grid;
+  grid-template: auto minmax(0, 1fr) / minmax(0, 1fr);
+  height: 100%;
+  container: output / inline-size;
+}
 
 header {
   display: flex;

@@ -10,16 +10,13 @@ header {
 h1 { display: flex; flex: none; align-items: center; gap: 0.5rem; margin: 0; font-size: 1rem; }
 h1 :global(svg) { color: var(--playhead); font-size: 1.25rem; }
 
-p {
-  margin: 0;
-  overflow: hidden;
-  color: var(--muted-foreground);
-  font-size: 0.82rem;
-  text-overflow: ellipsis;
-  white-space: nowrap;
-}
+p { margin: 0; color: var(--muted-foreground); font-size: 0.82rem; }
 
 .tools { display: flex; flex: none; margin-inline-start: auto; }
+
+@media (max-width: 1080px) {
+  p { display: none; }
+}
 
 @media (max-width: 480px) {
   header { flex-wrap: wrap; gap: 0; }

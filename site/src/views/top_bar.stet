@@ -6,7 +6,7 @@ import ./settings { Settings }
 pub view TopBar() {
   <header>
     <h1><Icon name={icons.captions}/>"Subtitle Script Editor"</h1>
-    <p class="wide-only">"Type the dialogue and a few times. The rest is worked out."</p>
+    <p>"Type the dialogue and a few times. The rest is worked out."</p>
     <div class="tools">
       <FileButtons/>
       <Settings/>

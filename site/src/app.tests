@@ -1,0 +1,31 @@
+import test_tabs { css, open_tab }
+
+with test_tabs
+
+test "the page fits a phone, a tablet and a small laptop" {
+  tab = open_tab("/")
+  for width in [340, 390, 700, 900] {
+    tab.resize(width, 800)
+    expect not tab.overflows_horizontally(css("html"))
+    expect not tab.overflows_horizontally(css("#subtitles, .edge, .caption"))
+  }
+}
+
+test "random use breaks nothing" {
+  set_time_limit(120s)
+  open_tab("/").run_random_steps(80)
+}
+
+test "a feature's worth of dialogue can be edited" {
+  set_time_limit(120s)
+  scene = "ANN: You kept the light on. All these years, with no ships coming and nobody paying you, you climbed those stairs every night.\nBO: Somebody had to.\n"
+  tab = open_tab("/")
+  tab.click("New")
+  tab.paste("Cuts", List.filled_by(1000, shot => "{shot * 115}").join(" "))
+  tab.paste(
+    "Script",
+    List.filled_by(400, index => "[{index * 12}s] {scene}").join("") + "[2:00:00] ",
+  )
+  for key in ["E", "n", "d"] { tab.press(key) }
+  expect tab.texts(css(".caption p")) == ["End"] and tab.is_visible("frame 172800")
+}
