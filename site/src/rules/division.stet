@@ -64,7 +64,8 @@ fn best_layouts(
   for first in reverse from..to {
     layout = best_from(words[..to], first, line_length, best)
     reward = if at_cuts.has(first) { cut_reward } else { 0 }
-    best.push(Layout { ..layout, cost: layout.cost - reward })
+    opening = card_cost + seam_weight * words[first].seam.cost - reward
+    best.push(Layout { ..layout, cost: layout.cost + opening })
   }
 
   best
@@ -74,21 +75,31 @@ fn best_from(words: [Word], first: Int, line_length: Int, later: [Layout]) -> La
   claim result.card.from == first and result.card.to <= words.size
 
   var best: Layout? = none
-  for end in first + 1..=words.size {
-    layout = cards.lay_out(words, first, end, line_length) else break
+  for end in reverse first + 1..farthest_end(words, first, line_length) + 1 {
     rest = if end == words.size { 0 } else { later[words.size - 1 - end].cost }
-    cost = cost_of(layout, words) + rest
-    if best is none or best is some(other) and cost < other.cost {
-      best = Layout { ..layout, cost }
-    }
 
-    if words.get(end)?.join == :forced { break }
+    // No layout costs less than nothing, so most ends needn't be laid out at all.
+    if best is some(other) and other.cost < rest { continue }
+    layout = cards.lay_out(words, first, end, line_length) else continue
+    cost = rest
+      + layout.cost
+      + if layout.card.length(words) < scrap_length { scrap_cost } else { 0 }
+    if best is some(other) and other.cost < cost { continue }
+    best = Layout { ..layout, cost }
   }
 
   best else panic("a single word always makes a card")
 }
 
-fn cost_of(layout: Layout, words: [Word]) -> Int {
-  scrap = if layout.card.length(words) < scrap_length { scrap_cost } else { 0 }
-  card_cost + layout.cost + scrap + seam_weight * words[layout.card.from].seam.cost
+// A card stops at a forced break, or once it has two lines' worth of words.
+fn farthest_end(words: [Word], first: Int, line_length: Int) -> Int {
+  claim result <= words.size
+
+  var length: Int = words[first].length
+  for end in first + 1..words.size {
+    length += words[end].length + 1
+    if words[end].join is :forced or length > 2 * line_length + 1 { return end }
+  }
+
+  words.size
 }

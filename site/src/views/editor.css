@@ -31,7 +31,7 @@ label { font-weight: 650; }
   resize: none;
 }
 
-.scroller { overflow: hidden auto; }
+.scroller { overflow: hidden auto; contain: strict; }
 .editor:has(#script:focus-visible) header { box-shadow: inset 0 -2px var(--ring); }
 .sheet { position: relative; min-height: 100%; }
 

@@ -1,7 +1,7 @@
 .timeline { padding: 0.25rem 1rem 0.4rem; border-top: 1px solid var(--border); background: var(--sidebar); }
 header { display: flex; align-items: center; gap: 0.25rem; }
 
-.overview { position: relative; flex: 1; height: 1.1rem; margin-inline-end: 0.5rem; }
+.overview { position: relative; flex: 1; height: 1.1rem; margin-inline-end: 0.5rem; contain: size layout; }
 .overview svg, .overview input { position: absolute; inset: 0; width: 100%; height: 100%; }
 .overview svg { border-radius: 3px; background: #ffffff0a; }
 .overview rect { fill: var(--voice); }
