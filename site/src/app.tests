@@ -11,6 +11,15 @@ test "the page fits a phone, a tablet and a small laptop" {
   }
 }
 
+test "on a phone, the script and the list follow without scrolling the preview away" {
+  tab = open_tab("/")
+  tab.resize(390, 700)
+  before = tab.bounding_box(css(".picture"))
+  for _ in 0..11 { tab.click("Next subtitle") }
+  expect tab.texts(css(".caption p")) == ["I'll put the kettle on."]
+  expect before.y > 0.0 and tab.bounding_box(css(".picture")) == before
+}
+
 test "random use breaks nothing" {
   set_time_limit(120s)
   open_tab("/").run_random_steps(80)

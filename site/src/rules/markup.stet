@@ -8,8 +8,8 @@ import ./tokens { Span, Token }
 pub data Speech {
   subtitle: Int,
   // Whether the page chose to divide the line just before them.
-  is_after_break: Bool,
-  is_rushed: Bool,
+  is_after_break: Bool = false,
+  is_rushed: Bool = false,
   // What to do about the rush that they end.
   label: Text? = none,
 }
@@ -45,10 +45,10 @@ fn speech_for(word: Int, track: [Subtitle], rushes: [Rush]) -> Speech {
   if rushes.get(rushes.partition_point(each => each.to <= word)) is some(rush)
       and rush.from <= word {
     label = if word == rush.to - 1 { some(rush.label()) } else { none }
-    return Speech { subtitle, is_after_break: false, is_rushed: true, label }
+    return Speech { subtitle, is_rushed: true, label }
   }
 
-  Speech { subtitle, is_after_break: false, is_rushed: false }
+  Speech { subtitle }
 }
 
 fn look_of_mark(token: Token, text: Str, read: Script, used_times: Set<Span>) -> Look {

@@ -47,6 +47,11 @@ label { font-weight: 650; }
   tab-size: 4;
 }
 
+/* A phone zooms in on any smaller field. */
+@media (pointer: coarse) {
+  .marked, #script { padding-left: 3.5rem; font-size: 1rem; }
+}
+
 #script {
   position: absolute;
   inset: 0;
@@ -78,7 +83,8 @@ label { font-weight: 650; }
   white-space: nowrap;
 }
 
-.speaker { color: var(--voice); font-weight: 700; }
+/* A stroke looks bold, without changing any letter's width. */
+.speaker { color: var(--voice); -webkit-text-stroke: 0.6px; }
 .time { border-radius: 4px; background: #e4ddc9; color: #4a4333; }
 .unused-time { border-radius: 4px; background: #fbdcd6; color: var(--rush); text-decoration: line-through; }
 .aside { color: #776f5d; }

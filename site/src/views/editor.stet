@@ -1,11 +1,11 @@
 // The script is typed in an ordinary textarea whose text is clear, over a marked-up copy of it. So
 // undo, selection and input methods are all the browser's own.
-import ./files
 import ../rules/markup { Row, Speech }
 import ../rules/tokens { Span }
 import ../state/playback
-import ./caret
 import ../state/project
+import ./caret
+import ./files
 import ./voices { voice }
 
 const example = "[0:01] ANNA: Type the dialogue here.\nBEN: And a time, now and then. [0:06]"

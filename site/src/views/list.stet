@@ -25,7 +25,7 @@ pub view SubtitleList() {
     index = playback.showing else return
 
     // A row that has just been clicked shouldn't move out from under the pointer.
-    if Window.find("#subtitles:hover:focus-within", "id").is_empty() {
+    if playback.is_playing or Window.find("#subtitles:hover:focus-within", "id").is_empty() {
       Window.scroll_to_row("subtitles", "{index + 1}", -room_above)
     }
   }
