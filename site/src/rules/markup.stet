@@ -53,7 +53,7 @@ fn speech_for(word: Int, track: [Subtitle], rushes: [Rush]) -> Speech {
 
 fn look_of_mark(token: Token, text: Str, read: Script, used_times: Set<Span>) -> Look {
   match token.kind {
-    :speaker => :speaker(read.speakers.find(script.name_in(token.span.text_in(text))))
+    :speaker => :speaker(read.speakers.find(tokens.name_in(token.span.text_in(text))))
     :time => if used_times.has(token.span) { :time } else { :unused_time }
     else => :aside
   }

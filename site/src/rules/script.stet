@@ -46,9 +46,6 @@ pub fn Script.new(text: Str, rate: Rate) -> Script {
   }
 }
 
-// The name in a speaker's mark, such as "MARA:".
-pub fn name_in(mark: Str) -> Str { mark.trim_suffix(":").trim() }
-
 type Reader {
   rate: Rate,
   tokens: List<Token> = [],
@@ -69,7 +66,7 @@ fn Reader.read_line(edit self, text: Str, line: [Token]) {
     match token.kind {
       :word => @add_word(typed, token.span)
       :time => @add_time(typed, token.span, role_of(line, index))
-      :speaker => @change_speaker(name_in(typed))
+      :speaker => @change_speaker(tokens.name_in(typed))
       :bar => @next_join = :forced
       :note => {}
     }

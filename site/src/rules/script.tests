@@ -28,3 +28,4 @@ test "times that can't be used are reported, and aren't dialogue" {
 }
 
 expect Script("cafe\u{301} né 👍🏽", :pal).words.map(word => word.length) == [4, 2, 1]
+expect Script("ANN: a\nANN (whispering): b\nI (note: c)", :pal).speakers == ["ANN"]

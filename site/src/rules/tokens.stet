@@ -9,7 +9,7 @@ pub data Token { kind: Kind, span: Span }
 
 const spaces = ascii_set(" \t\r")
 const time_characters = ascii_set("0123456789:;.,-> fs")
-const longest_name = 30
+const longest_name = 40
 
 pub fn Span.text_in(self, text: Str) -> Str { text[@from..@to] }
 
@@ -62,9 +62,15 @@ fn speaker_size(rest: Str) -> Int? {
   (name, some(after)) = rest.cut(':') else return none
   if name.char_count() > longest_name or name.has('[') or name.has('|') { return none }
   if after.get(0) is some(next) and next.is_digit() { return none }
-  letters = name.char_list()
+  letters = name_in(name).char_list()
   if letters.any(unicode.is_lower) or not letters.any(unicode.is_upper) { return none }
   name.size + 1
+}
+
+// The name in a speaker's mark, such as "MARA:" or "MARA (whispering):".
+pub fn name_in(mark: Str) -> Str {
+  name = mark.trim_suffix(":").trim()
+  if name.ends_with(")") { name.cut('(').0.trim() } else { name }
 }
 
 fn word_size(rest: [u8]) -> Int {
