@@ -33,3 +33,11 @@ test "pressing a check selects its words, so typing replaces them" {
   expect tab.value("Script") == "Été. [2s] x [3s]"
   expect tab.is_visible("Nothing needs a look.")
 }
+
+test "a subtitle that its anchors stretch past seven seconds is pointed out" {
+  tab = open_scene("[0] Fine. [7s] Stretched. [19s]")
+  tab.click("Checks 1")
+  expect tab.texts(css(".check")) == [
+    "This subtitle lingers for 12 seconds. If there's a silence here, type its times. Stretched.",
+  ]
+}

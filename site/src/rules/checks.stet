@@ -8,6 +8,8 @@ import ./style { Style }
 import ./subtitles { Subtitle }
 import ./tokens { Span }
 
+const longest_seconds = 7
+
 pub type Severity = problem | caution
 
 // `span` is the place in the script. A check with none is about the list of cuts.
@@ -29,6 +31,7 @@ pub fn find(
     )
     + rushes.map(rush => problem(rush.advice(), span_of(words[rush.from..rush.to])))
     + track.filter_map(each => crossing(each, words, cuts.frames))
+    + track.filter_map(each => lingering(each, words, style))
     + words.filter_map(word => long_word(word, style))
     + words.filter_map(missed_speaker)
   all.sorted_by(check => (Int(check.severity), check.span?.from else 0))
@@ -65,6 +68,16 @@ fn crossing(subtitle: Subtitle, words: [Word], cuts: [Int]) -> Check? {
 
   caution(
     "This subtitle stays up across {which}.",
+    span_of(words[subtitle.card.from..subtitle.card.to]),
+  )
+}
+
+fn lingering(subtitle: Subtitle, words: [Word], style: Style) -> Check? {
+  need = style.frames_to_read(subtitle.card.length(words))
+  if subtitle.frames() <= max(longest_seconds * style.rate.per_second, 2 * need) { return none }
+  seconds = subtitle.frames() / style.rate.per_second
+  caution(
+    "This subtitle lingers for {seconds} seconds. If there's a silence here, type its times.",
     span_of(words[subtitle.card.from..subtitle.card.to]),
   )
 }
