@@ -18,6 +18,12 @@ pub fn snap(edges: [Int], needs: [Int], bounds: Bounds, cuts: Set<Int>, reach: I
         and is_allowed(result, needs, bounds, i, result[i]))
   }
 
+  // Snapping never harms a reader: a subtitle that it has changed at all is long enough to read.
+  claim every i in 0..needs.size {
+    (result[i] == edges[i] and result[i + 1] == edges[i + 1])
+      or result[i + 1] - result[i] >= needs[i]
+  }
+
   // No edge is left that could have snapped.
   claim every i in 0..edges.size { is_settled(result, needs, bounds, cuts, reach, i) }
 
