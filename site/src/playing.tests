@@ -94,3 +94,22 @@ test "a key does one thing at a time" {
   tab.press_in("Pause", "space")
   expect tab.is_visible("Play")
 }
+
+test "a shot begins on the very frame of its cut" {
+  tab = open_scene(scene, cuts: "84")
+  tab.type("Position", "83")
+  expect tab.is_visible("Shot 1")
+  tab.type("Position", "84")
+  expect tab.is_visible("Shot 2")
+}
+
+test "the preview keeps real time at another frame rate" {
+  tab = open_scene(scene)
+  tab.click("House style")
+  tab.type("Frames a second", "30")
+  tab.press("escape")
+  tab.type("Position", "0")
+  tab.click("Play")
+  wait(3300ms)
+  expect timecode(tab).starts_with("00:00:03:")
+}

@@ -47,3 +47,15 @@ test "dragging along it moves the playhead, until the drag ends or is interrupte
   tab.point_at(lanes, 2.0 * quarter, 40.0)
   expect tab.is_visible("frame 120")
 }
+
+test "the ruler, the anchors and the overview are drawn from the same times" {
+  tab = open_scene(scene)
+  tab.type("Position", "0")
+  expect drawn_at(tab, ".tick")[3].0 == 144 and tab.texts(css(".tick"))[3] == "0:06"
+  expect tab.texts(css(".typed-start")) == ["First line."]
+  expect tab.texts(css(".typed-end")) == ["Other line."]
+
+  bar = css(".overview .voice-2")
+  expect tab.attribute(css(".overview svg"), "viewBox") == "0 0 1512 10"
+  expect tab.attribute(bar, "x") == "1440" and tab.attribute(bar, "width") == "48"
+}
