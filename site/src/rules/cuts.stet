@@ -1,11 +1,10 @@
 // Reads the list of frames where the picture cuts.
+import unicode
 import ./clock { Rate }
+import ./spaces
 
 // The frames are in order, and each is there once.
 pub data Cuts { frames: List<Int>, unreadable: List<Text> }
-
-// A semicolon isn't one of these, or a drop-frame timecode would be misread as two cuts.
-const separators = ascii_set(", \t\r\n")
 
 pub fn read(text: Str, rate: Rate) -> Cuts {
   typed = entries(text)
@@ -13,11 +12,17 @@ pub fn read(text: Str, rate: Rate) -> Cuts {
   Cuts { frames, unreadable: typed.filter(entry => rate.read(entry) is none) }
 }
 
+// A semicolon doesn't part them, or a drop-frame timecode would be misread as two cuts.
 fn entries(text: Str) -> List<Text> {
-  text.split_in(separators).filter(entry => not entry.is_empty()).map(entry => "{entry}")
+  parts = unicode.split_where(text, c => c == ',' or spaces.parts_words(c))
+  parts.map(part => "{spaces.trim(part)}").filter(entry => not entry.is_empty())
 }
 
 expect read("", :film) == Cuts { frames: [], unreadable: [] }
 
 expect read("96,48\n2s 00:00:01:01, x -3 00:00:01;02", :film)
   == Cuts { frames: [25, 48, 96], unreadable: ["x", "-3", "00:00:01;02"] }
+
+// The last is 1,200 as it's written in French, and mustn't be taken for two cuts.
+expect read("\u{feff}24,\u{a0}48\u{2003}72 \u{a0} 1\u{202f}200", :film)
+  == Cuts { frames: [24, 48, 72], unreadable: ["1\u{202f}200"] }

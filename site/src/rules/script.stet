@@ -3,6 +3,7 @@ import unicode
 import ./anchors { Anchor, Role, are_consistent }
 import ./clock { Rate }
 import ./seams { Seam }
+import ./spaces
 import ./tokens { Span, Token }
 
 // What comes between a word and the one before it, from the weakest break to the strongest.
@@ -87,7 +88,7 @@ fn Reader.add_word(edit self, text: Str, span: Span) {
 }
 
 fn Reader.add_time(edit self, typed: Str, span: Span, role: Role) {
-  match @rate.read(typed.trim_prefix("[").trim_suffix("]").trim()) {
+  match @rate.read(spaces.trim(typed.trim_prefix("[").trim_suffix("]"))) {
     some(frame) => @anchors.push(Anchor { gap: @words.size, role, frame, span })
     none => @unreadable_times.push(span)
   }

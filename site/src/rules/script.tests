@@ -29,3 +29,14 @@ test "times that can't be used are reported, and aren't dialogue" {
 
 expect Script("cafe\u{301} né 👍🏽", :pal).words.map(word => word.length) == [4, 2, 1]
 expect Script("ANN: a\nANN (whispering): b\nI (note: c)", :pal).speakers == ["ANN"]
+
+test "pasted spaces don't hide a time, a speaker, a note or an empty line" {
+  blank = each("\u{a0}", "\u{202f}", "\u{3000}", "\u{200b}", "\u{feff}", "\u{200e}")
+  text = "_[_10_]_ANN_:_ one _[20]_\n_// NOTE: no\n_\nANN_(low)_: two".replace("_", blank)
+  script = Script(text, :pal)
+  expect times(text) == ["start 10 at 0", "end 20 at 1"]
+  expect script.speakers == ["ANN"]
+  expect script.words.map(word => "{word.join.name} {word.text}") == ["forced one", "forced two"]
+}
+
+expect Script("DR. VOSS: a\nDR.\u{a0}VOSS: b", :pal).speakers == ["DR. VOSS"]

@@ -1,5 +1,6 @@
 // Cuts a script's text into its pieces, without yet asking what they mean.
 import unicode
+import ./spaces
 
 // A stretch of text, in bytes. `to` is just past its end.
 pub data Span { from: Int, to: Int }
@@ -7,8 +8,6 @@ pub data Span { from: Int, to: Int }
 pub type Kind = word | speaker | time | bar | note
 pub data Token { kind: Kind, span: Span }
 
-const spaces = ascii_set(" \t\r")
-const time_characters = ascii_set("0123456789:;.,-> fs")
 const longest_name = 40
 
 pub fn Span.text_in(self, text: Str) -> Str { text[@from..@to] }
@@ -24,21 +23,26 @@ pub fn line_spans(text: Str) -> List<Span> {
   spans
 }
 
-// Everything on the line but its spaces ends up in just one token.
+// Everything on the line that can be seen ends up in just one token.
 pub fn scan(text: Str, line: Span) -> List<Token> {
   var tokens = List<Token>()
-  var at = text[..line.to].bytes.skip(line.from, spaces)
+  var at = skip_spaces(text[..line.to], line.from)
   while at < line.to {
     (kind, size) = first_token(text[at..line.to], tokens)
-    tokens.push(Token { kind, span: Span { from: at, to: at + size } })
-    at = text[..line.to].bytes.skip(at + size, spaces)
+    span = Span { from: at, to: at + size }
+    if spaces.can_be_seen(span.text_in(text)) { tokens.push(Token { kind, span }) }
+    at = skip_spaces(text[..line.to], span.to)
   }
 
   tokens
 }
 
+fn skip_spaces(text: Str, from: Int) -> Int {
+  from + unicode.split_prefix_where(text[from..], spaces.is_space).0.size
+}
+
 fn first_token(rest: Str, earlier: [Token]) -> (Kind, Int) {
-  if earlier.is_empty() and rest.starts_with("//") { return (:note, rest.size) }
+  if earlier.is_empty() and spaces.trim(rest).starts_with("//") { return (:note, rest.size) }
   if rest.starts_with("|") { return (:bar, 1) }
   if time_size(rest) is some(size) { return (:time, size) }
   if earlier.all(token => token.kind is :time | :bar) and speaker_size(rest) is some(size) {
@@ -50,11 +54,14 @@ fn first_token(rest: Str, earlier: [Token]) -> (Kind, Int) {
 
 // Brackets that hold something like a time are taken for one even if it's mistyped, so that it can
 // be reported. Any others, such as [door slams], are dialogue.
-fn time_size(rest: [u8]) -> Int? {
-  if not rest.starts_with("[") { return none }
-  close = rest.skip(1, time_characters)
-  if rest.get(close) != ']' or not rest[1..close].any(byte => byte.is_digit()) { return none }
-  close + 1
+fn time_size(rest: Str) -> Int? {
+  (inside, after) = unicode.split_prefix_where(try rest.strip_prefix("["), can_be_in_time)
+  if not after.starts_with("]") or not inside.bytes.any(byte => byte.is_digit()) { return none }
+  inside.size + 2
+}
+
+fn can_be_in_time(c: Char) -> Bool {
+  c is '0'..='9' | ':' | ';' | '.' | ',' | '-' | '>' | 'f' | 's' or spaces.is_blank(c)
 }
 
 // A name has to be in capitals, or "Listen: I told you" would lose its first word.
@@ -68,15 +75,19 @@ fn speaker_size(rest: Str) -> Int? {
 }
 
 // The name in a speaker's mark, such as "MARA:" or "MARA (whispering):".
-pub fn name_in(mark: Str) -> Str {
-  name = mark.trim_suffix(":").trim()
-  if name.ends_with(")") { name.cut('(').0.trim() } else { name }
+pub fn name_in(mark: Str) -> Text {
+  whole = spaces.trim(mark.trim_suffix(":"))
+  name = if whole.ends_with(")") { spaces.trim(whole.cut('(').0) } else { whole }
+  unicode.words(name).join(" ")
 }
 
-fn word_size(rest: [u8]) -> Int {
-  for at in 1..rest.size {
-    if spaces.has(rest[at]) or rest[at] == '|' or time_size(rest[at..]) is not none { return at }
+fn word_size(rest: Str) -> Int {
+  var size = 0
+  for (at, c) in unicode.char_indices(rest) {
+    if spaces.parts_words(c) or c == '|' { break }
+    if c == '[' and time_size(rest[at..]) is not none { break }
+    if not spaces.is_space(c) { size = at + c.utf8_size() }
   }
 
-  rest.size
+  size
 }

@@ -35,3 +35,35 @@ test "the tokens hold everything but the spaces, in order" (chosen: List<Piece>)
   kept = tokens.map(token => token.span.text_in(text)).join("")
   expect kept.replace(" ", "") == text.replace(" ", "").replace("\n", "")
 }
+
+test "pasted spaces part words as a plain one does" {
+  space = each("\t", "\u{b}", "\u{c}", "\u{85}", "\u{2003}", "\u{2009}", "\u{2028}", "\u{3000}")
+  expect pieces("one{space}two") == ["word one", "word two"]
+}
+
+test "a space that doesn't break stays only inside a word" {
+  tie = each("\u{a0}", "\u{2007}", "\u{202f}", "\u{200b}", "\u{feff}")
+  expect pieces("{tie}Dr.{tie}Voss{tie} {tie}is{tie}|{tie}in{tie}[9]")
+    == ["word Dr.{tie}Voss", "word is", "bar |", "word in", "time [9]"]
+}
+
+test "a word keeps the invisible marks that shape it" {
+  word = each("❤\u{fe0f}", "\u{200f}שלום!\u{200f}", "👩\u{200d}🚀", "light\u{ad}house")
+  expect pieces(word) == ["word {word}"]
+}
+
+test "the tokens hold all that can be seen in pasted text, and none is blank" (
+  chosen: List<Piece>,
+) {
+  blanks = [" ", "\n", "\u{a0}", "\u{3000}", "\u{200b}", "\u{200e}"]
+  parts = blanks[..] + ["é", "B:", "[", "]", "1", "|"]
+  text = chosen.map(piece => parts[piece]).join("")
+  tokens = line_spans(text).flat_map(line => scan(text, line))
+  seen = tokens.map(token => {
+    token.span.text_in(text).char_list().map(c => "{c}").filter(c => not blanks.has(c)).join("")
+  })
+
+  expect not seen.has("")
+  expect seen.join("")
+    == chosen.filter(piece => piece >= blanks.size).map(piece => parts[piece]).join("")
+}

@@ -61,6 +61,13 @@ test "it stays whole if the new boundary couldn't snap" {
     == ["0-90 We rowed all night, / and the fog never lifted."]
 }
 
+test "a pasted space is never a subtitle of its own" {
+  blank =
+    each("\u{a0}", "\u{2003}", "\u{3000}", "\u{200b}", "\u{feff}", "\u{200e}", "\u{c}", "\u{0}")
+  expect timed("[0:01] ANN: Hello there. [0:03]{blank}\n[0:05] BO: Hi. [0:07]")
+    == ["24-72 Hello there.", "120-168 Hi."]
+}
+
 type Step = say(u8) | speaker(Bool) | start(u8) | end(u8) | bar
 
 // A script as someone would type it, with the words and times that they meant.
