@@ -2,6 +2,7 @@
 import ./script { Word }
 import ./style { Style }
 import ./subtitles { Subtitle }
+import ./trimming
 
 // The words from..to, which show from `start` to `end`. `trim` is none if they're short already, so
 // that only more time would help.
@@ -27,7 +28,7 @@ fn rush_in(passage: [Subtitle], words: [Word], style: Style) -> Rush? {
   frames_short = lengths.sum(length => style.frames_to_read(length)) - frames
   if frames_short <= 0 { return none }
 
-  trim = characters_over(lengths, frames, style)
+  trim = trimming.count(words[first.card.from..last.card.to], lengths, frames, style)
   Rush {
     from: first.card.from,
     to: last.card.to,
@@ -36,26 +37,6 @@ fn rush_in(passage: [Subtitle], words: [Word], style: Style) -> Rush? {
     frames_short,
     trim,
   }
-}
-
-// Gives the short subtitles their time first, and counts what's left over of the long ones.
-fn characters_over(lengths: [Int], frames: Int, style: Style) -> Int? {
-  are_short = lengths.all(length => style.frames_to_read(length) == style.shortest)
-  if are_short or frames < style.shortest { return none }
-
-  var left = frames, over = 0
-  for length in lengths.sorted() {
-    room = if left < style.shortest {
-      0
-    } else {
-      left * style.reading_speed / style.rate.per_second
-    }
-
-    over += max(length - room, 0)
-    left -= style.frames_to_read(length)
-  }
-
-  over
 }
 
 pub fn Rush.label(self) -> Text {

@@ -27,7 +27,18 @@ pub spec fn is_readable(style: Style, length: Int, frames: Int) -> Bool {
 }
 
 // The fewest frames that are long enough to read this many characters.
+pub spec fn Style.need(self, length: Int) -> Int {
+  opaque
+
+  claim result >= 1
+    and is_readable(self, length, result)
+    and not is_readable(self, length, result - 1)
+
+  max(@shortest, (length * @rate.per_second + @reading_speed - 1) / @reading_speed)
+}
+
 pub fn Style.frames_to_read(self, length: Int) -> Int {
+  claim result == @need(length)
   claim result >= 1
   claim every frames: Int { is_readable(self, length, frames) == (frames >= result) }
 
