@@ -13,7 +13,41 @@ const dash = "- "
 const shared_card_cost = 16
 
 // The characters in some words, counting a space between each two.
-pub fn length_of(words: [Word]) -> Int { words.sum(word => word.length + 1) - 1 }
+pub spec fn characters(words: [Word]) -> Int { words.sum(word => word.length) + words.size - 1 }
+
+// Each line keeps to the limit, with its dash if it has one, unless the card is a single word.
+pub spec fn Card.keeps_to(self, line_length: Int, words: [Word]) -> Bool {
+  if @to > words.size { return false }
+  has_dashes = @split < @to and words[@split].join is :new_speaker
+  room = if has_dashes { line_length - 2 } else { line_length }
+  @to == @from + 1
+    or (characters(words[@from..@split]) <= room
+      and (@split == @to or characters(words[@split..@to]) <= room))
+}
+
+// No forced break falls inside it, and a new speaker comes only at the start of a line.
+pub spec fn Card.keeps_breaks(self, words: [Word]) -> Bool {
+  @to <= words.size and every i in @from + 1..@to {
+    words[i].join is not :forced and (i == @split or words[i].join is not :new_speaker)
+  }
+}
+
+pub spec fn Card.is_well_laid_out(self, words: [Word], line_length: Int) -> Bool {
+  opaque
+
+  @keeps_to(line_length, words) and @keeps_breaks(words)
+}
+
+pub spec fn Card.has_one_speaker_a_line(self, words: [Word]) -> Bool {
+  @to <= words.size
+    and every i in @from + 1..@to { i == @split or words[i].speaker == words[i - 1].speaker }
+}
+
+pub fn length_of(words: [Word]) -> Int {
+  claim result == characters(words)
+
+  words.sum(word => word.length + 1) - 1
+}
 
 // What has to be read. Where the line breaks makes no difference to it, and nor do dashes.
 pub fn Card.length(self, words: [Word]) -> Int { length_of(words[@from..@to]) }
@@ -32,7 +66,9 @@ fn line_of(words: [Word], prefix: Str) -> Line {
 // it can't be broken.
 pub fn lay_out(words: [Word], from: Int, to: Int, line_length: Int) -> Layout? {
   require 0 <= from < to <= words.size
+  proved require every i in from + 1..to { words[i].join is not :forced }
   claim if result is some(layout) { layout.card.from == from and layout.card.to == to }
+  claim if result is some(layout) { layout.card.is_well_laid_out(words, line_length) }
 
   if words[from + 1..to].find_where(word => word.join is :new_speaker) is some(offset) {
     return share(words, Card { from, split: from + 1 + offset, to }, line_length)
@@ -55,10 +91,20 @@ fn share(words: [Word], card: Card, line_length: Int) -> Layout? {
 // Weighs a natural break against lines of even length. In a tie the top line is the shorter one,
 // which hides less of the picture.
 fn balance(words: [Word], from: Int, to: Int, line_length: Int) -> Layout? {
+  require 0 <= from < to <= words.size
+  claim if result is some(layout) {
+    layout.card.from == from
+      and layout.card.to == to
+      and characters(words[from..layout.card.split]) <= line_length
+      and characters(words[layout.card.split..to]) <= line_length
+  }
+
   whole = length_of(words[from..to])
   var best: Layout? = none
   var top = -1
   for split in from + 1..to {
+    invariant top == characters(words[from..split - 1])
+
     top += words[split - 1].length + 1
     bottom = whole - top - 1
     if top > line_length { break }

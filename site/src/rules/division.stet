@@ -30,7 +30,8 @@ pub fn divide(
   at_cuts: Set<Int>,
 ) -> List<Card> {
   require 0 <= from < to <= words.size
-  claim cover(result, from, to)
+  claim cover(result, from, to) and result.size <= to - from
+  claim every card in result { card.is_well_laid_out(words, line_length) }
 
   best = best_layouts(words, from, to, line_length, at_cuts)
   var chosen = List<Card>(), at = from
@@ -60,9 +61,11 @@ fn best_layouts(
     result[i].card.from == to - 1 - i and result[i].card.to <= to
   }
 
+  claim every layout in result { layout.card.is_well_laid_out(words, line_length) }
+
   var best = List<Layout>()
   for first in reverse from..to {
-    layout = best_from(words[..to], first, line_length, best)
+    layout = best_from(words, first, to, line_length, best)
     reward = if at_cuts.has(first) { cut_reward } else { 0 }
     opening = card_cost + seam_weight * words[first].seam.cost - reward
     best.push(Layout { ..layout, cost: layout.cost + opening })
@@ -71,12 +74,14 @@ fn best_layouts(
   best
 }
 
-fn best_from(words: [Word], first: Int, line_length: Int, later: [Layout]) -> Layout {
-  claim result.card.from == first and result.card.to <= words.size
+fn best_from(words: [Word], first: Int, to: Int, line_length: Int, later: [Layout]) -> Layout {
+  require 0 <= first < to <= words.size
+  claim result.card.from == first and result.card.to <= to
+  claim result.card.is_well_laid_out(words, line_length)
 
   var best: Layout? = none
-  for end in reverse first + 1..farthest_end(words, first, line_length) + 1 {
-    rest = if end == words.size { 0 } else { later[words.size - 1 - end].cost }
+  for end in reverse first + 1..farthest_end(words, first, to, line_length) + 1 {
+    rest = if end == to { 0 } else { later[to - 1 - end].cost }
 
     // No layout costs less than nothing, so most ends needn't be laid out at all.
     if best is some(other) and other.cost < rest { continue }
@@ -92,14 +97,15 @@ fn best_from(words: [Word], first: Int, line_length: Int, later: [Layout]) -> La
 }
 
 // A card stops at a forced break, or once it has two lines' worth of words.
-fn farthest_end(words: [Word], first: Int, line_length: Int) -> Int {
-  claim result <= words.size
+fn farthest_end(words: [Word], first: Int, to: Int, line_length: Int) -> Int {
+  require 0 <= first < to <= words.size
+  claim result <= to and every i in first + 1..result { words[i].join is not :forced }
 
   var length: Int = words[first].length
-  for end in first + 1..words.size {
+  for end in first + 1..to {
     length += words[end].length + 1
     if words[end].join is :forced or length > 2 * line_length + 1 { return end }
   }
 
-  words.size
+  to
 }

@@ -32,6 +32,9 @@ pub spec fn Passage.is_filled_by(self, timed: [Subtitle]) -> Bool {
 pub fn Passage.subtitle(self, words: [Word], cuts: [Int], style: Style) -> List<Subtitle> {
   require @to <= words.size
   claim @is_filled_by(result)
+  claim every each in result {
+    each.is_crammed() or each.card.is_well_laid_out(words, style.line_length)
+  }
 
   first = @attempt(words, cuts, style, Set<Int>())
   at_cuts = first.flat_map(each => {
@@ -74,6 +77,9 @@ fn Passage.attempt(
 ) -> List<Subtitle> {
   require @to <= words.size
   claim @is_filled_by(result)
+  claim every each in result {
+    each.is_crammed() or each.card.is_well_laid_out(words, style.line_length)
+  }
 
   chosen = @divide(words, style, at_cuts)
   needs = chosen.map(card => style.frames_to_read(card.length(words)))
@@ -94,6 +100,9 @@ fn Passage.cuts_within(self, cuts: [Int]) -> List<Int> {
 fn Passage.divide(self, words: [Word], style: Style, at_cuts: Set<Int>) -> List<Card> {
   require @to <= words.size
   claim division.cover(result, @from, @to) and result.size <= @latest - @earliest
+  claim every card in result {
+    @latest - @earliest < card.to - card.from or card.is_well_laid_out(words, style.line_length)
+  }
 
   chosen = division.divide(words, @from, @to, style.line_length, at_cuts)
   if chosen.size <= @latest - @earliest { return chosen }

@@ -30,6 +30,14 @@ pub type Script {
   pub readonly unreadable_times: List<Span>,
 }
   claim are_consistent(@anchors, @words.size)
+  claim marks_each_new_speaker(@words)
+
+spec fn marks_each_new_speaker(words: [Word]) -> Bool {
+  every i in 1..words.size {
+    words[i].join is :forced
+      or (words[i].join is :new_speaker) == (words[i].speaker != words[i - 1].speaker)
+  }
+}
 
 pub fn Script.new(text: Str, rate: Rate) -> Script {
   var reader = Reader { rate }
@@ -57,6 +65,7 @@ type Reader {
   speaker: Int? = none,
   next_join: Join = :forced,
 }
+  claim marks_each_new_speaker(@words) and @next_join is not :new_speaker
 
 fn Reader.read_line(edit self, text: Str, line: [Token]) {
   if line.is_empty() { @next_join = :forced }

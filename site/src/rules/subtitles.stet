@@ -21,6 +21,9 @@ pub spec fn never_overlap(subtitles: [Subtitle]) -> Bool {
   }
 }
 
+// Its times leave less than a frame for each of its words.
+pub spec fn Subtitle.is_crammed(self) -> Bool { @end - @start < @card.to - @card.from }
+
 pub fn Subtitle.frames(self) -> Int { @end - @start }
 
 // When one of its words is spoken, supposing that they come at an even pace.

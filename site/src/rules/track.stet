@@ -25,6 +25,16 @@ pub fn subtitle(script: Script, cuts: [Int], style: Style) -> List<Subtitle> {
     every anchor in script.anchors { keeps(each, anchor) }
   }
 
+  // Lines keep to the longest line, a bar or an empty line starts a subtitle, and two speakers
+  // never share a line. These give way only if there isn't even a frame for each word.
+  claim every each in result {
+    each.is_crammed() or each.card.is_well_laid_out(script.words, style.line_length)
+  }
+
+  claim every each in result {
+    each.is_crammed() or each.card.has_one_speaker_a_line(script.words)
+  }
+
   var track = List<Subtitle>()
   for index in 0..script.anchors.size + 1 {
     invariant cover(track, 0, words_done(script, index)) and never_overlap(track)

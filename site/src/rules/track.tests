@@ -68,7 +68,7 @@ test "a pasted space is never a subtitle of its own" {
     == ["24-72 Hello there.", "120-168 Hi."]
 }
 
-type Step = say(u8) | speaker(Bool) | start(u8) | end(u8) | bar
+type Step = say(u8) | speaker(Bool) | start(u8) | end(u8) | bar | empty_line(u8) | blank(u8)
 
 // A script as someone would type it, with the words and times that they meant.
 data Typed {
@@ -76,6 +76,11 @@ data Typed {
   words: List<Text> = [],
   starts: List<(Int, Int)> = [],
   ends: List<(Int, Int)> = [],
+  // Who says each word, and who is speaking now.
+  voices: List<Text> = [],
+  voice: Text = "",
+  // The words that come straight after a bar or an empty line.
+  breaks: List<Int> = [],
 }
 
 const phrases = [
@@ -83,14 +88,21 @@ const phrases = [
   "a-word-that-is-longer-than-some-lines", "we rowed to the far side of the bay.",
 ]
 
+const blanks = ["", "\t", "\u{a0}", "\u{202f}", "\u{3000}", "\u{200b}", "\u{feff}", " \u{200e} "]
+
 fn type_out(steps: [Step]) -> Typed {
   var typed = Typed {}, frame = 0
   for step in steps {
     if step is :start(later) | :end(later) { frame += Int(later) + 20 }
     match step {
       :say(n) => typed.say(phrases[Int(n) % phrases.size])
-      :speaker(is_ann) => typed.text.add(if is_ann { "\nANN:" } else { "\nBO:" })
-      :bar => typed.text.add("|")
+      :speaker(is_ann) => {
+        typed.voice = if is_ann { "ANN" } else { "BO" }
+        typed.text.add("\n{typed.voice}:")
+      }
+      :bar => typed.force_break("|")
+      :empty_line(n) => typed.force_break("\n{blanks[Int(n) % blanks.size]}\n")
+      :blank(n) => typed.text.add(blanks[Int(n) % blanks.size])
       :start(_) => {
         typed.starts.push((typed.words.size, frame))
         typed.text.add("\n[{frame}]")
@@ -112,7 +124,15 @@ fn type_out(steps: [Step]) -> Typed {
 
 fn Typed.say(edit self, phrase: Str) {
   @text.add(" {phrase}")
-  for word in phrase.words() { @words.push(word) }
+  for word in phrase.words() {
+    @words.push(word)
+    @voices.push(@voice)
+  }
+}
+
+fn Typed.force_break(edit self, mark: Str) {
+  @text.add(mark)
+  @breaks.push(@words.size)
 }
 
 test "what's typed is what's shown, from the text to the lines" (
@@ -133,6 +153,25 @@ test "what's typed is what's shown, from the text to the lines" (
   }
 
   for end in typed.ends { expect track.any(each => (each.card.to, each.end) == end) }
+}
+
+test "typed breaks start subtitles, and each line has just its own speaker's words" (
+  steps: List<Step>,
+  style: Style,
+) {
+  typed = type_out(steps)
+  read = Script(typed.text, style.rate)
+  track = subtitle(read, [], style)
+  for word in typed.breaks {
+    expect word == typed.words.size or track.any(each => each.card.from == word)
+  }
+
+  voices = track.flat_map(each => each.card.lines(read.words)).flat_map(line => {
+    name: Text = if line.speaker is some(speaker) { read.speakers[speaker] } else { "" }
+    List.filled(line.text.trim_prefix("- ").words().list().size, name)
+  })
+
+  expect voices == typed.voices
 }
 
 test "cuts never make a readable script too fast" (
