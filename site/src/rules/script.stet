@@ -32,6 +32,11 @@ pub type Script {
   claim are_consistent(@anchors, @words.size)
   claim marks_each_new_speaker(@words)
 
+spec fn has_each_word(words: [Word], found: [Token]) -> Bool {
+  words.map(word => word.span)
+    == found.filter(token => token.kind is :word).map(token => token.span)
+}
+
 spec fn marks_each_new_speaker(words: [Word]) -> Bool {
   every i in 1..words.size {
     words[i].join is :forced
@@ -39,9 +44,45 @@ spec fn marks_each_new_speaker(words: [Word]) -> Bool {
   }
 }
 
+// The first word after this place in the text has to start a subtitle.
+pub spec fn breaks_at(words: [Word], place: Int) -> Bool {
+  every i in 1..words.size {
+    if words[i - 1].span.from <= place < words[i].span.from { words[i].join is :forced }
+  }
+}
+
+spec fn Word.is_typed_in(self, text: Str) -> Bool {
+  @text == @span.text_in(text)
+    and spaces.can_be_seen(@text)
+    and @length == unicode.grapheme_count(@text)
+}
+
 pub fn Script.new(text: Str, rate: Rate) -> Script {
+  // Each word that's found is kept just as it was typed, and none is blank.
+  claim has_each_word(result.words, result.tokens)
+  claim every word in result.words { word.is_typed_in(text) }
+
+  // A bar or an empty line forces a break.
+  claim every token in result.tokens {
+    if token.kind is :bar { breaks_at(result.words, token.span.from) }
+  }
+
+  claim every line in tokens.line_spans(text) {
+    if tokens.scan(text, line).is_empty() { breaks_at(result.words, line.from) }
+  }
+
   var reader = Reader { rate }
-  for line in tokens.line_spans(text) { reader.read_line(text, tokens.scan(text, line)) }
+  lines = tokens.line_spans(text)
+  for index, line in lines {
+    invariant if index < lines.size { reader.is_before(lines[index].from) }
+    invariant has_each_word(reader.words, reader.tokens) and reader.keeps_bars()
+    invariant every word in reader.words { word.is_typed_in(text) }
+    invariant every i in 0..index {
+      if tokens.scan(text, lines[i]).is_empty() { reader.breaks_at(lines[i].from) }
+    }
+
+    reader.read_line(text, line)
+  }
 
   kept = anchors.consistent(reader.anchors, reader.words.size)
   kept_spans = Set.of(kept.map(anchor => anchor.span))
@@ -67,11 +108,51 @@ type Reader {
 }
   claim marks_each_new_speaker(@words) and @next_join is not :new_speaker
 
-fn Reader.read_line(edit self, text: Str, line: [Token]) {
+spec fn Reader.is_before(self, place: Int) -> Bool {
+  (every word in @words { word.span.from < place })
+    and every token in @tokens { token.span.from < place }
+}
+
+// There's a break at this place, or there will be once a word follows it.
+spec fn Reader.breaks_at(self, place: Int) -> Bool {
+  breaks_at(@words, place)
+    and (@next_join is :forced or (@words.size > 0 and @words[@words.size - 1].span.from > place))
+}
+
+spec fn Reader.keeps_bars(self) -> Bool {
+  every token in @tokens {
+    if token.kind is :bar { @breaks_at(token.span.from) }
+  }
+}
+
+fn Reader.read_line(edit self, text: Str, span: Span) {
+  proved require @is_before(span.from) and span.from <= span.to
+  proved require has_each_word(@words, @tokens) and @keeps_bars()
+  proved require every word in @words { word.is_typed_in(text) }
+  claim @is_before(span.to + 1)
+  claim has_each_word(@words, @tokens)
+  claim @keeps_bars()
+  claim every word in @words { word.is_typed_in(text) }
+  claim every place: Int {
+    if place < span.from and old @breaks_at(place) { @breaks_at(place) }
+  }
+
+  claim if tokens.scan(text, span).is_empty() { @breaks_at(span.from) }
+
+  line = tokens.scan(text, span)
   if line.is_empty() { @next_join = :forced }
   if @next_join is :space { @next_join = :new_line }
-  @tokens.extend(line)
   for index, token in line {
+    invariant @is_before(if index < line.size { line[index].span.from } else { span.to + 1 })
+    invariant has_each_word(@words, @tokens)
+    invariant @keeps_bars()
+    invariant every word in @words { word.is_typed_in(text) }
+    invariant every place: Int {
+      if place < span.from and old @breaks_at(place) { @breaks_at(place) }
+    }
+
+    invariant if line.is_empty() { @breaks_at(span.from) }
+
     typed = token.span.text_in(text)
     match token.kind {
       :word => @add_word(typed, token.span)
@@ -80,6 +161,8 @@ fn Reader.read_line(edit self, text: Str, line: [Token]) {
       :bar => @next_join = :forced
       :note => {}
     }
+
+    @tokens.push(token)
   }
 }
 

@@ -8,12 +8,18 @@ pub data Span { from: Int, to: Int }
 pub type Kind = word | speaker | time | bar | note
 pub data Token { kind: Kind, span: Span }
 
+type TokenSize = Int where it >= 1
+
 const longest_name = 40
 
 pub fn Span.text_in(self, text: Str) -> Str { text[@from..@to] }
 
 // Where each line of the text is, without its line break.
 pub fn line_spans(text: Str) -> List<Span> {
+  claim every i, line in result {
+    line.from <= line.to and every j in 0..i { result[j].to < line.from }
+  }
+
   var spans = List<Span>(), from = 0
   for line in text.split('\n') {
     spans.push(Span { from, to: from + line.size })
@@ -23,8 +29,18 @@ pub fn line_spans(text: Str) -> List<Span> {
   spans
 }
 
+pub spec fn are_in_order(tokens: [Token], line: Span) -> Bool {
+  every i, token in tokens {
+    line.from <= token.span.from < line.to
+      and every j in 0..i { tokens[j].span.from < token.span.from }
+  }
+}
+
 // Everything on the line that can be seen ends up in just one token.
 pub fn scan(text: Str, line: Span) -> List<Token> {
+  claim are_in_order(result, line)
+  claim every token in result { spaces.can_be_seen(token.span.text_in(text)) }
+
   var tokens = List<Token>()
   var at = skip_spaces(text[..line.to], line.from)
   while at < line.to {
@@ -41,7 +57,7 @@ fn skip_spaces(text: Str, from: Int) -> Int {
   from + unicode.split_prefix_where(text[from..], spaces.is_space).0.size
 }
 
-fn first_token(rest: Str, earlier: [Token]) -> (Kind, Int) {
+fn first_token(rest: Str, earlier: [Token]) -> (Kind, TokenSize) {
   if earlier.is_empty() and spaces.trim(rest).starts_with("//") { return (:note, rest.size) }
   if rest.starts_with("|") { return (:bar, 1) }
   if time_size(rest) is some(size) { return (:time, size) }
