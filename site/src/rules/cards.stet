@@ -6,7 +6,7 @@ pub data Card { from: Int, split: Int, to: Int } where 0 <= from < split <= to
 
 // A lower cost is a better layout.
 pub data Layout { card: Card, cost: Int }
-pub data Line { text: Text, speaker: Int? }
+pub data Line { text: Text, speaker: Int?, has_dash: Bool }
 
 // When two people share a card, each has a line that starts with this.
 const dash = "- "
@@ -52,14 +52,59 @@ pub fn length_of(words: [Word]) -> Int {
 // What has to be read. Where the line breaks makes no difference to it, and nor do dashes.
 pub fn Card.length(self, words: [Word]) -> Int { length_of(words[@from..@to]) }
 
-pub fn Card.lines(self, words: [Word]) -> List<Line> {
-  if @split == @to { return [line_of(words[@from..@to], "")] }
-  prefix = if words[@split].join is :new_speaker { dash } else { "" }
-  [line_of(words[@from..@split], prefix), line_of(words[@split..@to], prefix)]
+// Some words' text, with a space after each.
+pub spec fn spelled(words: [Word]) -> [u8] { words.flat_map(word => word.text.bytes + " ") }
+
+// The text of some lines without their dashes, with a space after each.
+pub spec fn read_out(lines: [Line]) -> [u8] {
+  lines.flat_map(line => {
+    skipped = if line.has_dash { min(2, line.text.size) } else { 0 }
+    line.text.bytes[skipped..] + " "
+  })
 }
 
-fn line_of(words: [Word], prefix: Str) -> Line {
-  Line { text: prefix + words.map(word => word.text).join(" "), speaker: words[0].speaker }
+spec fn Line.shows(self, words: [Word], has_dash: Bool) -> Bool {
+  @has_dash == has_dash
+    and @text.bytes + " " == if has_dash { "- " + spelled(words) } else { spelled(words) }
+}
+
+// The lines have the card's words and nothing else, apart from a dash for each of two speakers.
+pub spec fn Card.is_shown_by(self, lines: [Line], words: [Word]) -> Bool {
+  if @to > words.size { return false }
+  if @split == @to {
+    return lines.size == 1 and lines[0].shows(words[@from..@to], false)
+  }
+
+  has_dashes = words[@split].join is :new_speaker
+  lines.size == 2
+    and lines[0].shows(words[@from..@split], has_dashes)
+    and lines[1].shows(words[@split..@to], has_dashes)
+}
+
+pub fn Card.lines(self, words: [Word]) -> List<Line> {
+  require @to <= words.size
+  claim @is_shown_by(result, words)
+  claim read_out(result) == spelled(words[@from..@to])
+
+  if @split == @to { return [line_of(words[@from..@to], false)] }
+  has_dashes = words[@split].join is :new_speaker
+  [line_of(words[@from..@split], has_dashes), line_of(words[@split..@to], has_dashes)]
+}
+
+fn line_of(words: [Word], has_dash: Bool) -> Line {
+  require words.size > 0
+  claim result.shows(words, has_dash)
+
+  proof joining_spells(words)
+  speech = words.map(word => word.text).join(" ")
+  Line { text: if has_dash { dash + speech } else { speech }, speaker: words[0].speaker, has_dash }
+}
+
+proof fn joining_spells(words: [Word]) {
+  require words.size > 0
+  claim words.map(word => word.text).join(" ") + " " == spelled(words)
+
+  if words.size > 1 { joining_spells(words[..words.size - 1]) }
 }
 
 // The best way to put the words from..to on one card, if they fit. A single word always does, since

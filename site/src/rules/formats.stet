@@ -1,36 +1,79 @@
 // Writes the timed list out as text.
+import ./cards { Line }
 import ./clock { Rate }
 import ./listing { Entry }
 
-pub table Format | label: Str      | file_name: Str {
-  srt            | "SRT"           | "subtitles.srt"
-  vtt            | "WebVTT"        | "subtitles.vtt"
-  list           | "timecode list" | "subtitles.txt"
+pub table Format | label: Str      | file_name: Str  | preamble: Str {
+  srt            | "SRT"           | "subtitles.srt" | ""
+  vtt            | "WebVTT"        | "subtitles.vtt" | "WEBVTT\n\n"
+  list           | "timecode list" | "subtitles.txt" | ""
+}
+
+spec fn escaped(text: [u8]) -> [u8] {
+  text.flat_map(byte => match byte {
+    '&' => "&amp;".bytes
+    '<' => "&lt;".bytes
+    '>' => "&gt;".bytes
+    else => [byte]
+  })
+}
+
+// Each of the lines on a row of its own. Only WebVTT changes any character.
+spec fn Format.rows(self, lines: [Line]) -> [u8] {
+  lines.flat_map(line => (if self is :vtt { escaped(line.text) } else { line.text.bytes }) + "\n")
 }
 
 pub fn Format.write(self, entries: [Entry], rate: Rate) -> Text {
+  // Every line is written once, in order, under its own subtitle's heading.
+  claim result
+    == @preamble + entries.map(entry => @heading(entry, rate) + @rows(entry.lines)).join("\n")
+
+  @preamble + entries.map(entry => @heading(entry, rate) + @text_of(entry.lines)).join("\n")
+}
+
+fn Format.heading(self, entry: Entry, rate: Rate) -> Text {
   match self {
-    :srt => entries.map(entry => cue(entry, rate, ",", text_of(entry))).join("\n")
-    :vtt =>
-      "WEBVTT\n\n" + entries.map(entry => cue(entry, rate, ".", escape(text_of(entry)))).join("\n")
-    :list => entries.map(entry => spot(entry, rate)).join("\n")
+    :srt => cue(entry, rate, ",")
+    :vtt => cue(entry, rate, ".")
+    :list => spot(entry, rate)
   }
 }
 
-fn cue(entry: Entry, rate: Rate, decimal_mark: Str, text: Str) -> Text {
+fn cue(entry: Entry, rate: Rate, decimal_mark: Str) -> Text {
   (start, end) =
     (rate.timestamp(entry.start, decimal_mark), rate.timestamp(entry.end, decimal_mark))
-  "{entry.number}\n{start} --> {end}\n{text}\n"
+  "{entry.number}\n{start} --> {end}\n"
 }
 
 fn spot(entry: Entry, rate: Rate) -> Text {
-  heading =
-    "{entry.number}  {rate.timecode(entry.start)}  {rate.timecode(entry.end)}  {entry.speakers}"
-  "{heading.trim_end()}\n{text_of(entry)}\n"
+  row = "{entry.number}  {rate.timecode(entry.start)}  {rate.timecode(entry.end)}  {entry.speakers}"
+  "{row.trim_end()}\n"
 }
 
-fn text_of(entry: Entry) -> Text { entry.lines.map(line => line.text).join("\n") }
+fn Format.text_of(self, lines: [Line]) -> Text {
+  claim result == @rows(lines)
+
+  var text = ""
+  for line in lines {
+    if self is :vtt { text.add(escape(line.text)) } else { text.add(line.text) }
+    text.add("\n")
+  }
+
+  text
+}
 
 fn escape(text: Str) -> Text {
-  text.replace("&", "&amp;").replace("<", "&lt;").replace(">", "&gt;")
+  claim result == escaped(text)
+
+  var bytes = List<u8>()
+  for byte in text.bytes {
+    match byte {
+      '&' => bytes.extend("&amp;")
+      '<' => bytes.extend("&lt;")
+      '>' => bytes.extend("&gt;")
+      else => bytes.push(byte)
+    }
+  }
+
+  bytes.utf8() else panic("only ASCII was replaced")
 }

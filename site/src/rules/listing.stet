@@ -23,14 +23,33 @@ pub data Entry {
 
 pub Entry is fields.Fields
 
+pub spec fn read_out(list: [Entry]) -> [u8] { list.flat_map(entry => cards.read_out(entry.lines)) }
+
 pub fn entries(track: [Subtitle], read: Script, cuts: [Int], style: Style) -> List<Entry> {
   claim result.size == track.size
   claim every i in 0..track.size {
     result[i].start == track[i].start and result[i].end == track[i].end
   }
 
+  claim every i in 0..track.size { track[i].card.is_shown_by(result[i].lines, read.words) }
+
+  // The list's text is every word once, in order.
+  claim if subtitles.cover(track, 0, read.words.size) {
+    read_out(result) == cards.spelled(read.words)
+  }
+
   cut_set = Set.of(cuts)
-  List.filled_by(track.size, index => entry_for(track[index], index + 1, read, cut_set, style))
+  var list = List<Entry>()
+  for index, subtitle in track {
+    invariant if subtitles.cover(track, 0, read.words.size) {
+      read_out(list)
+        == cards.spelled(read.words[..if index == 0 { 0 } else { track[index - 1].card.to }])
+    }
+
+    list.push(entry_for(subtitle, index + 1, read, cut_set, style))
+  }
+
+  list
 }
 
 fn entry_for(subtitle: Subtitle, number: Int, read: Script, cuts: Set<Int>, style: Style) -> Entry {

@@ -1,3 +1,5 @@
+import ./helpers { Step, cuts_for, type_out }
+
 // At this pace a character takes two frames to read, so the answers are easy to work out.
 const simple = Style { rate: :film, reading_speed: 12, shortest: 10 }
 
@@ -68,80 +70,13 @@ test "a pasted space is never a subtitle of its own" {
     == ["24-72 Hello there.", "120-168 Hi."]
 }
 
-type Step = say(u8) | speaker(Bool) | start(u8) | end(u8) | bar | empty_line(u8) | blank(u8)
-
-// A script as someone would type it, with the words and times that they meant.
-data Typed {
-  text: Text = "",
-  words: List<Text> = [],
-  starts: List<(Int, Int)> = [],
-  ends: List<(Int, Int)> = [],
-  // Who says each word, and who is speaking now.
-  voices: List<Text> = [],
-  voice: Text = "",
-  // The words that come straight after a bar or an empty line.
-  breaks: List<Int> = [],
-}
-
-const phrases = [
-  "No.", "and the fog never lifted", "Well,", "né à Zürich", "[door slams]", "Is that all?",
-  "a-word-that-is-longer-than-some-lines", "we rowed to the far side of the bay.",
-]
-
-const blanks = ["", "\t", "\u{a0}", "\u{202f}", "\u{3000}", "\u{200b}", "\u{feff}", " \u{200e} "]
-
-fn type_out(steps: [Step]) -> Typed {
-  var typed = Typed {}, frame = 0
-  for step in steps {
-    if step is :start(later) | :end(later) { frame += Int(later) + 20 }
-    match step {
-      :say(n) => typed.say(phrases[Int(n) % phrases.size])
-      :speaker(is_ann) => {
-        typed.voice = if is_ann { "ANN" } else { "BO" }
-        typed.text.add("\n{typed.voice}:")
-      }
-      :bar => typed.force_break("|")
-      :empty_line(n) => typed.force_break("\n{blanks[Int(n) % blanks.size]}\n")
-      :blank(n) => typed.text.add(blanks[Int(n) % blanks.size])
-      :start(_) => {
-        typed.starts.push((typed.words.size, frame))
-        typed.text.add("\n[{frame}]")
-        typed.say("So")
-      }
-      :end(_) => {
-        typed.say("then.")
-        typed.text.add("[{frame}]\n")
-        typed.ends.push((typed.words.size, frame))
-      }
-    }
-
-    // This leaves a frame for every word, as long lines would otherwise be allowed.
-    frame += 9
-  }
-
-  typed
-}
-
-fn Typed.say(edit self, phrase: Str) {
-  @text.add(" {phrase}")
-  for word in phrase.words() {
-    @words.push(word)
-    @voices.push(@voice)
-  }
-}
-
-fn Typed.force_break(edit self, mark: Str) {
-  @text.add(mark)
-  @breaks.push(@words.size)
-}
-
 test "what's typed is what's shown, from the text to the lines" (
   steps: List<Step>,
   shots: List<u8>,
   style: Style,
 ) {
   typed = type_out(steps)
-  cuts = List.filled_by(shots.size, i => shots[..i + 1].sum(shot => Int(shot) + 1))
+  cuts = cuts_for(shots)
   read = Script(typed.text, style.rate)
   track = subtitle(read, cuts, style)
 
@@ -180,7 +115,7 @@ test "cuts never make a readable script too fast" (
   style: Style,
 ) {
   read = Script(type_out(steps).text, style.rate)
-  cuts = List.filled_by(shots.size, i => shots[..i + 1].sum(shot => Int(shot) + 1))
+  cuts = cuts_for(shots)
   if can_read(subtitle(read, [], style), read, style) {
     expect can_read(subtitle(read, cuts, style), read, style)
   }

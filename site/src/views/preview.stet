@@ -23,7 +23,7 @@ view Picture() {
     <span class="shot">"Shot {@shot + 1}"</span>
     <div class="caption">
       if playback.showing is some(index) {
-        for row, line in project.subtitles[index].card.lines(project.dialogue.words) key row {
+        for row, line in project.entries[index].lines key row {
           <p dir="auto">{line.text}</p>
         }
       }

@@ -1,0 +1,73 @@
+// Draws scripts and cuts for the tests.
+
+pub type Step = say(u8) | speaker(Bool) | start(u8) | end(u8) | bar | empty_line(u8) | blank(u8)
+
+// A script as someone would type it, with the words and times that they meant.
+pub data Typed {
+  text: Text = "",
+  words: List<Text> = [],
+  starts: List<(Int, Int)> = [],
+  ends: List<(Int, Int)> = [],
+  // Who says each word, and who is speaking now.
+  voices: List<Text> = [],
+  voice: Text = "",
+  // The words that come straight after a bar or an empty line.
+  breaks: List<Int> = [],
+}
+
+const phrases = [
+  "No.", "and the fog never lifted", "Well,", "né à Zürich", "[door slams]", "Is that all?",
+  "a-word-that-is-longer-than-some-lines", "we rowed to the far side of the bay.",
+]
+
+const blanks = ["", "\t", "\u{a0}", "\u{202f}", "\u{3000}", "\u{200b}", "\u{feff}", " \u{200e} "]
+
+pub fn type_out(steps: [Step]) -> Typed {
+  var typed = Typed {}, frame = 0
+  for step in steps {
+    if step is :start(later) | :end(later) { frame += Int(later) + 20 }
+    match step {
+      :say(n) => typed.say(phrases[Int(n) % phrases.size])
+      :speaker(is_ann) => {
+        typed.voice = if is_ann { "ANN" } else { "BO" }
+        typed.text.add("\n{typed.voice}:")
+      }
+      :bar => typed.force_break("|")
+      :empty_line(n) => typed.force_break("\n{blanks[Int(n) % blanks.size]}\n")
+      :blank(n) => typed.text.add(blanks[Int(n) % blanks.size])
+      :start(_) => {
+        typed.starts.push((typed.words.size, frame))
+        typed.text.add("\n[{frame}]")
+        typed.say("So")
+      }
+      :end(_) => {
+        typed.say("then.")
+        typed.text.add("[{frame}]\n")
+        typed.ends.push((typed.words.size, frame))
+      }
+    }
+
+    // This leaves a frame for every word, as long lines would otherwise be allowed.
+    frame += 9
+  }
+
+  typed
+}
+
+fn Typed.say(edit self, phrase: Str) {
+  @text.add(" {phrase}")
+  for word in phrase.words() {
+    @words.push(word)
+    @voices.push(@voice)
+  }
+}
+
+fn Typed.force_break(edit self, mark: Str) {
+  @text.add(mark)
+  @breaks.push(@words.size)
+}
+
+// The cuts between shots of about these lengths.
+pub fn cuts_for(shots: [u8]) -> List<Int> {
+  List.filled_by(shots.size, i => shots[..i + 1].sum(shot => Int(shot) + 1))
+}
