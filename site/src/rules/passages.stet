@@ -6,6 +6,7 @@ import ./sharing
 import ./snapping { Bounds }
 import ./style { Style }
 import ./subtitles { Subtitle, cover, never_overlap }
+import ./timing
 
 // The words from..to, which have to be shown between two frames. A typed start is `earliest`, and a
 // typed end is `latest`.
@@ -32,6 +33,7 @@ pub spec fn Passage.is_filled_by(self, timed: [Subtitle]) -> Bool {
 pub fn Passage.subtitle(self, words: [Word], cuts: [Int], style: Style) -> List<Subtitle> {
   require @to <= words.size
   claim @is_filled_by(result)
+  claim timing.meets_needs(self, result, words, style)
   claim every each in result {
     each.is_crammed() or each.card.is_well_laid_out(words, style.line_length)
   }
@@ -77,6 +79,7 @@ fn Passage.attempt(
 ) -> List<Subtitle> {
   require @to <= words.size
   claim @is_filled_by(result)
+  claim timing.meets_needs(self, result, words, style)
   claim every each in result {
     each.is_crammed() or each.card.is_well_laid_out(words, style.line_length)
   }
@@ -84,13 +87,16 @@ fn Passage.attempt(
   chosen = @divide(words, style, at_cuts)
   needs = chosen.map(card => style.frames_to_read(card.length(words)))
   edges = @place_edges(needs, Set.of(@cuts_within(cuts)), style.reach)
-  List.filled_by(chosen.size, i => Subtitle {
+  timed = List.filled_by(chosen.size, i => Subtitle {
     card: chosen[i],
     start: edges[i],
     end: edges[i + 1],
     is_start_typed: @is_start_typed and i == 0,
     is_end_typed: @is_end_typed and i == chosen.size - 1,
   })
+
+  prove timing.needs_of(timed, words, style) == needs
+  timed
 }
 
 fn Passage.cuts_within(self, cuts: [Int]) -> List<Int> {

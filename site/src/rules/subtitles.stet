@@ -1,5 +1,6 @@
 import ./cards { Card }
 import ./script { Word }
+import ./style { Style, is_readable }
 
 // A card that shows from the frame `start`, and is gone on the frame `end`.
 pub data Subtitle { card: Card, start: Int, end: Int, is_start_typed: Bool, is_end_typed: Bool }
@@ -19,6 +20,14 @@ pub spec fn never_overlap(subtitles: [Subtitle]) -> Bool {
     0 <= subtitles[i].start < subtitles[i].end
       and every j in 0..i { subtitles[j].end <= subtitles[i].start }
   }
+}
+
+pub spec fn Subtitle.characters(self, words: [Word]) -> Int {
+  if @card.to <= words.size { cards.characters(words[@card.from..@card.to]) } else { 0 }
+}
+
+pub spec fn Subtitle.can_be_read(self, words: [Word], style: Style) -> Bool {
+  is_readable(style, @characters(words), @end - @start)
 }
 
 // Its times leave less than a frame for each of its words.

@@ -4,6 +4,7 @@ import ./passages { Passage }
 import ./script { Script }
 import ./style { Style }
 import ./subtitles { Subtitle, cover, never_overlap }
+import ./timing { meets_needs, part_of }
 
 // The room for words that no anchor follows, which is over a year of frames.
 const open_end = 1_000_000_000
@@ -35,6 +36,13 @@ pub fn subtitle(script: Script, cuts: [Int], style: Style) -> List<Subtitle> {
     each.is_crammed() or each.card.has_one_speaker_a_line(script.words)
   }
 
+  // No subtitle gets less than it needs while its passage has time for them all.
+  claim every index in 0..=script.anchors.size {
+    if passage_before(script, index) is some(passage) {
+      meets_needs(passage, part_of(result, passage), script.words, style)
+    }
+  }
+
   var track = List<Subtitle>()
   for index in 0..script.anchors.size + 1 {
     invariant cover(track, 0, words_done(script, index)) and never_overlap(track)
@@ -42,11 +50,27 @@ pub fn subtitle(script: Script, cuts: [Int], style: Style) -> List<Subtitle> {
       every each in track { each.end <= script.anchors[index - 1].frame }
     }
 
+    invariant every done in 0..index {
+      if passage_before(script, done) is some(earlier) {
+        meets_needs(earlier, part_of(track, earlier), script.words, style)
+      }
+    }
+
     passage = passage_before(script, index) else continue
-    track.extend(passage.subtitle(script.words, cuts, style))
+    timed = passage.subtitle(script.words, cuts, style)
+    proof parts_stay_apart(track, timed, passage)
+    track.extend(timed)
   }
 
   track
+}
+
+proof fn parts_stay_apart(track: [Subtitle], timed: [Subtitle], passage: Passage) {
+  require cover(track, 0, passage.from) and cover(timed, passage.from, passage.to)
+  claim part_of(track + timed, passage) == timed
+  claim every earlier: Passage {
+    if earlier.to <= passage.from { part_of(track + timed, earlier) == part_of(track, earlier) }
+  }
 }
 
 spec fn words_done(script: Script, index: Int) -> Int {
