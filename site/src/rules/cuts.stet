@@ -4,7 +4,14 @@ import ./clock { Rate }
 import ./spaces
 
 // The frames are in order, and each is there once.
-pub data Cuts { frames: List<Int>, unreadable: List<Text> }
+pub type Cuts { pub readonly frames: List<Int>, pub readonly unreadable: List<Text> }
+  claim are_in_order(@frames)
+
+pub spec fn are_in_order(frames: [Int]) -> Bool {
+  every i in 0..frames.size {
+    every j in 0..i { frames[j] <= frames[i] }
+  }
+}
 
 pub fn read(text: Str, rate: Rate) -> Cuts {
   typed = entries(text)

@@ -1,5 +1,6 @@
 // A passage is the words between two anchors. Each is divided and timed by itself.
 import ./cards { Card }
+import ./cuts { are_in_order }
 import ./division
 import ./script { Word }
 import ./sharing
@@ -32,8 +33,10 @@ pub spec fn Passage.is_filled_by(self, timed: [Subtitle]) -> Bool {
 // kept only if it crosses fewer cuts and hurries nothing more.
 pub fn Passage.subtitle(self, words: [Word], cuts: [Int], style: Style) -> List<Subtitle> {
   require @to <= words.size
+  proved require are_in_order(cuts)
   claim @is_filled_by(result)
   claim timing.meets_needs(self, result, words, style)
+  claim timing.keeps_snap_rule(self, result, words, cuts, style)
   claim every each in result {
     each.is_crammed() or each.card.is_well_laid_out(words, style.line_length)
   }
@@ -78,15 +81,22 @@ fn Passage.attempt(
   at_cuts: Set<Int>,
 ) -> List<Subtitle> {
   require @to <= words.size
+  proved require are_in_order(cuts)
   claim @is_filled_by(result)
   claim timing.meets_needs(self, result, words, style)
+  claim timing.keeps_snap_rule(self, result, words, cuts, style)
   claim every each in result {
     each.is_crammed() or each.card.is_well_laid_out(words, style.line_length)
   }
 
   chosen = @divide(words, style, at_cuts)
   needs = chosen.map(card => style.frames_to_read(card.length(words)))
-  edges = @place_edges(needs, Set.of(@cuts_within(cuts)), style.reach)
+  near = Set.of(@cuts_within(cuts))
+  prove every cut in cuts {
+    if @earliest <= cut <= @latest { near.has(cut) }
+  }
+
+  edges = @place_edges(needs, near, style.reach)
   timed = List.filled_by(chosen.size, i => Subtitle {
     card: chosen[i],
     start: edges[i],
@@ -96,10 +106,23 @@ fn Passage.attempt(
   })
 
   prove timing.needs_of(timed, words, style) == needs
+  prove every i in 0..=timed.size {
+    every cut in cuts {
+      timing.may_go_to(cut, self, timed, i, words, style) == @allows(edges, needs, i, cut)
+    }
+  }
+
+  prove every i in 0..=timed.size { timing.is_placed_well(self, timed, i, words, cuts, style) }
   timed
 }
 
 fn Passage.cuts_within(self, cuts: [Int]) -> List<Int> {
+  proved require are_in_order(cuts)
+  claim every cut in result { cuts.has(cut) }
+  claim every cut in cuts {
+    if @earliest <= cut <= @latest { result.has(cut) }
+  }
+
   cuts[cuts.partition_point(cut => cut < @earliest)..cuts.partition_point(cut => cut <= @latest)]
 }
 
@@ -118,6 +141,16 @@ fn Passage.divide(self, words: [Word], style: Style, at_cuts: Set<Int>) -> List<
   [Card { from: @from, split: (@from + @to + 1) / 2, to: @to }]
 }
 
+// This is `timing.may_go_to`, for edges that aren't subtitles yet.
+spec fn Passage.allows(self, edges: [Int], needs: [Int], i: Int, frame: Int) -> Bool {
+  require edges.size == needs.size + 1 and 0 <= i <= needs.size
+
+  timing.is_free(self, needs, i)
+    and @earliest <= frame <= @latest
+    and (i == 0 or frame - edges[i - 1] >= needs[i - 1])
+    and (i == needs.size or edges[i + 1] - frame >= needs[i])
+}
+
 fn Passage.place_edges(self, needs: [Int], cuts: Set<Int>, reach: Int) -> List<Int> {
   require 1 <= needs.size <= @latest - @earliest
   require needs.all(need => need >= 1)
@@ -129,6 +162,19 @@ fn Passage.place_edges(self, needs: [Int], cuts: Set<Int>, reach: Int) -> List<I
   // If the anchors leave time to read everything, neither sharing nor snapping spoils that.
   claim if needs.sum() <= @latest - @earliest {
     every i in 0..needs.size { result[i + 1] - result[i] >= needs[i] }
+  }
+
+  claim every i in 0..=needs.size {
+    result[i] == timing.unsnapped(self, needs, i)
+      or (cuts.has(result[i])
+        and (result[i] - timing.unsnapped(self, needs, i)).abs() <= reach
+        and @allows(result, needs, i, result[i]))
+  }
+
+  claim every i in 0..=needs.size {
+    cuts.has(result[i]) or every cut in cuts {
+      (cut - result[i]).abs() > reach or not @allows(result, needs, i, cut)
+    }
   }
 
   (start, end) = @extent(needs.sum())

@@ -6,12 +6,28 @@ pub spec fn rise(edges: [Int]) -> Bool {
   }
 }
 
+// Each subtitle in turn gets its part of the time that's left, in proportion to its need and to the
+// nearest frame. But it gets at least one, and leaves one for each that follows.
+pub spec fn fair_edge(start: Int, end: Int, needs: [Int], i: Int) -> Int {
+  if not 0 < i <= needs.size { return start }
+  before = fair_edge(start, end, needs, i - 1)
+  before + fair_share(end - before, needs[i - 1], needs[i - 1..].sum(), needs.size - i)
+}
+
+spec fn fair_share(left: Int, need: Int, total: Int, following: Int) -> Int {
+  opaque
+
+  if total <= 0 { return 0 }
+  min(max((left * need + total / 2) / total, 1), left - following)
+}
+
 // `needs` has the frames that it takes to read each subtitle, and the shares are in proportion.
 pub fn share(start: Int, end: Int, needs: [Int]) -> List<Int> {
   require 1 <= needs.size <= end - start
   require needs.all(need => need >= 1)
   claim result.size == needs.size + 1 and result[0] == start and result[needs.size] == end
   claim rise(result)
+  claim every i in 0..=needs.size { result[i] == fair_edge(start, end, needs, i) }
 
   // No subtitle is hurried while there's time for them all.
   claim if needs.sum() <= end - start {
@@ -37,6 +53,7 @@ pub fn share(start: Int, end: Int, needs: [Int]) -> List<Int> {
 // The nearest whole share of `frames` that's at least one, and leaves one for each of the others.
 fn next_share(frames: Int, need: Int, total: Int, others: Int) -> Int {
   require 0 <= others < frames and 1 <= need and need + others <= total
+  claim result == fair_share(frames, need, total, others)
   claim 1 <= result <= frames - others
   claim if need == total { result == frames }
   claim if total <= frames { need <= result and total - need <= frames - result }

@@ -58,7 +58,7 @@ pub fn is_allowed(edges: [Int], needs: [Int], bounds: Bounds, i: Int, frame: Int
   suits_earlier and suits_later
 }
 
-spec fn is_settled(
+pub spec fn is_settled(
   edges: [Int],
   needs: [Int],
   bounds: Bounds,

@@ -2,7 +2,8 @@
 // code with what it judges.
 import ./passages { Passage }
 import ./script { Word }
-import ./style { Style }
+import ./sharing
+import ./style { Style, is_readable }
 import ./subtitles { Subtitle }
 
 // The subtitles that have the passage's words.
@@ -21,4 +22,77 @@ pub spec fn meets_needs(passage: Passage, timed: [Subtitle], words: [Word], styl
   if needs_of(timed, words, style).sum() <= passage.latest - passage.earliest {
     every each in timed { each.can_be_read(words, style) }
   }
+}
+
+// Subtitle i runs from boundary i up to boundary i + 1. Each boundary is where the shares put it,
+// unless it has gone to a near cut that it may go to. None is left off a cut if it could be on one.
+pub spec fn keeps_snap_rule(
+  passage: Passage,
+  timed: [Subtitle],
+  words: [Word],
+  cuts: [Int],
+  style: Style,
+) -> Bool {
+  opaque
+
+  timed.size > 0
+    and (every i in 1..timed.size { timed[i - 1].end == timed[i].start })
+    and every i in 0..=timed.size { is_placed_well(passage, timed, i, words, cuts, style) }
+}
+
+pub spec fn is_placed_well(
+  passage: Passage,
+  timed: [Subtitle],
+  i: Int,
+  words: [Word],
+  cuts: [Int],
+  style: Style,
+) -> Bool {
+  require timed.size > 0 and 0 <= i <= timed.size
+
+  frame = if i < timed.size { timed[i].start } else { timed[i - 1].end }
+  shared = unsnapped(passage, needs_of(timed, words, style), i)
+  has_snapped = cuts.has(frame)
+    and (frame - shared).abs() <= style.reach
+    and may_go_to(frame, passage, timed, i, words, style)
+  is_settled = cuts.has(frame) or every cut in cuts {
+    (cut - frame).abs() > style.reach or not may_go_to(cut, passage, timed, i, words, style)
+  }
+
+  (frame == shared or has_snapped) and is_settled
+}
+
+// Boundary i is free, and at `frame` both of its neighbors are long enough to read.
+pub spec fn may_go_to(
+  frame: Int,
+  passage: Passage,
+  timed: [Subtitle],
+  i: Int,
+  words: [Word],
+  style: Style,
+) -> Bool {
+  require 0 <= i <= timed.size
+
+  is_free(passage, needs_of(timed, words, style), i)
+    and passage.earliest <= frame <= passage.latest
+    and (i == 0 or is_readable(style, timed[i - 1].characters(words), frame - timed[i - 1].start))
+    and (i == timed.size or is_readable(style, timed[i].characters(words), timed[i].end - frame))
+}
+
+// Boundary i isn't on a typed time, whether that's the passage's own or a neighbor's.
+pub spec fn is_free(passage: Passage, needs: [Int], i: Int) -> Bool {
+  shared = unsnapped(passage, needs, i)
+  follows_a_time = passage.is_start_typed or passage.from > 0
+  not (i == 0 and follows_a_time and shared == passage.earliest)
+    and not (i == needs.size and shared == passage.latest)
+}
+
+// Where boundary i would be if nothing snapped. A passage fills its room, unless an end is open and
+// it needs under half of that. Then it takes a quarter more than it needs.
+pub spec fn unsnapped(passage: Passage, needs: [Int], i: Int) -> Int {
+  (room, need) = (passage.latest - passage.earliest, needs.sum())
+  is_open = not (passage.is_start_typed and passage.is_end_typed)
+  frames = if is_open and 2 * need < room { need + need / 4 } else { room }
+  start = if passage.is_end_typed { passage.latest - frames } else { passage.earliest }
+  sharing.fair_edge(start, start + frames, needs, i)
 }

@@ -1,10 +1,11 @@
 // Turns a whole script into subtitles. The claims on `subtitle` are the page's main promises.
 import ./anchors { Anchor }
+import ./cuts { are_in_order }
 import ./passages { Passage }
 import ./script { Script }
 import ./style { Style }
 import ./subtitles { Subtitle, cover, never_overlap }
-import ./timing { meets_needs, part_of }
+import ./timing { keeps_snap_rule, meets_needs, part_of }
 
 // The room for words that no anchor follows, which is over a year of frames.
 const open_end = 1_000_000_000
@@ -18,8 +19,8 @@ spec fn keeps(subtitle: Subtitle, anchor: Anchor) -> Bool {
     and (not anchor.role.ends or subtitle.card.to != anchor.gap or subtitle.end == anchor.frame)
 }
 
-// The cuts have to be in order.
 pub fn subtitle(script: Script, cuts: [Int], style: Style) -> List<Subtitle> {
+  proved require are_in_order(cuts)
   claim cover(result, 0, script.words.size)
   claim never_overlap(result)
   claim every each in result {
@@ -43,6 +44,13 @@ pub fn subtitle(script: Script, cuts: [Int], style: Style) -> List<Subtitle> {
     }
   }
 
+  // An untimed boundary near a cut snaps to it only if both neighbors remain long enough to read.
+  claim every index in 0..=script.anchors.size {
+    if passage_before(script, index) is some(passage) {
+      keeps_snap_rule(passage, part_of(result, passage), script.words, cuts, style)
+    }
+  }
+
   var track = List<Subtitle>()
   for index in 0..script.anchors.size + 1 {
     invariant cover(track, 0, words_done(script, index)) and never_overlap(track)
@@ -53,6 +61,7 @@ pub fn subtitle(script: Script, cuts: [Int], style: Style) -> List<Subtitle> {
     invariant every done in 0..index {
       if passage_before(script, done) is some(earlier) {
         meets_needs(earlier, part_of(track, earlier), script.words, style)
+          and keeps_snap_rule(earlier, part_of(track, earlier), script.words, cuts, style)
       }
     }
 
@@ -80,6 +89,18 @@ spec fn words_done(script: Script, index: Int) -> Int {
 // The words between an anchor and the one before it, if there are any. An index past the last
 // anchor stands for the script's end.
 fn passage_before(script: Script, index: Int) -> Passage? {
+  require 0 <= index <= script.anchors.size
+  claim (result is none) == (words_done(script, index) == words_done(script, index + 1))
+  claim if result is some(passage) {
+    passage.from == words_done(script, index) and passage.to == words_done(script, index + 1)
+  }
+
+  // It has all the time between its anchors.
+  claim if result is some(passage) {
+    passage.earliest == (script.anchors.get(index - 1)?.frame else 0)
+      and (index == script.anchors.size or passage.latest == script.anchors[index].frame)
+  }
+
   (opening, closing) = (script.anchors.get(index - 1), script.anchors.get(index))
   (from, to) = (opening?.gap else 0, closing?.gap else script.words.size)
   if from == to { return none }
