@@ -32,6 +32,9 @@ pub fn entries(track: [Subtitle], read: Script, cuts: [Int], style: Style) -> Li
   }
 
   claim every i in 0..track.size { track[i].card.is_shown_by(result[i].lines, read.words) }
+  claim every i in 0..track.size {
+    result[i].is_hurried == not track[i].can_be_read(read.words, style)
+  }
 
   // The list's text is every word once, in order.
   claim if subtitles.cover(track, 0, read.words.size) {

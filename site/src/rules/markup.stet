@@ -1,5 +1,6 @@
 // Works out how the script's own text is drawn: its colors, its underlines and where it's divided.
 import ./pace { Rush }
+import ./scene { Scene }
 import ./script { Script }
 import ./subtitles { Subtitle }
 import ./tokens { Span, Token }
@@ -20,15 +21,16 @@ pub data Piece { span: Span, look: Look }
 // A line of the script, and the frame of its first word. Its pieces' spans count from its start.
 pub data Row { span: Span, text: Text, pieces: List<Piece> = [], start: Int? = none }
 
-pub fn rows(text: Str, read: Script, track: [Subtitle], rushes: [Rush]) -> List<Row> {
+pub fn rows(text: Str, read: Script, timed: Scene) -> List<Row> {
   used_times = Set.of(read.anchors.map(anchor => anchor.span))
   var marked = tokens.line_spans(text).map(span => Row { span, text: span.text_in(text) })
   var line = 0, word = 0
   for token in read.tokens {
     while marked[line].span.to < token.span.to { line += 1 }
     if token.kind is :word {
-      speech = speech_for(word, track, rushes)
-      marked[line].add_word(token.span, speech, track[speech.subtitle].frame_of(word, read.words))
+      speech = speech_for(word, timed.subtitles, timed.rushes)
+      frame = timed.subtitles[speech.subtitle].frame_of(word, read.words)
+      marked[line].add_word(token.span, speech, frame)
       word += 1
     } else {
       marked[line].add(token.span, look_of_mark(token, text, read, used_times))
@@ -41,6 +43,9 @@ pub fn rows(text: Str, read: Script, track: [Subtitle], rushes: [Rush]) -> List<
 }
 
 fn speech_for(word: Int, track: [Subtitle], rushes: [Rush]) -> Speech {
+  proved require pace.are_in_order(rushes)
+  claim result.is_rushed == pace.is_underlined(word, rushes)
+
   subtitle = track.partition_point(each => each.card.to <= word)
   if rushes.get(rushes.partition_point(each => each.to <= word)) is some(rush)
       and rush.from <= word {

@@ -1,5 +1,6 @@
+import ./cuts
+import ./helpers { Step, cuts_for, type_out }
 import ./style { Style }
-import ./track
 
 type Part = Int where 0 <= it < 12
 
@@ -10,8 +11,46 @@ test "each row's pieces spell its line" (chosen: List<Part>) {
   ]
   text = chosen.map(part => parts[part]).join("")
   read = Script(text, :film)
-  timed = track.subtitle(read, [], Style {})
-  marked = rows(text, read, timed, pace.rushes(timed, read.words, Style {}))
+  marked = rows(text, read, Scene(read, cuts.read("", :film), Style {}))
   drawn = marked.map(row => row.pieces.map(piece => piece.span.text_in(row.text)).join(""))
   expect drawn == text.split('\n').list().map(line => "{line}")
+}
+
+test "the underlined words are those between two times that hold a subtitle that's too fast" (
+  steps: List<Step>,
+  shots: List<u8>,
+  style: Style,
+) {
+  typed = type_out(steps)
+  read = Script(typed.text, style.rate)
+  cut_list = cuts.read(cuts_for(shots).map(cut => "{cut}").join(" "), style.rate)
+  timed = Scene(read, cut_list, style)
+
+  // A passage is known by the number of times that are typed before it.
+  gaps = (typed.starts + typed.ends).map(((gap, _)) => gap)
+  passages = List.filled_by(typed.words.size, word => gaps.count(gap => gap <= word))
+  var too_fast = Set<Int>()
+  for each in timed.subtitles {
+    length = typed.words[each.card.from..each.card.to].join(" ").char_count()
+    frames = each.end - each.start
+    if frames < style.shortest or length * style.rate.per_second > frames * style.reading_speed {
+      too_fast.add(passages[each.card.from])
+    }
+  }
+
+  var underlined = List<Bool>(), labels = 0
+  for row in rows(typed.text, read, timed) {
+    for piece in row.pieces {
+      :speech(speech) = piece.look else continue
+      (from, to) = (row.span.from + piece.span.from, row.span.from + piece.span.to)
+      underlined.grow_by(
+        read.words.count(word => from <= word.span.from and word.span.to <= to),
+        speech.is_rushed,
+      )
+      if speech.label is not none { labels += 1 }
+    }
+  }
+
+  expect underlined == passages.map(passage => too_fast.has(passage))
+  expect labels == too_fast.size
 }

@@ -1,42 +1,140 @@
 // Finds the passages that are too fast to read, and what it would take to mend them.
-import ./script { Word }
+import ./passages { Passage }
+import ./script { Script, Word }
 import ./style { Style }
-import ./subtitles { Subtitle }
+import ./subtitles { Subtitle, cover, never_overlap }
+import ./timing { needs_of, part_of }
+import ./track { gives_time_to_read, passage_before, words_done }
 import ./trimming
 
 // The words from..to, which show from `start` to `end`. `trim` is none if they're short already, so
 // that only more time would help.
 pub data Rush { from: Int, to: Int, start: Int, end: Int, frames_short: Int, trim: Int? }
 
-pub fn rushes(track: [Subtitle], words: [Word], style: Style) -> List<Rush> {
-  var found = List<Rush>(), first = 0
-  for index, subtitle in track {
-    ends_passage = subtitle.is_end_typed or (track.get(index + 1)?.is_start_typed else true)
-    if not ends_passage { continue }
-    if rush_in(track[first..index + 1], words, style) is some(rush) { found.push(rush) }
-    first = index + 1
+pub spec fn is_underlined(word: Int, found: [Rush]) -> Bool {
+  any rush in found { rush.from <= word < rush.to }
+}
+
+pub spec fn are_in_order(found: [Rush]) -> Bool {
+  every i, rush in found {
+    rush.from < rush.to and every j in 0..i { found[j].to <= rush.from }
+  }
+}
+
+spec fn is_too_fast(timed: [Subtitle], words: [Word], style: Style) -> Bool {
+  opaque
+
+  any each in timed { not each.can_be_read(words, style) }
+}
+
+// With its breaks where they are, either the frames or the trim would make time for the passage.
+spec fn Rush.mends(self, passage: Passage, timed: [Subtitle], words: [Word], style: Style) -> Bool {
+  opaque
+
+  frames = passage.latest - passage.earliest
+  lengths = timed.map(each => each.characters(words))
+  frames + @frames_short == needs_of(timed, words, style).sum()
+    and if @trim is some(trim) { trimming.is_enough(trim, lengths, frames, style) }
+}
+
+pub fn rushes(track: [Subtitle], read: Script, style: Style) -> List<Rush> {
+  proved require cover(track, 0, read.words.size) and gives_time_to_read(track, read, style)
+  claim are_in_order(result)
+
+  // A passage is underlined, all of it, exactly when one of its subtitles is too fast to read.
+  claim every index in 0..=read.anchors.size {
+    if passage_before(read, index) is some(passage) {
+      every word in passage.from..passage.to {
+        is_underlined(word, result) == is_too_fast(part_of(track, passage), read.words, style)
+      }
+    }
+  }
+
+  claim every index in 0..=read.anchors.size {
+    if passage_before(read, index) is some(passage) {
+      every rush in result {
+        rush.from != passage.from or rush.mends(passage, part_of(track, passage), read.words, style)
+      }
+    }
+  }
+
+  var found = List<Rush>()
+  for index in 0..read.anchors.size + 1 {
+    invariant are_in_order(found) and every rush in found { rush.to <= words_done(read, index) }
+    invariant every done in 0..index {
+      if passage_before(read, done) is some(earlier) {
+        every word in earlier.from..earlier.to {
+          is_underlined(word, found) == is_too_fast(part_of(track, earlier), read.words, style)
+        }
+      }
+    }
+
+    passage = passage_before(read, index) else continue
+    if rush_in(passage, subtitles_of(passage, track, read), read.words, style) is some(rush) {
+      found.push(rush)
+    }
   }
 
   found
 }
 
+fn subtitles_of(passage: Passage, track: [Subtitle], read: Script) -> [Subtitle] {
+  proved require cover(track, 0, read.words.size)
+  claim result == part_of(track, passage)
+
+  proof cards_rise(track, read.words.size)
+  first = track.partition_point(each => each.card.from < passage.from)
+  end = track.partition_point(each => each.card.from < passage.to)
+  prove first <= end
+  prove part_of(track[..first], passage).is_empty() and part_of(track[end..], passage).is_empty()
+  prove part_of(track[first..end], passage) == track[first..end]
+  prove track == track[..first] + track[first..end] + track[end..]
+  track[first..end]
+}
+
+proof fn cards_rise(track: [Subtitle], word_count: Int) {
+  require cover(track, 0, word_count)
+  claim every i in 0..track.size {
+    every j in 0..i { track[j].card.from < track[i].card.from }
+  }
+}
+
 // A passage's subtitles share its time, so trimming any of them helps them all.
-fn rush_in(passage: [Subtitle], words: [Word], style: Style) -> Rush? {
-  (first, last) = (try passage.first(), try passage.last())
-  lengths = passage.map(subtitle => subtitle.card.length(words))
-  frames = last.end - first.start
-  frames_short = lengths.sum(length => style.frames_to_read(length)) - frames
+fn rush_in(passage: Passage, timed: [Subtitle], words: [Word], style: Style) -> Rush? {
+  proved require passage.to <= words.size and passage.is_filled_by(timed)
+  proved require timing.meets_needs(passage, timed, words, style)
+  claim (result is not none) == is_too_fast(timed, words, style)
+  claim if result is some(rush) {
+    rush.from == passage.from and rush.to == passage.to and rush.mends(passage, timed, words, style)
+  }
+
+  lengths = timed.map(each => each.card.length(words))
+  needs = lengths.map(length => style.frames_to_read(length))
+  prove lengths == timed.map(each => each.characters(words))
+  prove needs == needs_of(timed, words, style)
+  proof reading_takes_time(timed, words, style)
+
+  frames = passage.latest - passage.earliest
+  frames_short = needs.sum() - frames
   if frames_short <= 0 { return none }
 
-  trim = trimming.count(words[first.card.from..last.card.to], lengths, frames, style)
   Rush {
-    from: first.card.from,
-    to: last.card.to,
-    start: first.start,
-    end: last.end,
+    from: passage.from,
+    to: passage.to,
+    start: passage.earliest,
+    end: passage.latest,
     frames_short,
-    trim,
+    trim: trimming.count(words[passage.from..passage.to], lengths, frames, style),
   }
+}
+
+proof fn reading_takes_time(timed: [Subtitle], words: [Word], style: Style) {
+  require timed.size > 0 and never_overlap(timed)
+  claim if every each in timed { each.can_be_read(words, style) } {
+    needs_of(timed, words, style).sum() <= timed[timed.size - 1].end - timed[0].start
+  }
+
+  if timed.size > 1 { reading_takes_time(timed[..timed.size - 1], words, style) }
 }
 
 pub fn Rush.label(self) -> Text {

@@ -2,7 +2,7 @@ import ./track
 
 fn rushes_of(text: Str, style: Style = Style {}) -> List<Rush> {
   read = script.Script(text, style.rate)
-  rushes(track.subtitle(read, [], style), read.words, style)
+  rushes(track.subtitle(read, [], style), read, style)
 }
 
 fn advice_for(text: Str) -> List<Text> { rushes_of(text).map(rush => rush.advice()) }

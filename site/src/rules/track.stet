@@ -19,6 +19,15 @@ spec fn keeps(subtitle: Subtitle, anchor: Anchor) -> Bool {
     and (not anchor.role.ends or subtitle.card.to != anchor.gap or subtitle.end == anchor.frame)
 }
 
+pub spec fn gives_time_to_read(track: [Subtitle], script: Script, style: Style) -> Bool {
+  every index in 0..=script.anchors.size {
+    if passage_before(script, index) is some(passage) {
+      timed = part_of(track, passage)
+      passage.is_filled_by(timed) and meets_needs(passage, timed, script.words, style)
+    }
+  }
+}
+
 pub fn subtitle(script: Script, cuts: [Int], style: Style) -> List<Subtitle> {
   proved require are_in_order(cuts)
   claim cover(result, 0, script.words.size)
@@ -38,11 +47,7 @@ pub fn subtitle(script: Script, cuts: [Int], style: Style) -> List<Subtitle> {
   }
 
   // No subtitle gets less than it needs while its passage has time for them all.
-  claim every index in 0..=script.anchors.size {
-    if passage_before(script, index) is some(passage) {
-      meets_needs(passage, part_of(result, passage), script.words, style)
-    }
-  }
+  claim gives_time_to_read(result, script, style)
 
   // An untimed boundary near a cut snaps to it only if both neighbors remain long enough to read.
   claim every index in 0..=script.anchors.size {
@@ -60,7 +65,8 @@ pub fn subtitle(script: Script, cuts: [Int], style: Style) -> List<Subtitle> {
 
     invariant every done in 0..index {
       if passage_before(script, done) is some(earlier) {
-        meets_needs(earlier, part_of(track, earlier), script.words, style)
+        earlier.is_filled_by(part_of(track, earlier))
+          and meets_needs(earlier, part_of(track, earlier), script.words, style)
           and keeps_snap_rule(earlier, part_of(track, earlier), script.words, cuts, style)
       }
     }
@@ -82,13 +88,13 @@ proof fn parts_stay_apart(track: [Subtitle], timed: [Subtitle], passage: Passage
   }
 }
 
-spec fn words_done(script: Script, index: Int) -> Int {
+pub spec fn words_done(script: Script, index: Int) -> Int {
   if index == 0 { 0 } else { script.anchors.get(index - 1)?.gap else script.words.size }
 }
 
 // The words between an anchor and the one before it, if there are any. An index past the last
 // anchor stands for the script's end.
-fn passage_before(script: Script, index: Int) -> Passage? {
+pub fn passage_before(script: Script, index: Int) -> Passage? {
   require 0 <= index <= script.anchors.size
   claim (result is none) == (words_done(script, index) == words_done(script, index + 1))
   claim if result is some(passage) {

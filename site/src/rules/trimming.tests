@@ -4,7 +4,7 @@ import ./track
 
 fn rush_in(speech: Str, frames: Int, cuts: [Int] = [], style: Style = Style {}) -> Rush? {
   read = script.Script("[0] {speech} [{frames}]", style.rate)
-  pace.rushes(track.subtitle(read, cuts, style), read.words, style).first()
+  pace.rushes(track.subtitle(read, cuts, style), read, style).first()
 }
 
 fn label_for(speech: Str, frames: Int) -> Text? { (try rush_in(speech, frames)).label() }

@@ -3,11 +3,9 @@ import json { Json }
 import storage
 import ../rules/checks
 import ../rules/cuts
-import ../rules/listing
-import ../rules/pace
+import ../rules/scene { Scene }
 import ../rules/script { Script }
 import ../rules/style { Style }
-import ../rules/track
 import ./sample
 
 pub data Project { script: Text = "", cuts: Text = "", style: Style = Style {} }
@@ -27,9 +25,10 @@ pub live has_own_work = not (@script_text.is_blank() or @script_text == sample.s
 
 pub live dialogue = Script(@script_text, @rate)
 pub live cut_list = cuts.read(@cuts_text, @rate)
-pub live subtitles = track.subtitle(@dialogue, @cut_list.frames, @house_style)
-pub live entries = listing.entries(@subtitles, @dialogue, @cut_list.frames, @house_style)
-pub live rushes = pace.rushes(@subtitles, @dialogue.words, @house_style)
+pub live timed = Scene(@dialogue, @cut_list, @house_style)
+pub live subtitles = @timed.subtitles
+pub live entries = @timed.entries
+pub live rushes = @timed.rushes
 pub live findings = checks.find(@dialogue, @cut_list, @subtitles, @rushes, @house_style)
 pub live problem_count = @findings.count(check => check.severity is :problem)
 
