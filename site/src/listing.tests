@@ -31,3 +31,9 @@ test "a long list scrolls to the subtitle that's showing" {
   tab.paste("Script", "One more line.\n\n".repeat(200))
   expect tab.bounding_box("Go to subtitle 200").overlaps(tab.bounding_box(css("#subtitles")))
 }
+
+test "a pasted no-break space isn't listed as a subtitle" {
+  tab = open_scene("[0:01] ANN: Hello there. [0:03]\u{a0}\n[0:05] BO: Hi. [0:07]")
+  expect tab.texts(css("#subtitles tr:has(.edge)"))
+    == ["1 00:00:01:00 00:00:03:00 Hello there. 6.0", "2 00:00:05:00 00:00:07:00 Hi. 1.5"]
+}
