@@ -9,10 +9,12 @@ import ./tokens { Span, Token }
 // What comes between a word and the one before it, from the weakest break to the strongest.
 pub type Join = space | new_line | new_speaker | forced
 
+pub type Length = Size where it >= 1
+
 pub data Word {
   text: Text,
   // In characters, as a reader would count them.
-  length: Size,
+  length: Length,
   span: Span,
   join: Join,
   // How natural it is to break just before this word.

@@ -33,6 +33,14 @@ pub spec fn Subtitle.can_be_read(self, words: [Word], style: Style) -> Bool {
 // Its times leave less than a frame for each of its words.
 pub spec fn Subtitle.is_crammed(self) -> Bool { @end - @start < @card.to - @card.from }
 
+// So a subtitle whose lines have given way is always underlined.
+pub proof fn crammed_is_too_fast(subtitle: Subtitle, words: [Word], style: Style) {
+  require subtitle.card.to <= words.size and subtitle.is_crammed()
+  claim not subtitle.can_be_read(words, style)
+
+  prove subtitle.characters(words) >= 2 * (subtitle.card.to - subtitle.card.from) - 1
+}
+
 pub fn Subtitle.frames(self) -> Int { @end - @start }
 
 // When one of its words is spoken, supposing that they come at an even pace.
