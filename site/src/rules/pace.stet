@@ -85,10 +85,8 @@ fn subtitles_of(passage: Passage, track: [Subtitle], read: Script) -> [Subtitle]
   proof cards_rise(track, read.words.size)
   first = track.partition_point(each => each.card.from < passage.from)
   end = track.partition_point(each => each.card.from < passage.to)
-  prove first <= end
   prove part_of(track[..first], passage).is_empty() and part_of(track[end..], passage).is_empty()
   prove part_of(track[first..end], passage) == track[first..end]
-  prove track == track[..first] + track[first..end] + track[end..]
   track[first..end]
 }
 

@@ -37,8 +37,6 @@ pub spec fn Subtitle.is_crammed(self) -> Bool { @end - @start < @card.to - @card
 pub proof fn crammed_is_too_fast(subtitle: Subtitle, words: [Word], style: Style) {
   require subtitle.card.to <= words.size and subtitle.is_crammed()
   claim not subtitle.can_be_read(words, style)
-
-  prove subtitle.characters(words) >= 2 * (subtitle.card.to - subtitle.card.from) - 1
 }
 
 pub fn Subtitle.frames(self) -> Int { @end - @start }
