@@ -25,17 +25,25 @@ A time or a cut can be a frame (`300`), seconds (`12.5s`), a clock time (`0:12.5
 
 ## The rules
 
-These are proved, from the script's words and times once they've been read. They hold whenever the code finishes without a panic.
+These are proved, and hold whenever the code finishes without a panic. The files are in site/src/rules. The page gets its subtitles, list and underlines from one call (scene.stet), so each step is proved of what the one before really gave it.
 
-- **Subtitles are on whole frames, last at least one, and never overlap** (rules/track.stet).
-- **Every word belongs to just one subtitle, in order** (rules/track.stet).
-- **Typed anchors never move.** Each one that's used starts or ends a subtitle on its very frame (rules/track.stet). All are used, unless some contradict each other, lack the words that they'd start or end, or leave no frame for the words before them (rules/anchors.stet).
-- **A boundary snaps only to a near cut, and only if both neighbors then have the frames that they need.** None is left that could have snapped (rules/snapping.stet).
-- **No subtitle gets less than it needs while its passage has time for them all** (rules/passages.stet).
+- **Subtitles are on whole frames, last at least one, and never overlap** (track.stet).
+- **Every word appears once, in order.** Each word that's found is kept as it was typed, and none is blank (script.stet). The lines in the list spell just those words, apart from the speakers' dashes (scene.stet, listing.stet). Each export has every one of those lines, in order, under its subtitle's heading (formats.stet).
+- **Typed anchors never move.** Each one that's used starts or ends a subtitle on its very frame (track.stet). All that are read are used, unless some contradict each other, lack the words that they'd start or end, or leave no frame for the words before them (anchors.stet).
+- **An untimed boundary snaps only to a near cut, and only if both neighbors are then long enough to read.** None is left off a cut that could have snapped, and any that hasn't snapped is where sharing the time in proportion puts it (track.stet, timing.stet).
+- **No subtitle gets less than it needs while its passage has time for them all** (track.stet, timing.stet).
+- **A passage is underlined, all of it, exactly when one of its subtitles is too fast to read** (pace.stet). The list marks just the subtitles that are (listing.stet).
+- **The number to trim is enough while the breaks stay put,** whichever subtitles it comes from, so long as none is trimmed to less than fills the shortest time (pace.stet, trimming.stet).
+- **Lines keep to the longest line, a bar or an empty line starts a subtitle, and two speakers never share a line** (track.stet, script.stet). There are two exceptions. A subtitle of one word may be too long. And all three give way in a subtitle that has fewer frames than words, which is always too fast to read (subtitles.stet).
 
-For the last two, the frames that a number of characters needs are proved to match the limits (rules/style.stet). Counting each subtitle's characters, and passing on its need and the cuts, are only tested.
+The proofs stop at these, which are only tested:
 
-Everything else is only tested: reading the text, turning a subtitle's words back into its lines, where the breaks fall, the length of lines, shares being in proportion, the number to trim, the checks, the exports and all that the page draws.
+- Finding the words, speakers, times, bars and empty lines in the text, which characters are blank, who says each word, and what frame a typed time or cut names.
+- Which breaks are chosen, how lines are balanced, and that cuts never make a readable script too fast.
+- That the words after the last time have all the room that they need.
+- That the number to trim isn't too high, that it's enough when a break moves, and when "too brief" is said in its place.
+- The numbers and times in an export's headings, and the checks.
+- Passing what's typed to the rules, and all that the page draws, including the underline itself.
 
 ## Where the brief was silent
 
@@ -44,11 +52,13 @@ Everything else is only tested: reading the text, turning a subtitle's words bac
 - A subtitle is gone on its out frame, and the next may come in on that same frame. No gap is added. An edge that meets a neighbor's typed time doesn't snap.
 - A subtitle that would run across a cut is divided there, if a phrase ends nearby and that helps. Any that still crosses one is listed in Checks.
 - Two speakers share a subtitle, with a dash each, when one of them says very little.
-- A line is too long only if it's one long word, or if the anchors leave fewer frames than subtitles. Then the passage becomes one subtitle.
-- The number to trim counts spaces, and supposes that you shorten the passage's longest subtitles. Trimming elsewhere, or enough to move a break, can take a few more or fewer, so it's recounted as you type. Lines that are short already say "too brief".
+- If the anchors leave fewer frames than subtitles, the passage becomes one subtitle, whatever its length, bars and speakers.
+- The number to trim counts spaces, and allows for rounding at each break. It's then tried on the passage's longest words, and raised until it works, unless the passage has over 1,000 characters. So it can be more than the fewest that would do. Other ways of trimming can still leave a few, if they move a break or shorten a subtitle that's short already, so it's recounted as you type. In a test of 300 English passages, one was still marked, and six would have done with five fewer.
+- A passage says "too brief", with no number, if its subtitles are short already or it has no time for one of them at all.
 - A fraction of a second is read as the nearest frame. At 23.976 and 29.97, every typed time is non-drop timecode, while SRT and WebVTT get real time.
+- Any kind of space or control character is a space, in the script and in the cuts. One that's no-break or has no width ties the text on both sides into one word, which is never broken. Invisible marks stay with their word, and alone they're nothing. Only a line feed ends a line.
 - Words are broken only at spaces and bars. Phrases are found by English words, and otherwise by punctuation.
-- Each key retimes the whole script. With 10,000 words that took about a fifth of a second under the profiler, so a feature is best typed a reel at a time.
+- Each key retimes the whole script. With 10,000 words that took about 0.2 seconds under the profiler, or 0.3 if every passage was too fast, so a feature is best typed a reel at a time.
 
 ## The code
 
