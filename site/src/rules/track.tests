@@ -129,3 +129,13 @@ fn can_read(track: [Subtitle], read: Script, style: Style) -> Bool {
       and said.char_count() * style.rate.per_second <= frames * style.reading_speed
   })
 }
+
+test "the words before a colon are shown, unless they're a name in capitals" {
+  line = each(
+    "I (like you) said it (twice): no.",
+    "אמרתי ל-FBI דבר אחד: לא",
+    "我在IBM的时候他说: 不行",
+    "HTTP://EXAMPLE.COM",
+  )
+  expect timed("[0] {line} [99]") == ["0-99 {line}"]
+}
