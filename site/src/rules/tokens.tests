@@ -67,3 +67,23 @@ test "the tokens hold all that can be seen in pasted text, and none is blank" (
   expect seen.join("")
     == chosen.filter(piece => piece >= blanks.size).map(piece => parts[piece]).join("")
 }
+
+const capitals = ["I", "FBI", "DR. ÉLISE", "ЯНА", "GUARD 2", "KAʻIU"]
+const directions = ["(V.O.)", "(low)", "(to Bo (left))"]
+const speech = ["said it", "Né", "да", "אמרתי", "他说", "قال", "말했다"]
+
+type Picks = List<u8> where it.size <= 2
+
+fn picked(parts: [Str], picks: [u8]) -> Text {
+  picks.map(pick => "{parts[Int(pick) % parts.size]} ").join("")
+}
+
+test "speech is never hidden in a speaker's mark, whatever is around it" (
+  before: Picks,
+  said: u8,
+  after: Picks,
+) {
+  around = capitals[..] + directions
+  text = "{picked(around, before)}{picked(speech, [said])}{picked(around, after)}: no"
+  expect pieces(text) == text.words().list().map(word => "word {word}")
+}
