@@ -80,21 +80,43 @@ fn can_be_in_time(c: Char) -> Bool {
   c is '0'..='9' | ':' | ';' | '.' | ',' | '-' | '>' | 'f' | 's' or spaces.is_blank(c)
 }
 
-// A name has to be in capitals, or "Listen: I told you" would lose its first word.
+// A colon that's part of a time or a web address doesn't mark a speaker.
 fn speaker_size(rest: Str) -> Int? {
-  (name, some(after)) = rest.cut(':') else return none
-  if name.char_count() > longest_name or name.has('[') or name.has('|') { return none }
-  if after.get(0) is some(next) and next.is_digit() { return none }
-  letters = name_in(name).char_list()
-  if letters.any(unicode.is_lower) or not letters.any(unicode.is_upper) { return none }
-  name.size + 1
+  (name, after) = try cut_at_colon(rest)
+  if rest.cut(':').0.char_count() > longest_name or not is_in_capitals(name) { return none }
+  if after.starts_with("//") or (after.get(0) is some(next) and next.is_digit()) { return none }
+  rest.size - after.size
+}
+
+// A name has to be, or "Listen: I told you" would lose its first word. A letter that has no
+// capital, as in Hebrew or Chinese, counts as a small one.
+fn is_in_capitals(name: Str) -> Bool {
+  letters = name.char_list()
+  letters.any(unicode.is_upper)
+    and not letters.any(c => unicode.is_lower(c) or unicode.category(c) is :other_letter)
+}
+
+// The text on each side of a colon, leaving out any directions in parentheses that come just before
+// it.
+fn cut_at_colon(text: Str) -> (Str, Str)? {
+  var size = 0, depth = 0
+  for (at, c) in unicode.char_indices(text) {
+    match c {
+      ':' if depth == 0 => return (text[..size], text[at + 1..])
+      ':' | '[' | '|' => return none
+      '(' => depth += 1
+      ')' if depth > 0 => depth -= 1
+      else => if depth == 0 and not spaces.is_blank(c) { size = at + c.utf8_size() }
+    }
+  }
+
+  none
 }
 
 // The name in a speaker's mark, such as "MARA:" or "MARA (whispering):".
 pub fn name_in(mark: Str) -> Text {
-  whole = spaces.trim(mark.trim_suffix(":"))
-  name = if whole.ends_with(")") { spaces.trim(whole.cut('(').0) } else { whole }
-  unicode.words(name).join(" ")
+  (name, _) = cut_at_colon(mark) else panic("a speaker's mark ends with its colon")
+  unicode.words(spaces.trim(name)).join(" ")
 }
 
 fn word_size(rest: Str) -> Int {
