@@ -139,3 +139,8 @@ test "the words before a colon are shown, unless they're a name in capitals" {
   )
   expect timed("[0] {line} [99]") == ["0-99 {line}"]
 }
+
+test "a speaker's direction isn't shown, even if it's long or has a colon" {
+  direction = each("whispering, from the top of the stairs", "to Tom: low")
+  expect timed("[0] MARA ({direction}): Come up. [99]") == ["0-99 Come up."]
+}
