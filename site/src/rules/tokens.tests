@@ -87,3 +87,11 @@ test "speech is never hidden in a speaker's mark, whatever is around it" (
   text = "{picked(around, before)}{picked(speech, [said])}{picked(around, after)}: no"
   expect pieces(text) == text.words().list().map(word => "word {word}")
 }
+
+test "a name is a speaker, whatever its directions say" (named: u8, asides: List<List<u8>>) {
+  name = capitals[Int(named) % capitals.size]
+  inside = capitals[..] + directions + speech + ["at 3:00", "aside:"]
+  mark = "{name}{asides.map(aside => " ({picked(inside, aside)})").join("")}:"
+  expect pieces("{mark} no") == ["speaker {mark}", "word no"]
+  expect name_in(mark) == name
+}
