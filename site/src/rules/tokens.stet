@@ -83,7 +83,7 @@ fn can_be_in_time(c: Char) -> Bool {
 // A colon that's part of a time or a web address doesn't mark a speaker.
 fn speaker_size(rest: Str) -> Int? {
   (name, after) = try cut_at_colon(rest)
-  if rest.cut(':').0.char_count() > longest_name or not is_in_capitals(name) { return none }
+  if name.char_count() > longest_name or not is_in_capitals(name) { return none }
   if after.starts_with("//") or (after.get(0) is some(next) and next.is_digit()) { return none }
   rest.size - after.size
 }
@@ -103,7 +103,7 @@ fn cut_at_colon(text: Str) -> (Str, Str)? {
   for (at, c) in unicode.char_indices(text) {
     match c {
       ':' if depth == 0 => return (text[..size], text[at + 1..])
-      ':' | '[' | '|' => return none
+      '[' | '|' => return none
       '(' => depth += 1
       ')' if depth > 0 => depth -= 1
       else => if depth == 0 and not spaces.is_blank(c) { size = at + c.utf8_size() }
