@@ -33,3 +33,5 @@ expect read("96,48\n2s 00:00:01:01, x -3 00:00:01;02", :film)
 // The last is 1,200 as it's written in French, and mustn't be taken for two cuts.
 expect read("\u{feff}24,\u{a0}48\u{2003}72 \u{a0} 1\u{202f}200", :film)
   == Cuts { frames: [24, 48, 72], unreadable: ["1\u{202f}200"] }
+
+expect read("00:00:12,500 20,5s", :film) == Cuts { frames: [300, 492], unreadable: [] }
