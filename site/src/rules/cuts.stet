@@ -14,15 +14,29 @@ pub spec fn are_in_order(frames: [Int]) -> Bool {
 }
 
 pub fn read(text: Str, rate: Rate) -> Cuts {
-  typed = entries(text)
+  typed = entries(text, rate)
   frames = Set.of(typed.filter_map(entry => rate.read(entry))).keys().sorted()
   Cuts { frames, unreadable: typed.filter(entry => rate.read(entry) is none) }
 }
 
 // A semicolon doesn't part them, or a drop-frame timecode would be misread as two cuts.
-fn entries(text: Str) -> List<Text> {
-  parts = unicode.split_where(text, c => c == ',' or spaces.parts_words(c))
+fn entries(text: Str, rate: Rate) -> List<Text> {
+  parts = unicode.split_where(text, spaces.parts_words).flat_map(run => split_at_commas(run, rate))
   parts.map(part => "{spaces.trim(part)}").filter(entry => not entry.is_empty())
+}
+
+// A comma parts two cuts, unless it's the decimal mark of one, as in 00:00:12,500.
+fn split_at_commas(run: Str, rate: Rate) -> List<Text> {
+  var parts = List<Text>()
+  for part in run.split(',') {
+    if edit parts.last() is some(last) and rate.read(spaces.trim("{last},{part}")) is not none {
+      last.add(",{part}")
+    } else {
+      parts.push(part)
+    }
+  }
+
+  parts
 }
 
 expect read("", :film) == Cuts { frames: [], unreadable: [] }
