@@ -121,3 +121,11 @@ test "the count is seldom short for English, and seldom far over" {
 
   expect short <= 1 and far_over <= 6
 }
+
+test "the count clears a minute of dialogue between two times" {
+  text =
+    "Absolutely | We had to row out to the old red buoy ".repeat(22).replace("buoy A", "buoy | A")
+  trim = rush_in(text, 1540)?.trim else panic("it's too fast")
+  shorter = trimmed_by_hand(text, trim, :by_width) else panic("it has letters to spare")
+  expect rush_in(shorter, 1540) is none
+}
