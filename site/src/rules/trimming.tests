@@ -58,15 +58,16 @@ fn typed(speech: [Sentence]) -> Text {
   speech.map(sentence => "{joins[sentence.join]}{sentences[sentence.text]}").join("")
 }
 
+fn size_by_eye(word: Str, habit: Habit) -> Int {
+  letters = word.trim_chars(punctuation).size
+  if letters < 2 { 0 } else if habit is :by_width { word.trim().size } else { letters }
+}
+
 // Takes a letter at a time from whichever word is then the longest, as an editor might.
 fn trimmed_by_hand(speech: Str, trim: Int, habit: Habit) -> Text? {
   var words = speech.split(' ').list().map(word => "{word}")
+  var sizes = words.map(word => size_by_eye(word, habit))
   for _ in 0..trim {
-    sizes = words.map(word => {
-      letters = word.trim_chars(punctuation).size
-      if letters < 2 { 0 } else if habit is :by_width { word.trim().size } else { letters }
-    })
-
     longest = try sizes.max()
     if longest == 0 { return none }
     at = try if habit is :by_width {
@@ -77,12 +78,17 @@ fn trimmed_by_hand(speech: Str, trim: Int, habit: Habit) -> Text? {
 
     letters = "{words[at].trim_chars(punctuation)}"
     words[at] = words[at].replace(letters, letters[1..])
+    sizes[at] = size_by_eye(words[at], habit)
   }
 
   words.join(" ")
 }
 
 // Every small letter is an x here, so that losing one never turns a word into a conjunction.
+fn masked(speech: [Sentence]) -> Text {
+  typed(speech).char_list().map(c => if c is 'a'..='z' { "x" } else { "{c}" }).join("")
+}
+
 test "taking the count off the longest words clears the mark" (
   speech: Speech,
   percent: Percent,
@@ -90,7 +96,7 @@ test "taking the count off the longest words clears the mark" (
   style: Style,
   habit: Habit,
 ) {
-  text = typed(speech).char_list().map(c => if c is 'a'..='z' { "x" } else { "{c}" }).join("")
+  text = masked(speech)
   frames = 1 + text.size * style.rate.per_second * percent / (100 * style.reading_speed)
   shots = cuts.map(cut => Int(cut)).sorted()
   trim = rush_in(text, frames, cuts: shots, style)?.trim else return
@@ -98,6 +104,24 @@ test "taking the count off the longest words clears the mark" (
 
   shorter = trimmed_by_hand(text, trim, habit) else return
   expect rush_in(shorter, frames, cuts: shots, style) is none
+}
+
+test "the count clears the mark from a long passage too" (
+  seed: u64,
+  percent: Percent,
+  habit: Habit,
+) {
+  set_time_limit(120s)
+  var rng = random.new(seed)
+  text = masked(List.filled_by(25 + rng.below(40), _ => Sentence {
+    join: rng.below(7),
+    text: rng.below(12),
+  }))
+
+  frames = text.size * 24 * percent / 1700
+  trim = rush_in(text, frames)?.trim else return
+  shorter = trimmed_by_hand(text, trim, habit) else return
+  expect rush_in(shorter, frames) is none
 }
 
 // In English a changed word can move a break, which no count can foresee.
