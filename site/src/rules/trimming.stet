@@ -4,8 +4,9 @@ import ./division
 import ./script { Word }
 import ./style { Style }
 
-// In characters. Each trial divides the passage again, which for a longer one would slow typing.
-const longest_trial = 1_000
+// Each trial divides the passage again, so a long one has to make do with fewer and larger steps.
+// What's been added to the count at least doubles for about this many characters that are tried.
+const trial_budget = 200_000
 
 // Two ways to pick the longest word, which are as unlike as can be.
 table Habit | counts_punctuation: Bool | starts_at_end: Bool {
@@ -40,15 +41,15 @@ pub fn count(words: [Word], lengths: [Int], frames: Int, style: Style) -> Int? {
   short = lengths.count(length => is_short(length, style))
   if short == lengths.size or frames < (short + 1) * style.shortest { return none }
 
-  var trim = excess(lengths, frames, style)
-  if lengths.sum() > longest_trial { return trim }
+  least = excess(lengths, frames, style)
+  var trim = least
   loop {
     more = max(
       try excess_after(words, trim, :by_width, frames, style),
       try excess_after(words, trim, :by_letter, frames, style),
     )
     if more <= 0 { return trim }
-    trim += more
+    trim += max(more, (trim - least) * lengths.sum() / trial_budget)
   }
 }
 
