@@ -55,3 +55,13 @@ test "the sample can be brought back from Help" {
   expect tab.texts(css(".caption p")) == ["You kept the light on."]
   expect tab.texts(css(".trim")) == ["trim 9"] and tab.is_visible("Checks 1")
 }
+
+test "a look at the sample leaves the frame rate as it was" {
+  tab = open_tab("/")
+  tab.click("House style")
+  tab.type("Frames a second", "25")
+  tab.press("escape")
+  tab.click("Help")
+  tab.click("Load the sample scene")
+  expect tab.is_visible("25 fps · 17 chars/s")
+}
