@@ -1,4 +1,4 @@
-import test_tabs { css, open_tab }
+import test_tabs { BrowserTab, css, open_tab }
 import ./helpers { open_scene }
 
 with test_tabs
@@ -64,4 +64,44 @@ test "a look at the sample leaves the frame rate as it was" {
   tab.click("Help")
   tab.click("Load the sample scene")
   expect tab.is_visible("25 fps · 17 chars/s")
+}
+
+const settings = [
+  ("Frames a second", "30"),
+  ("Reading speed", "12"),
+  ("Longest line", "37"),
+  ("Shortest subtitle", "25"),
+  ("Farthest snap to a cut", "6"),
+]
+
+fn choose_style(tab: BrowserTab) {
+  tab.click("House style")
+  for (field, typed) in settings { tab.type(field, typed) }
+  tab.press("escape")
+}
+
+fn style_of(tab: BrowserTab) -> List<Text> {
+  tab.click("House style")
+  values = settings.map(((field, _)) => tab.value(field))
+  tab.press("escape")
+  values
+}
+
+test "every way to start another script keeps the whole house style" {
+  tab = open_scene("")
+  choose_style(tab)
+  chosen = style_of(tab)
+  match each("new", "text file", "sample") {
+    "new" => tab.click("New")
+    "text file" => {
+      tab.add_file("reel.txt", "text/plain", "Hello.".bytes)
+      tab.drop_files("Script", ["reel.txt"])
+    }
+    else => {
+      tab.click("Help")
+      tab.click("Load the sample scene")
+    }
+  }
+
+  expect style_of(tab) == chosen
 }
