@@ -36,13 +36,13 @@ pub view FileButtons() {
 action start_blank() {
   skip if running
 
-  if await replace_with(Project { style: project.house_style }) { Window.focus("script") }
+  if await replace_with(in_house_style("")) { Window.focus("script") }
 }
 
 pub action load_sample() {
   skip if running
 
-  _ = await replace_with(Project { script: sample.script, cuts: sample.cuts })
+  _ = await replace_with(in_house_style(sample.script, cuts: sample.cuts))
 }
 
 pub action open_first(files: List<File>) {
@@ -61,13 +61,17 @@ fn project_in(file_name: Str, text: Str) -> Project? {
   opened = if file_name.lower_ascii().ends_with(".json") {
     try json.try_decode<Project>(text)
   } else {
-    Project { script: text, style: project.house_style }
+    in_house_style(text)
   }
 
   if opened.script.is_blank() and opened.cuts.is_blank() { return none }
 
   // A textarea has only one kind of line break, and positions in the script have to match its own.
   Project { ..opened, script: opened.script.replace("\r\n", "\n").replace("\r", "\n") }
+}
+
+fn in_house_style(script: Str, cuts: Str = "") -> Project {
+  Project { script, cuts, style: project.house_style }
 }
 
 fn save() {
