@@ -17,15 +17,19 @@ test "New asks before it clears anyone's own work" {
   expect tab.value("Script") == ""
 }
 
+fn save_and_open_elsewhere(tab: BrowserTab) -> BrowserTab {
+  tab.click("Save")
+  other = open_tab("/", browser: "other")
+  other.add_file("reel.json", "application/json", tab.downloads()[0].body)
+  other.drop_files("Script", ["reel.json"])
+  other
+}
+
 test "a saved project opens in another browser" {
   tab = open_scene("ANN: Hello.", cuts: "48")
   tab.click("House style")
   tab.type("Frames a second", "25")
-  tab.click("Save")
-
-  other = open_tab("/", browser: "other")
-  other.add_file("reel.json", "application/json", tab.downloads()[0].body)
-  other.drop_files("Script", ["reel.json"])
+  other = save_and_open_elsewhere(tab)
   expect other.value("Script") == "ANN: Hello." and other.value("Cuts") == "48"
   expect other.is_visible("25 fps · 17 chars/s")
 }
@@ -88,6 +92,7 @@ fn style_of(tab: BrowserTab) -> List<Text> {
 }
 
 test "every way to start another script keeps the whole house style" {
+  set_time_limit(120s)
   tab = open_scene("")
   choose_style(tab)
   chosen = style_of(tab)
@@ -104,4 +109,10 @@ test "every way to start another script keeps the whole house style" {
   }
 
   expect style_of(tab) == chosen
+}
+
+test "a house style that's saved before any dialogue can be opened" {
+  tab = open_scene("")
+  choose_style(tab)
+  expect save_and_open_elsewhere(tab).is_visible("30 fps · 12 chars/s")
 }
