@@ -58,16 +58,17 @@ pub action open_first(files: List<File>) {
 }
 
 fn project_in(file_name: Str, text: Str) -> Project? {
-  opened = if file_name.lower_ascii().ends_with(".json") {
-    try json.try_decode<Project>(text)
-  } else {
-    in_house_style(text)
-  }
-
-  if opened.script.is_blank() and opened.cuts.is_blank() { return none }
+  if text.is_blank() { return none }
+  is_json = file_name.lower_ascii().ends_with(".json")
+  opened = if is_json { try saved_project(text) } else { in_house_style(text) }
 
   // A textarea has only one kind of line break, and positions in the script have to match its own.
   Project { ..opened, script: opened.script.replace("\r\n", "\n").replace("\r", "\n") }
+}
+
+fn saved_project(text: Str) -> Project? {
+  opened = try json.try_decode<Project>(text)
+  if opened.script.is_blank() and opened.cuts.is_blank() { none } else { opened }
 }
 
 fn in_house_style(script: Str, cuts: Str = "") -> Project {
@@ -93,4 +94,8 @@ fn replace_with(next: Project) -> Bool {
   project.set_everything(next)
   playback.reset()
   true
+}
+
+test "whatever is saved reads back" (saved: Project) {
+  expect saved_project(json.encode(saved)) == saved
 }
