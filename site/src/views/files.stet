@@ -1,13 +1,15 @@
 // Starts a new script, or opens or saves one. The browser holds just one at a time.
 import browser
 import icons { Icon }
-import json
+import json { Json }
 import uploads
 import widgets/dialog
 import widgets/toasts
 import ../state/playback
 import ../state/project { Project }
 import ../state/sample
+
+data HasScript is Json { script: Text }
 
 pub view FileButtons() {
   <button class="ghost small" aria-label="New" on.click={start_blank()}>
@@ -66,9 +68,10 @@ fn project_in(file_name: Str, text: Str) -> Project? {
   Project { ..opened, script: opened.script.replace("\r\n", "\n").replace("\r", "\n") }
 }
 
+// Each of a project's fields has a default, so any other JSON object would read as an empty one.
 fn saved_project(text: Str) -> Project? {
-  opened = try json.try_decode<Project>(text)
-  if opened.script.is_blank() and opened.cuts.is_blank() { none } else { opened }
+  _ = try json.try_decode<HasScript>(text)
+  json.try_decode<Project>(text)
 }
 
 fn in_house_style(script: Str, cuts: Str = "") -> Project {
