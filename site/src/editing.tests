@@ -38,3 +38,12 @@ test "two tabs keep each other's changes" {
   second.type("Cuts", "12")
   expect first.value("Cuts") == "12" and second.value("Script") == "ANN: Hello."
 }
+
+test "a deletion can be undone after the window is narrowed" {
+  tab = open_scene("A morning's work.")
+  tab.press("ctrl+a")
+  tab.press("backspace")
+  tab.resize(700, 800)
+  tab.press_in("Script", "ctrl+z")
+  expect tab.value("Script") == "A morning's work."
+}
