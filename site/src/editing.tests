@@ -47,3 +47,17 @@ test "a deletion can be undone after the window is narrowed" {
   tab.press_in("Script", "ctrl+z")
   expect tab.value("Script") == "A morning's work."
 }
+
+test "each field keeps its focus, caret and undo through any change of layout" {
+  set_time_limit(120s)
+  (field, widths) = (each("Script", "Cuts"), each([1280, 390], [700, 900]))
+  tab = open_scene("")
+  tab.resize(widths[0], 800)
+  tab.paste(field, "13")
+  tab.press("left")
+  tab.resize(widths[1], 800)
+  tab.press("2")
+  expect tab.value(field) == "123"
+  for _ in 0..2 { tab.press("ctrl+z") }
+  expect tab.value(field) == ""
+}
