@@ -18,6 +18,7 @@ const columns = [
   Pane { label: "Results pane", least: 420 },
 ]
 
+const one_column = [Pane { label: "Script pane" }]
 const rows = [Pane { label: "Preview pane", least: 180 }, Pane { label: "List pane", least: 120 }]
 const wide_screen = "(min-width: 860px)"
 
@@ -34,19 +35,17 @@ view Page() {
   <div class="app dark" class.is-stacked={not @is_wide} on.keydown={keys.press(event)}>
     <TopBar/>
     <main>
-      if @is_wide {
-        <Panes panes={columns}>
-          view pane(index) {
-            if index == 0 { <Editor/> } else { <Results/> }
-          }
-        </Panes>
-        <Timeline ticks={10}/>
-      } else {
+      if not @is_wide {
         <Preview/>
         <Timeline ticks={4}/>
-        <Editor/>
-        <Output/>
       }
+      // Both layouts share this editor, since a new one would have no undo history.
+      <Panes panes={if @is_wide { columns[..] } else { one_column[..] }}>
+        view pane(index) {
+          if index == 0 { <Editor/> } else { <Results/> }
+        }
+      </Panes>
+      if @is_wide { <Timeline ticks={10}/> } else { <Output/> }
     </main>
     <dialog.ConfirmDialog/>
     <toasts.ToastList/>
