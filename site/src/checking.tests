@@ -41,3 +41,10 @@ test "a subtitle that its anchors stretch past seven seconds is pointed out" {
     "This subtitle lingers for 12 seconds. If there's a silence here, type its times. Stretched.",
   ]
 }
+
+test "a check at the top of a long speech is brought into view" {
+  tab = open_scene("[1:99] {"We rowed all night in the fog. ".repeat(60)}")
+  tab.click("Checks 1")
+  tab.click(css(".check"))
+  expect tab.bounding_box(css(".unused-time")).overlaps(tab.bounding_box(css("#script-scroller")))
+}
