@@ -48,3 +48,18 @@ test "a check at the top of a long speech is brought into view" {
   tab.click(css(".check"))
   expect tab.bounding_box(css(".unused-time")).overlaps(tab.bounding_box(css("#script-scroller")))
 }
+
+test "what a check selects is on the screen, wherever it is in the script" {
+  set_time_limit(120s)
+  (width, before) = (each(1280, 390), each(0, 20, 80))
+  speech = "Né à Zürich, we rowed in the fog. "
+  tab = open_scene(
+    "{"So.\n".repeat(30)}{speech.repeat(before)}[1:99] {speech.repeat(80 - before)}{"\nSo.".repeat(30)}"
+  )
+  tab.resize(width, 600)
+  tab.click("Checks 1")
+  tab.click(css(".check"))
+  selected = tab.bounding_box(css(".unused-time"))
+  expect selected.overlaps(tab.bounding_box(css("#script-scroller")))
+  expect 0.0 <= selected.y and selected.y + selected.height <= 600.0
+}
