@@ -28,7 +28,16 @@ pub fn edit_span(span: Span) {
   field = document.element("textarea#script")
   select(span)
   field.focus(prevent_scroll: true)
-  number = field.value.first_bytes(span.from).count("\n") + 1
-  line = document.query_selector(".marked > :nth-child({number})") else return
-  line.scroll_into_view(block: :center)
+  piece = piece_after(field.value.first_bytes(span.from)) else return
+  piece.scroll_into_view(block: :center)
+}
+
+// The drawn piece where this much of the script leaves off. Its line may be taller than the pane.
+fn piece_after(before: Str) -> Element? {
+  line = before.count("\n") + 1
+  column = before.size - 1 - (before.find_last('\n') else -1)
+  pieces = document.query_selector_all(".marked > :nth-child({line}) > [data-column]")
+  pieces.last_where(piece => {
+    piece.get_attribute("data-column")?.to_int() is some(from) and from <= column
+  })
 }

@@ -69,18 +69,20 @@ view MarkedRow(row: Row) {
     }
     for index, piece in row.pieces key index {
       text = piece.span.text_in(row.text)
-      match piece.look {
-        :space => "{text}"
-        :speaker(speaker) => <span class="speaker voice-{voice(speaker)}">{text}</span>
-        :time => <span class="time">{text}</span>
-        :unused_time => <span class="unused-time">{text}</span>
-        :aside => <span class="aside">{text}</span>
-        :speech(speech) => <Words
-          text={text}
-          from={row.span.from + piece.span.from}
-          speech={speech}
-        />
-      }
+      <span data-column={piece.span.from}>
+        match piece.look {
+          :space => "{text}"
+          :speaker(speaker) => <span class="speaker voice-{voice(speaker)}">{text}</span>
+          :time => <span class="time">{text}</span>
+          :unused_time => <span class="unused-time">{text}</span>
+          :aside => <span class="aside">{text}</span>
+          :speech(speech) => <Words
+            text={text}
+            from={row.span.from + piece.span.from}
+            speech={speech}
+          />
+        }
+      </span>
     }
   </div>
 }
