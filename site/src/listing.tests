@@ -37,3 +37,14 @@ test "a pasted no-break space isn't listed as a subtitle" {
   expect tab.texts(css("#subtitles tr:has(.edge)"))
     == ["1 00:00:01:00 00:00:03:00 Hello there. 6.0", "2 00:00:05:00 00:00:07:00 Hi. 1.5"]
 }
+
+test "whatever the list's icons tell a pointer, Help tells the keyboard" {
+  tab = open_scene("[1s] Seventeen letters", cuts: "60")
+  tips = ["first", "last"].filter_map(edge => {
+    tab.attribute(css(".edge:{edge}-child [data-tip]"), "data-tip")
+  })
+
+  expect tips.size == 2
+  tab.press_in("Help", "enter")
+  for tip in tips { expect tab.has_text(css(".help"), tip) }
+}
