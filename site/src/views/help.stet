@@ -42,6 +42,13 @@ pub view Help() {
           <dd>{meaning}</dd>
         }
       </dl>
+      <h3>"In the list"</h3>
+      <dl class="marks">
+        <dt><Icon name={icons.anchor}/>" Anchor"</dt>
+        <dd>"Typed, so it never moves."</dd>
+        <dt><Icon name={icons.scissors}/>" Scissors"</dt>
+        <dd>"On a cut."</dd>
+      </dl>
       <h3>"Keys"</h3>
       <shortcuts.Sheet commands={keys.commands}/>
       <button
