@@ -59,10 +59,50 @@ spec fn Word.is_typed_in(self, text: Str) -> Bool {
     and @length == unicode.grapheme_count(@text)
 }
 
+spec fn typed_frame(time: Span, text: Str, rate: Rate) -> Int? {
+  opaque
+
+  rate.read(spaces.trim(time.text_in(text).trim_prefix("[").trim_suffix("]")))
+}
+
+// Each of the times is an anchor on the frame that it names, or else it's listed as unreadable.
+spec fn has_each_time(
+  typed: [Anchor],
+  unreadable: [Span],
+  found: [Token],
+  text: Str,
+  rate: Rate,
+) -> Bool {
+  every token in found {
+    token.kind is not :time or match typed_frame(token.span, text, rate) {
+      some(frame) => any anchor in typed { anchor.span == token.span and anchor.frame == frame }
+      none => unreadable.has(token.span)
+    }
+  }
+}
+
+// Each anchor is between the same words as in the text.
+spec fn are_where_typed(typed: [Anchor], words: [Word]) -> Bool {
+  every anchor in typed {
+    anchor.gap <= words.size
+      and every i, word in words { (i < anchor.gap) == (word.span.from < anchor.span.from) }
+  }
+}
+
 pub fn Script.new(text: Str, rate: Rate) -> Script {
   // Each word that's found is kept just as it was typed, and none is blank.
   claim has_each_word(result.words, result.tokens)
   claim every word in result.words { word.is_typed_in(text) }
+
+  // Each time that's found is used just where it was typed, or else listed for Checks.
+  claim has_each_time(
+    result.anchors + result.set_aside,
+    result.unreadable_times,
+    result.tokens,
+    text,
+    rate,
+  )
+  claim are_where_typed(result.anchors, result.words)
 
   // A bar or an empty line forces a break.
   claim every token in result.tokens {
@@ -79,6 +119,7 @@ pub fn Script.new(text: Str, rate: Rate) -> Script {
     invariant if index < lines.size { reader.is_before(lines[index].from) }
     invariant has_each_word(reader.words, reader.tokens) and reader.keeps_bars()
     invariant every word in reader.words { word.is_typed_in(text) }
+    invariant reader.rate == rate and reader.keeps_times(text)
     invariant every i in 0..index {
       if tokens.scan(text, lines[i]).is_empty() { reader.breaks_at(lines[i].from) }
     }
@@ -87,13 +128,13 @@ pub fn Script.new(text: Str, rate: Rate) -> Script {
   }
 
   kept = anchors.consistent(reader.anchors, reader.words.size)
-  kept_spans = Set.of(kept.map(anchor => anchor.span))
+  used = Set.of(kept)
   Script {
     tokens: reader.tokens,
     words: reader.words,
     speakers: reader.speakers,
     anchors: kept,
-    set_aside: reader.anchors.filter(anchor => not kept_spans.has(anchor.span)),
+    set_aside: reader.anchors.filter(anchor => not used.has(anchor)),
     unreadable_times: reader.unreadable_times,
   }
 }
@@ -112,6 +153,7 @@ type Reader {
 
 spec fn Reader.is_before(self, place: Int) -> Bool {
   (every word in @words { word.span.from < place })
+    and (every anchor in @anchors { anchor.span.from < place })
     and every token in @tokens { token.span.from < place }
 }
 
@@ -127,11 +169,18 @@ spec fn Reader.keeps_bars(self) -> Bool {
   }
 }
 
+spec fn Reader.keeps_times(self, text: Str) -> Bool {
+  has_each_time(@anchors, @unreadable_times, @tokens, text, @rate)
+    and are_where_typed(@anchors, @words)
+}
+
 fn Reader.read_line(edit self, text: Str, span: Span) {
   proved require @is_before(span.from) and span.from <= span.to
   proved require has_each_word(@words, @tokens) and @keeps_bars()
   proved require every word in @words { word.is_typed_in(text) }
+  proved require @keeps_times(text)
   claim @is_before(span.to + 1)
+  claim @rate == old @rate and @keeps_times(text)
   claim has_each_word(@words, @tokens)
   claim @keeps_bars()
   claim every word in @words { word.is_typed_in(text) }
@@ -148,6 +197,7 @@ fn Reader.read_line(edit self, text: Str, span: Span) {
     invariant @is_before(if index < line.size { line[index].span.from } else { span.to + 1 })
     invariant has_each_word(@words, @tokens)
     invariant @keeps_bars()
+    invariant @keeps_times(text)
     invariant every word in @words { word.is_typed_in(text) }
     invariant every place: Int {
       if place < span.from and old @breaks_at(place) { @breaks_at(place) }

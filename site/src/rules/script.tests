@@ -40,3 +40,18 @@ test "pasted spaces don't hide a time, a speaker, a note or an empty line" {
 }
 
 expect Script("DR. VOSS: a\nDR.\u{a0}VOSS: b", :pal).speakers == ["DR. VOSS"]
+
+// The most of these that could be used, found by trying every choice.
+fn most_usable(typed: [Anchor], last: Anchor?, word_count: Int) -> Int {
+  first = typed.first() else return 0
+  without = most_usable(typed[1..], last, word_count)
+  if not first.fits(word_count) or last?.can_precede(first) == false { return without }
+  max(without, 1 + most_usable(typed[1..], first, word_count))
+}
+
+test "no more times are struck out than have to be, of starts and ends alike" (picks: [u8; 14]) {
+  parts = ["so", "so", "so", "\n", "|", "[0]", "[1]", "[2]", "[3]", "[4]"]
+  script = Script(picks.map(pick => parts[Int(pick) % parts.size]).join(" "), :pal)
+  typed = (script.anchors + script.set_aside).sorted_by(anchor => anchor.span.from)
+  expect script.anchors.size == most_usable(typed, none, script.words.size)
+}
