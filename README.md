@@ -9,6 +9,17 @@ It's written in Stet, whose pages are experimental. It has only been tried in Ch
     stet prove
     stet release        # writes the site to site/dist
 
+## Open questions for the owner
+
+1. **Should a doubtful speaker be pointed out?** Any capitals before a colon at the start of a line are a name, so `OK: fine` and `NO! LISTEN TO ME: get out` lose words, and Checks says nothing. They're shown if a speaker comes first on the line. Checks could list each name that's used only once.
+2. **Is a clock time real time at 23.976 and 29.97?** It's read as timecode, so `[1:00:00]` is exported to SRT as 01:00:03,600, and a time that's copied from a player or an SRT comes out 3.6 seconds an hour late. Only the form with frames could be timecode instead.
+3. **May a subtitle leave early to clear a cut?** If the next one has a typed start, it usually runs up to that, even across a cut three frames before. It could end on the cut and leave a gap. With cuts at random, over half are crossed by a subtitle, since no break is forced. Checks lists each.
+4. **What should overlapping speech do?** If one speaker's start is before the other's end, one of the two times is struck out, and its words are timed without it. They could share a subtitle instead.
+5. **Should a long, fast passage always have a number?** It says "too brief" if whole speeches would have to go. And the breaks are chosen without regard to time, so two short speeches can be too brief apart when they'd fit in one subtitle.
+6. **Should more near misses be in Checks?** `[1m30]`, `[0:O5]`, `Dr. Voss:`, and a name or `//` partway along a line are all exported as dialogue. A cut typed as `1,200` is two cuts. An end time on a line of its own starts the next words.
+7. **Are languages without capitals or spaces needed?** Their speakers need Latin names, and Chinese or Japanese needs bars or spaces to be divided.
+8. **Should the page do more when storage fails?** A failed save shows a notice, but leaving the page doesn't ask. Saved work that's damaged gives way to the sample without a word.
+
 ## Writing a script
 
     [0:01] MARA: You kept the light on.
@@ -16,12 +27,12 @@ It's written in Stet, whose pages are experimental. It has only been tried in Ch
 
 | Type | For |
 |-|-|
-| `MARA:` | A speaker, in capitals at the start of a line. It isn't shown |
+| `MARA:` | A speaker, in capitals at the start of a line, with any directions in parentheses. It isn't shown |
 | `[0:05]` | A start before words, an end straight after them, or both between them |
 | `\|`, or an empty line | A new subtitle here |
 | `// Reel 2` | A line that's a note to yourself |
 
-A time or a cut can be a frame (`300`), seconds (`12.5s`), a clock time (`0:12.5`) or a timecode (`00:00:12:12`). Space plays, as does Ctrl+Enter while you're typing, and Help has the other keys. The top bar sets the frame rate and the limits, which start at 24 frames a second, 17 characters a second, 42 to a line, 20 frames for the shortest subtitle and 12 for the farthest snap.
+A time or a cut can be a frame (`300`), seconds (`12.5s`), a clock time (`0:12.5`) or a timecode (`00:00:12:12`). A comma parts two cuts, unless it can be read as a decimal mark (`0:12,500` or `48,2s`). Space plays, as does Ctrl+Enter while you're typing, and Help has the other keys. The top bar sets the frame rate and the limits, which start at 24 frames a second, 17 characters a second, 42 to a line, 20 frames for the shortest subtitle and 12 for the farthest snap.
 
 ## The rules
 
@@ -29,8 +40,8 @@ These are proved, and hold whenever the code finishes without a panic. The files
 
 - **Subtitles are on whole frames, last at least one, and never overlap** (track.stet).
 - **Every word appears once, in order.** Each word that's found is kept as it was typed, and none is blank (script.stet). The lines in the list spell just those words, apart from the speakers' dashes (scene.stet, listing.stet). Each export has every one of those lines, in order, under its subtitle's heading (formats.stet).
-- **Typed anchors never move.** Each one that's used starts or ends a subtitle on its very frame (track.stet). All that are read are used, unless some contradict each other, lack the words that they'd start or end, or leave no frame for the words before them (anchors.stet).
-- **An untimed boundary snaps only to a near cut, and only if both neighbors are then long enough to read.** None is left off a cut that could have snapped, and any that hasn't snapped is where sharing the time in proportion puts it (track.stet, timing.stet).
+- **Typed anchors never move.** Each time that's found is either used, on the frame that it's read as and between the words where it was typed, or listed as struck out or unreadable (script.stet). Each one that's used starts or ends a subtitle on its very frame (track.stet).
+- **An untimed boundary snaps only to a near cut, and only if both neighbors are then long enough to read.** None is left off a cut that could have snapped, unless it meets a neighbor's typed time, and any that hasn't snapped is where sharing the time in proportion puts it (track.stet, timing.stet).
 - **No subtitle gets less than it needs while its passage has time for them all** (track.stet, timing.stet).
 - **A passage is underlined, all of it, exactly when one of its subtitles is too fast to read** (pace.stet). The list marks just the subtitles that are (listing.stet).
 - **The number to trim is enough while the breaks stay put,** whichever subtitles it comes from, so long as none is trimmed to less than fills the shortest time (pace.stet, trimming.stet).
@@ -39,6 +50,7 @@ These are proved, and hold whenever the code finishes without a panic. The files
 The proofs stop at these, which are only tested:
 
 - Finding the words, speakers, times, bars and empty lines in the text, which characters are blank, who says each word, and what frame a typed time or cut names.
+- Whether a time starts or ends its words, and that no more times are struck out than have to be.
 - Which breaks are chosen, how lines are balanced, and that cuts never make a readable script too fast.
 - That the words after the last time have all the room that they need.
 - That the number to trim isn't too high, that it's enough when a break moves, and when "too brief" is said in its place.
@@ -53,12 +65,13 @@ The proofs stop at these, which are only tested:
 - A subtitle that would run across a cut is divided there, if a phrase ends nearby and that helps. Any that still crosses one is listed in Checks.
 - Two speakers share a subtitle, with a dash each, when one of them says very little.
 - If the anchors leave fewer frames than subtitles, the passage becomes one subtitle, whatever its length, bars and speakers.
-- The number to trim counts spaces, and allows for rounding at each break. It's then tried on the passage's longest words, and raised until it works, unless the passage has over 1,000 characters. So it can be more than the fewest that would do. Other ways of trimming can still leave a few, if they move a break or shorten a subtitle that's short already, so it's recounted as you type. In a test of 300 English passages, one was still marked, and six would have done with five fewer.
-- A passage says "too brief", with no number, if its subtitles are short already or it has no time for one of them at all.
+- The number to trim counts spaces, and allows for rounding at each break. It's then tried on the passage's longest words, and raised until it works. So it can be more than the fewest that would do. Other ways of trimming can still leave a few, if they move a break or shorten a subtitle that's short already, so it's recounted as you type. In a test of 300 English passages, one was still marked, and six would have done with five fewer.
+- A passage says "too brief", with no number, if its subtitles are short already, or it has no time for one of them at all, or a whole speech would have to go.
 - A fraction of a second is read as the nearest frame. At 23.976 and 29.97, every typed time is non-drop timecode, while SRT and WebVTT get real time.
 - Any kind of space or control character is a space, in the script and in the cuts. One that's no-break or has no width ties the text on both sides into one word, which is never broken. Invisible marks stay with their word, and alone they're nothing. Only a line feed ends a line.
+- New, the sample and a text file keep the house style. A saved project brings its own.
 - Words are broken only at spaces and bars. Phrases are found by English words, and otherwise by punctuation.
-- Each key retimes the whole script. With 10,000 words that took about 0.2 seconds under the profiler, or 0.3 if every passage was too fast, so a feature is best typed a reel at a time.
+- Each key retimes the whole script. With 10,000 words that took about 0.2 seconds under the profiler, or 0.3 if every passage was too fast, and 0.45 if they were all one such passage. So a feature is best typed a reel at a time.
 
 ## The code
 
