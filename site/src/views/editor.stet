@@ -68,27 +68,28 @@ view MarkedRow(row: Row) {
       <span class="clock">{project.rate.short_clock(frame)}</span>
     }
     for index, piece in row.pieces key index {
-      text = piece.span.text_in(row.text)
-      <span data-column={piece.span.from}>
-        match piece.look {
-          :space => "{text}"
-          :speaker(speaker) => <span class="speaker voice-{voice(speaker)}">{text}</span>
-          :time => <span class="time">{text}</span>
-          :unused_time => <span class="unused-time">{text}</span>
-          :aside => <span class="aside">{text}</span>
-          :speech(speech) => <Words
-            text={text}
-            from={row.span.from + piece.span.from}
-            speech={speech}
-          />
-        }
-      </span>
+      (text, column) = (piece.span.text_in(row.text), piece.span.from)
+      match piece.look {
+        :space => "{text}"
+        :speaker(speaker) => <span class="speaker voice-{voice(speaker)}" data-column={column}>
+          {text}
+        </span>
+        :time => <span class="time" data-column={column}>{text}</span>
+        :unused_time => <span class="unused-time" data-column={column}>{text}</span>
+        :aside => <span class="aside" data-column={column}>{text}</span>
+        :speech(speech) => <Words
+          text={text}
+          from={row.span.from + column}
+          column={column}
+          speech={speech}
+        />
+      }
     }
   </div>
 }
 
-// `from` is where the text starts in the script.
-view Words(text: Str, from: Int, speech: Speech) {
+// `from` is where the text starts in the script, and `column` is where it starts in its line.
+view Words(text: Str, from: Int, column: Int, speech: Speech) {
   live is_showing = playback.showing == speech.subtitle
 
   <span
@@ -96,6 +97,7 @@ view Words(text: Str, from: Int, speech: Speech) {
     class.after-break={speech.is_after_break}
     class.rushed={speech.is_rushed}
     class.showing={@is_showing}
+    data-column={column}
   >
     if @is_showing
         and playback.spoken is some(word)
