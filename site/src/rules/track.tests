@@ -144,3 +144,22 @@ test "a speaker's direction isn't shown, even if it's long or has a colon" {
   direction = each("whispering, from the top of the stairs", "to Tom: low")
   expect timed("[0] MARA ({direction}): Come up. [99]") == ["0-99 Come up."]
 }
+
+// In the page's first limits, where the question needs 37 frames.
+fn spans(text: Str, cuts: [Int]) -> List<(Int, Int)> {
+  subtitle(Script(text, :film), cuts, Style {}).map(each => (each.start, each.end))
+}
+
+test "an end goes back to a cut before the next typed start, if there's still time to read" {
+  rest = "ANN: Where were you that night?\n[75] BO: At home. [120]"
+  expect spans("[35] {rest}", [72]) == [(35, 72), (75, 120)]
+  expect spans("[36] {rest}", [72]) == [(36, 75), (75, 120)]
+  expect spans("[35] {rest}", [72, 75]) == [(35, 75), (75, 120)]
+  expect spans("[35] {rest}", [72, 76]) == [(35, 72), (75, 120)]
+}
+
+test "a start goes forward to a cut after a typed end, unless that time is between two words" {
+  question = "[24] ANN: Where were you that night?"
+  expect spans("{question} [72]\nBO: At home, I told you. [120]", [75]) == [(24, 72), (75, 120)]
+  expect spans("{question} [75] At home. [120]", [72]) == [(24, 75), (75, 120)]
+}
