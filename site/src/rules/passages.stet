@@ -145,7 +145,7 @@ fn Passage.divide(self, words: [Word], style: Style, at_cuts: Set<Int>) -> List<
 spec fn Passage.allows(self, edges: [Int], needs: [Int], i: Int, frame: Int) -> Bool {
   require edges.size == needs.size + 1 and 0 <= i <= needs.size
 
-  timing.is_free(self, needs, i)
+  timing.is_free(self, needs.size, i)
     and @earliest <= frame <= @latest
     and (i == 0 or frame - edges[i - 1] >= needs[i - 1])
     and (i == needs.size or edges[i + 1] - frame >= needs[i])

@@ -73,18 +73,15 @@ pub spec fn may_go_to(
 ) -> Bool {
   require 0 <= i <= timed.size
 
-  is_free(passage, needs_of(timed, words, style), i)
+  is_free(passage, timed.size, i)
     and passage.earliest <= frame <= passage.latest
     and (i == 0 or is_readable(style, timed[i - 1].characters(words), frame - timed[i - 1].start))
     and (i == timed.size or is_readable(style, timed[i].characters(words), timed[i].end - frame))
 }
 
-// Boundary i isn't on a typed time, whether that's the passage's own or a neighbor's.
-pub spec fn is_free(passage: Passage, needs: [Int], i: Int) -> Bool {
-  shared = unsnapped(passage, needs, i)
-  follows_a_time = passage.is_start_typed or passage.from > 0
-  not (i == 0 and follows_a_time and shared == passage.earliest)
-    and not (i == needs.size and shared == passage.latest)
+// Nobody typed boundary i of these `count` subtitles. A neighbor's time doesn't hold it.
+pub spec fn is_free(passage: Passage, count: Int, i: Int) -> Bool {
+  not (i == 0 and passage.is_start_typed) and not (i == count and passage.is_end_typed)
 }
 
 // Where boundary i would be if nothing snapped. A passage fills its room, unless an end is open and

@@ -107,6 +107,12 @@ pub fn passage_before(script: Script, index: Int) -> Passage? {
       and (index == script.anchors.size or passage.latest == script.anchors[index].frame)
   }
 
+  // An edge is held only by a time that was typed for these very words.
+  claim if result is some(passage) {
+    passage.is_start_typed == (index > 0 and script.anchors[index - 1].role.starts)
+      and passage.is_end_typed == (index < script.anchors.size and script.anchors[index].role.ends)
+  }
+
   (opening, closing) = (script.anchors.get(index - 1), script.anchors.get(index))
   (from, to) = (opening?.gap else 0, closing?.gap else script.words.size)
   if from == to { return none }

@@ -163,3 +163,21 @@ test "a start goes forward to a cut after a typed end, unless that time is betwe
   expect spans("{question} [72]\nBO: At home, I told you. [120]", [75]) == [(24, 72), (75, 120)]
   expect spans("{question} [75] At home. [120]", [72]) == [(24, 75), (75, 120)]
 }
+
+type Offset = Int where -15 <= it <= 15
+
+test "an edge that meets a neighbor's time takes the nearest cut that leaves time to read" (
+  offsets: [Offset; 3],
+  spare: Offset,
+) {
+  (question, room) = ("Where were you that night?", 45 + spare)
+  cuts = offsets.map(offset => 100 + offset).sorted()
+
+  end = cuts.filter(cut => 88 <= cut <= 100 and room - (100 - cut) >= 37).max()
+  expect spans("[{100 - room}] {question}\n[100] Out. [150]", cuts)
+    == [(100 - room, end else 100), (100, 150)]
+
+  start = cuts.filter(cut => 100 <= cut <= 112 and room - (cut - 100) >= 37).min()
+  expect spans("[50] Well? [100]\n{question} [{100 + room}]", cuts)
+    == [(50, 100), (start else 100, 100 + room)]
+}
