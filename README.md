@@ -13,7 +13,6 @@ It's written in Stet, whose pages are experimental. It has only been tried in Ch
 
 1. **Should a doubtful speaker be pointed out?** Any capitals before a colon at the start of a line are a name, so `OK: fine` and `NO! LISTEN TO ME: get out` lose words, and Checks says nothing. They're shown if a speaker comes first on the line. Checks could list each name that's used only once.
 2. **Is a clock time real time at 23.976 and 29.97?** It's read as timecode, so `[1:00:00]` is exported to SRT as 01:00:03,600, and a time that's copied from a player or an SRT comes out 3.6 seconds an hour late. Only the form with frames could be timecode instead.
-3. **May a subtitle leave early to clear a cut?** If the next one has a typed start, it usually runs up to that, even across a cut three frames before. It could end on the cut and leave a gap. With cuts at random, over half are crossed by a subtitle, since no break is forced. Checks lists each.
 4. **What should overlapping speech do?** If one speaker's start is before the other's end, one of the two times is struck out, and its words are timed without it. They could share a subtitle instead.
 5. **Should a long, fast passage always have a number?** It says "too brief" if whole speeches would have to go. And the breaks are chosen without regard to time, so two short speeches can be too brief apart when they'd fit in one subtitle.
 6. **Should more near misses be in Checks?** `[1m30]`, `[0:O5]`, `Dr. Voss:`, and a name or `//` partway along a line are all exported as dialogue. A cut typed as `1,200` is two cuts. An end time on a line of its own starts the next words.
@@ -41,7 +40,7 @@ These are proved, and hold whenever the code finishes without a panic. The files
 - **Subtitles are on whole frames, last at least one, and never overlap** (track.stet).
 - **Every word appears once, in order.** Each word that's found is kept as it was typed, and none is blank (script.stet). The lines in the list spell just those words, apart from the speakers' dashes (scene.stet, listing.stet). Each export has every one of those lines, in order, under its subtitle's heading (formats.stet).
 - **Typed anchors never move.** Each time that's found is either used, on the frame that it's read as and between the words where it was typed, or listed as struck out or unreadable (script.stet). Each one that's used starts or ends a subtitle on its very frame (track.stet).
-- **An untimed boundary snaps only to a near cut, and only if both neighbors are then long enough to read.** None is left off a cut that could have snapped, unless it meets a neighbor's typed time, and any that hasn't snapped is where sharing the time in proportion puts it (track.stet, timing.stet).
+- **An untimed boundary snaps only to a near cut, and only if both neighbors are then long enough to read.** None is left off a cut that it could have snapped to, even where it meets a neighbor's typed time, and any that hasn't snapped is where sharing the time in proportion puts it (track.stet, timing.stet).
 - **No subtitle gets less than it needs while its passage has time for them all** (track.stet, timing.stet).
 - **A passage is underlined, all of it, exactly when one of its subtitles is too fast to read** (pace.stet). The list marks just the subtitles that are (listing.stet).
 - **The number to trim is enough while the breaks stay put,** whichever subtitles it comes from, so long as none is trimmed to less than fills the shortest time (pace.stet, trimming.stet).
@@ -51,7 +50,7 @@ The proofs stop at these, which are only tested:
 
 - Finding the words, speakers, times, bars and empty lines in the text, which characters are blank, who says each word, and what frame a typed time or cut names.
 - Whether a time starts or ends its words, and that no more times are struck out than have to be.
-- Which breaks are chosen, how lines are balanced, and that cuts never make a readable script too fast.
+- Which of several near cuts an edge takes, which breaks are chosen, how lines are balanced, and that cuts never make a readable script too fast.
 - That the words after the last time have all the room that they need.
 - That the number to trim isn't too high, that it's enough when a break moves, and when "too brief" is said in its place.
 - The numbers and times in an export's headings, and the checks.
@@ -61,7 +60,7 @@ The proofs stop at these, which are only tested:
 
 - Times that contradict each other can't all hold. As few as possible are struck out and explained in Checks, and none is nudged.
 - A passage is the words between two times. If an end is open, it runs up to the neighboring time, unless it needs under half of that room. Then it takes a quarter more than its reading time, and the rest is silence.
-- A subtitle is gone on its out frame, and the next may come in on that same frame. No gap is added. An edge that meets a neighbor's typed time doesn't snap.
+- A subtitle is gone on its out frame, and the next may come in on that same frame. No gap is added, except by a snap: an untyped end may go back from the next typed start to a cut, and an untyped start forward from the last typed end. An edge takes the nearest cut that it can, and stays if it's on one already.
 - A subtitle that would run across a cut is divided there, if a phrase ends nearby and that helps. Any that still crosses one is listed in Checks.
 - Two speakers share a subtitle, with a dash each, when one of them says very little.
 - If the anchors leave fewer frames than subtitles, the passage becomes one subtitle, whatever its length, bars and speakers.

@@ -63,3 +63,15 @@ test "what a check selects is on the screen, wherever it is in the script" {
   expect selected.overlaps(tab.bounding_box(css("#script-scroller")))
   expect 0.0 <= selected.y and selected.y + selected.height <= 600.0
 }
+
+test "a cut just before the next typed start is cleared, or listed if there's no time to" {
+  rest = "ANN: Where were you that night?\n[75] BO: At home. [120]"
+  tab = open_scene("[35] {rest}", cuts: "72")
+  expect tab.texts(css(".edge")) == ["00:00:01:11", "00:00:03:00", "00:00:03:03", "00:00:05:00"]
+  expect tab.texts(css(".edge.on_cut")) == ["00:00:03:00"]
+  tab.click(css("[role=tab]", showing: "Checks"))
+  expect tab.count(css(".check"), showing: "stays up across") == 0
+
+  tab.type("Script", "[36] {rest}")
+  expect tab.count(css(".check"), showing: "stays up across the cut at frame 72.") == 1
+}

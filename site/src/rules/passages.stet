@@ -178,13 +178,11 @@ fn Passage.place_edges(self, needs: [Int], cuts: Set<Int>, reach: Int) -> List<I
   }
 
   (start, end) = @extent(needs.sum())
-
-  // An edge that meets a neighbor's anchor is as good as typed.
   bounds = Bounds {
     earliest: @earliest,
     latest: @latest,
-    is_start_fixed: start == @earliest and (@is_start_typed or @from > 0),
-    is_end_fixed: end == @latest,
+    is_start_fixed: @is_start_typed,
+    is_end_fixed: @is_end_typed,
   }
 
   snapping.snap(sharing.share(start, end, needs), needs, bounds, cuts, reach)

@@ -37,8 +37,8 @@ expect timed("[0] one [30] two [50] [70] three [99]") == ["0-30 one", "30-50 two
 test "an untimed boundary snaps, and a typed one doesn't" {
   expect timed("[10] aaaaa | bbbbb [50]", cuts: [12, 35, 48]) == ["10-35 aaaaa", "35-50 bbbbb"]
   expect timed("[10] aaaaa [30] bbbbb [50]", cuts: [35]) == ["10-30 aaaaa", "30-50 bbbbb"]
-  expect timed("[10] aaaaa\n[30] bbbbb [50]", cuts: [27]) == ["10-30 aaaaa", "30-50 bbbbb"]
-  expect timed("[10] aaaaa [30]\nbbbbb [50]", cuts: [33]) == ["10-30 aaaaa", "30-50 bbbbb"]
+  expect timed("[10] aaaaa\n[30] bbbbb [50]", cuts: [27]) == ["10-27 aaaaa", "30-50 bbbbb"]
+  expect timed("[10] aaaaa [30]\nbbbbb [50]", cuts: [33]) == ["10-30 aaaaa", "33-50 bbbbb"]
   expect timed("aaaaaaaaaa", cuts: [3, 31]) == ["3-31 aaaaaaaaaa"]
 }
 
