@@ -1,5 +1,5 @@
 import test_tabs
-import ./helpers { open_scene }
+import ./helpers { choose_rate, open_scene }
 
 with test_tabs
 
@@ -61,4 +61,17 @@ test "the list is downloaded as WebVTT" {
 test "there's nothing to copy without dialogue" {
   tab = open_scene("ANN:")
   expect tab.is_disabled("Copy SRT") and tab.is_disabled("More ways to export")
+}
+
+test "at 23.976 a clock time is exported as it was typed, and a timecode still counts frames" {
+  (script, first_frame, times) = each(
+    ("[1:00:00] ANN: Hello. [1:00:02]", 86_314, "01:00:00,013 --> 01:00:02,015"),
+    ("[01:00:00:00] ANN: Hello. [01:00:02:00]", 86_400, "01:00:03,600 --> 01:00:05,602"),
+  )
+  tab = open_scene(script)
+  choose_rate(tab, "23.976")
+  tab.click("Copy SRT")
+  expect tab.copied() == "1\n{times}\nHello.\n"
+  tab.click("Go to subtitle 1")
+  expect tab.is_visible("frame {first_frame}")
 }

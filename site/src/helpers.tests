@@ -9,3 +9,9 @@ pub fn open_scene(script: Str, cuts: Str = "") -> BrowserTab {
   if not script.is_empty() { tab.paste("Script", script) }
   tab
 }
+
+pub fn choose_rate(tab: BrowserTab, label: Str) {
+  tab.click("House style")
+  tab.type("Frames a second", label)
+  tab.press("escape")
+}

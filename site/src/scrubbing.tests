@@ -1,5 +1,5 @@
 import test_tabs { BrowserTab, css }
-import ./helpers { open_scene }
+import ./helpers { choose_rate, open_scene }
 
 with test_tabs
 
@@ -58,4 +58,17 @@ test "the ruler, the anchors and the overview are drawn from the same times" {
   bar = css(".overview .voice-2")
   expect tab.attribute(css(".overview svg"), "viewBox") == "0 0 1512 10"
   expect tab.attribute(bar, "x") == "1440" and tab.attribute(bar, "width") == "48"
+}
+
+test "at 29.97 the margin, the ruler and the cuts all keep real time" {
+  tab = open_scene("[20:00] ANN: Hello. [1202s]", cuts: "20:00")
+  choose_rate(tab, "29.97")
+  tab.click("Go to subtitle 1")
+  expect tab.is_visible("frame 35964") and tab.texts(css(".cut")) == ["35964"]
+  expect tab.attribute(css(".overview .voice-1"), "width") == "60"
+  expect tab.texts(css(".clock")) == ["20:00"]
+
+  block = tab.bounding_box(css(".block"))
+  expect (tab.bounding_box(css(".tick", text: "20:00")).x - block.x).abs() < 0.5
+  expect (tab.bounding_box(css(".tick", text: "20:02")).x - block.x - block.width).abs() < 0.5
 }
