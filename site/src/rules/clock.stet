@@ -46,7 +46,25 @@ fn Rate.read_clock(self, text: Str) -> Int? {
   digits = fraction else "0"
   if not 1 <= digits.size <= 3 { return none }
   thousandths = try read_digits(digits.pad_end(3, fill: '0'))
-  (try read_seconds(clock)) * @per_second + (thousandths * @per_second + 500) / 1000
+  @frame_at((try read_seconds(clock)) * 1000 + thousandths)
+}
+
+// The frame that's nearest to this much real time. A tie goes to the later one.
+pub fn Rate.frame_at(self, ms: Int) -> Int {
+  require ms >= 0
+  claim -@second_ms < 2 * (result * @second_ms - ms * @per_second) <= @second_ms
+
+  (ms * @per_second + 500) / 1000
+}
+
+// The real time that has passed when a frame shows.
+fn Rate.ms_at(self, frame: Int) -> Int { (frame * @second_ms + @per_second / 2) / @per_second }
+
+// A time comes back out within half a frame and half a millisecond.
+pub proof fn keeps_real_time(rate: Rate, ms: Int) {
+  require ms >= 0
+  claim 2 * (rate.ms_at(rate.frame_at(ms)) - ms).abs() * rate.per_second
+    <= rate.second_ms + rate.per_second
 }
 
 // Only the first field may be 60 or more, as in 90:00.
@@ -75,9 +93,9 @@ pub fn Rate.short_clock(self, frame: Int) -> Text {
   "{seconds / 60}:{(seconds % 60).zero_pad(2)}"
 }
 
-// The time that has really passed when a frame shows, as in 00:01:02,500.
+// The real time at which a frame shows, as in 00:01:02,500.
 pub fn Rate.timestamp(self, frame: Int, decimal_mark: Str) -> Text {
-  ms = (frame * @second_ms + @per_second / 2) / @per_second
+  ms = @ms_at(frame)
   "{full_clock(ms / 1000)}{decimal_mark}{(ms % 1000).zero_pad(3)}"
 }
 
