@@ -12,7 +12,6 @@ It's written in Stet, whose pages are experimental. It has only been tried in Ch
 ## Open questions for the owner
 
 1. **Should a doubtful speaker be pointed out?** Any capitals before a colon at the start of a line are a name, so `OK: fine` and `NO! LISTEN TO ME: get out` lose words, and Checks says nothing. They're shown if a speaker comes first on the line. Checks could list each name that's used only once.
-2. **Is a clock time real time at 23.976 and 29.97?** It's read as timecode, so `[1:00:00]` is exported to SRT as 01:00:03,600, and a time that's copied from a player or an SRT comes out 3.6 seconds an hour late. Only the form with frames could be timecode instead.
 4. **What should overlapping speech do?** If one speaker's start is before the other's end, one of the two times is struck out, and its words are timed without it. They could share a subtitle instead.
 5. **Should a long, fast passage always have a number?** It says "too brief" if whole speeches would have to go. And the breaks are chosen without regard to time, so two short speeches can be too brief apart when they'd fit in one subtitle.
 6. **Should more near misses be in Checks?** `[1m30]`, `[0:O5]`, `Dr. Voss:`, and a name or `//` partway along a line are all exported as dialogue. A cut typed as `1,200` is two cuts. An end time on a line of its own starts the next words.
@@ -40,6 +39,7 @@ These are proved, and hold whenever the code finishes without a panic. The files
 - **Subtitles are on whole frames, last at least one, and never overlap** (track.stet).
 - **Every word appears once, in order.** Each word that's found is kept as it was typed, and none is blank (script.stet). The lines in the list spell just those words, apart from the speakers' dashes (scene.stet, listing.stet). Each export has every one of those lines, in order, under its subtitle's heading (formats.stet).
 - **Typed anchors never move.** Each time that's found is either used, on the frame that it's read as and between the words where it was typed, or listed as struck out or unreadable (script.stet). Each one that's used starts or ends a subtitle on its very frame (track.stet).
+- **A real time goes to its nearest frame, and that frame's real time is within half a frame of it,** give or take half a millisecond (clock.stet). Reading the typed digits and writing the export's are only tested.
 - **An untimed boundary snaps only to a near cut, and only if both neighbors are then long enough to read.** None is left off a cut that it could have snapped to, even where it meets a neighbor's typed time, and any that hasn't snapped is where sharing the time in proportion puts it (track.stet, timing.stet).
 - **No subtitle gets less than it needs while its passage has time for them all** (track.stet, timing.stet).
 - **A passage is underlined, all of it, exactly when one of its subtitles is too fast to read** (pace.stet). The list marks just the subtitles that are (listing.stet).
@@ -66,7 +66,7 @@ The proofs stop at these, which are only tested:
 - If the anchors leave fewer frames than subtitles, the passage becomes one subtitle, whatever its length, bars and speakers.
 - The number to trim counts spaces, and allows for rounding at each break. It's then tried on the passage's longest words, and raised until it works. So it can be more than the fewest that would do. Other ways of trimming can still leave a few, if they move a break or shorten a subtitle that's short already, so it's recounted as you type. In a test of 300 English passages, one was still marked, and six would have done with five fewer.
 - A passage says "too brief", with no number, if its subtitles are short already, or it has no time for one of them at all, or a whole speech would have to go.
-- A fraction of a second is read as the nearest frame. At 23.976 and 29.97, every typed time is non-drop timecode, while SRT and WebVTT get real time.
+- Seconds and clock times are real time, and are read as the nearest frame, or the later one in a tie. So are the labels in the margin and on the timeline, and the times in SRT and WebVTT. A timecode is non-drop, so at 23.976 and 29.97 it falls 3.6 seconds an hour behind the clock. Reading speed and lingering are counted in timecode's seconds.
 - Any kind of space or control character is a space, in the script and in the cuts. One that's no-break or has no width ties the text on both sides into one word, which is never broken. Invisible marks stay with their word, and alone they're nothing. Only a line feed ends a line.
 - New, the sample and a text file keep the house style. A saved project brings its own.
 - Words are broken only at spaces and bars. Phrases are found by English words, and otherwise by punctuation.

@@ -19,7 +19,7 @@ const seconds_in_timecode = 100 * 3600
 const decimal_marks = ascii_set(".,")
 
 // Reads a frame number (300 or 300f), seconds (12.5s), a clock time (0:12.5 or 1:00:12) or a
-// timecode (01:00:12:12). A fraction of a second goes to the nearest frame.
+// timecode (01:00:12:12). Seconds and clock times are real time, while a timecode counts frames.
 pub fn Rate.read(self, text: Str) -> Int? {
   claim if result is some(frame) { frame >= 0 }
 
@@ -54,7 +54,16 @@ pub fn Rate.frame_at(self, ms: Int) -> Int {
   require ms >= 0
   claim -@second_ms < 2 * (result * @second_ms - ms * @per_second) <= @second_ms
 
-  (ms * @per_second + 500) / 1000
+  (2 * ms * @per_second + @second_ms) / (2 * @second_ms)
+}
+
+// The real second that a frame is in. Each begins on its nearest frame, which may be a little
+// early.
+pub fn Rate.second_at(self, frame: Int) -> Int {
+  require frame >= 0
+  claim @frame_at(result * 1000) <= frame < @frame_at((result + 1) * 1000)
+
+  ((2 * frame + 1) * @second_ms - 1) / (2000 * @per_second)
 }
 
 // The real time that has passed when a frame shows.
@@ -86,9 +95,9 @@ pub fn Rate.timecode(self, frame: Int) -> Text {
   "{full_clock(frame / @per_second)}:{(frame % @per_second).zero_pad(2)}"
 }
 
-// The second that a frame is in, as in 1:02.
+// What a player's clock says on a frame, as in 1:02.
 pub fn Rate.short_clock(self, frame: Int) -> Text {
-  seconds = frame / @per_second
+  seconds = @second_at(frame)
   if seconds >= 3600 { return full_clock(seconds).trim_prefix("0") }
   "{seconds / 60}:{(seconds % 60).zero_pad(2)}"
 }

@@ -30,6 +30,10 @@ expect Rate.pal.read("1:00:00") == 90_000
 expect Rate.pal.read("0.01s") == 0 and Rate.pal.read("0.03s") == 1
 expect Rate.pal.read("0.02s") == 1 and Rate.video.read("0:00.05") == 2
 
+expect Rate.ntsc_film.read("1:00:00") == 86_314 and Rate.ntsc_film.read("1:00:02") == 86_362
+expect Rate.ntsc_film.read("01:00:00:00") == 86_400 and Rate.ntsc_film.read("86400") == 86_400
+expect Rate.ntsc.read("20:00") == 35_964 and Rate.ntsc.read("1202s") == 36_024
+
 expect Rate.pal.timecode(91_537) == "01:01:01:12"
 expect Rate.pal.short_clock(1_574) == "1:02" and Rate.pal.short_clock(91_537) == "1:01:01"
 expect Rate.film.timestamp(25, ",") == "00:00:01,042"

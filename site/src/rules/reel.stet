@@ -11,6 +11,12 @@ pub fn Stretch.percent(self, frame: Int) -> F64 {
   100.0 * F64(frame - @first) / F64(@last - @first)
 }
 
+// The frames of a ruler's marks, from the last one that isn't after the stretch's start.
+pub fn Stretch.marks(self, seconds_apart: Int, rate: Rate) -> List<Int> {
+  (first, last) = (rate.second_at(@first) / seconds_apart, rate.second_at(@last) / seconds_apart)
+  List.filled_by(last - first + 1, i => rate.frame_at((first + i) * seconds_apart * 1000))
+}
+
 // From zero to a second after the last subtitle or cut. A long empty lead is left off, since a reel
 // often begins at 01:00:00:00.
 pub fn whole(track: [Subtitle], cuts: [Int], rate: Rate) -> Stretch {

@@ -9,6 +9,9 @@ expect whole([], [], :film) == Stretch { first: 0, last: 24 }
 expect whole(timed, [], :film) == Stretch { first: 0, last: 174 }
 expect whole([], [86_400, 86_500], :film) == Stretch { first: 86_376, last: 86_524 }
 
+expect Stretch { first: 50, last: 144 }.marks(2, :film) == [48, 96, 144]
+expect Stretch { first: 35_964, last: 36_083 }.marks(2, :ntsc) == [35_964, 36_024]
+
 expect [9, 10, 89, 90, 100, 150].map(frame => showing_at(timed, frame) else -1)
   == [-1, 0, 0, -1, 1, -1]
 

@@ -15,6 +15,10 @@ const marks = [
     "[300] [12.5s] [0:12.5] [00:00:12:12]",
     "At 24 frames a second, these are all the same frame. Cuts are written the same ways, without brackets.",
   ),
+  (
+    "[1:00:00] [01:00:00:00]",
+    "Seconds and clock times are real time, as a player shows it. A timecode counts frames, so at 23.976 and 29.97 the second of these is 3.6 seconds later than the first.",
+  ),
 ]
 
 pub view Help() {

@@ -44,7 +44,7 @@ pub view Timeline(ticks: Int) {
         <Icon name={icons.zoom_in}/>
       </button>
     </header>
-    <Lanes shown={@shown} tick={@tick}/>
+    <Lanes shown={@shown} seconds_apart={tick_seconds[@zoom]}/>
   </section>
 }
 
@@ -90,7 +90,7 @@ view Slider() {
   />
 }
 
-view Lanes(shown: Stretch, tick: Int) {
+view Lanes(shown: Stretch, seconds_apart: Int) {
   var is_scrubbing = false
 
   fn scrub(event: PointerEvent) {
@@ -110,9 +110,9 @@ view Lanes(shown: Stretch, tick: Int) {
     on.pointerup={@is_scrubbing = false}
     on.pointercancel={@is_scrubbing = false}
   >
-    for mark in shown.first / tick..=shown.last / tick {
-      <span class="tick" style.left="{shown.percent(mark * tick)}%">
-        {project.rate.short_clock(mark * tick)}
+    for frame in shown.marks(seconds_apart, project.rate) {
+      <span class="tick" style.left="{shown.percent(frame)}%">
+        {project.rate.short_clock(frame)}
       </span>
     }
     for entry in project.entries if entry.end > shown.first and entry.start < shown.last {
