@@ -61,3 +61,11 @@ test "each field keeps its focus, caret and undo through any change of layout" {
   for _ in 0..2 { tab.press("ctrl+z") }
   expect tab.value(field) == ""
 }
+
+test "a pasted line or paragraph separator ends a note" {
+  separator = each("\u{2028}", "\u{2029}")
+  tab = open_scene("[24] ANN: Wait. [72]\n// note{separator}[96] ANN: Come in. [144]")
+  expect tab.texts(css("#subtitles tr:has(.edge)"))
+    == ["1 00:00:01:00 00:00:03:00 Wait. 2.5", "2 00:00:04:00 00:00:06:00 Come in. 4.0"]
+  expect tab.is_visible("Checks 0")
+}
