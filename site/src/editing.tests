@@ -1,3 +1,4 @@
+import json
 import test_tabs { css, open_tab }
 import ./helpers { open_scene }
 
@@ -68,4 +69,51 @@ test "a pasted line or paragraph separator ends a note" {
   expect tab.texts(css("#subtitles tr:has(.edge)"))
     == ["1 00:00:01:00 00:00:03:00 Wait. 2.5", "2 00:00:04:00 00:00:06:00 Come in. 4.0"]
   expect tab.is_visible("Checks 0")
+}
+
+// Each kind of line, with an empty one between the last two.
+const lines = ["// né", "[1s] ANN: One [2s]", "BO: two", "[9s]", "ANN: three", "", "BO: four"]
+
+test "however a script arrives, each way to end its lines gives the page that line feeds give" {
+  set_time_limit(120s)
+  plain = open_tab("/", browser: "plain")
+  plain.type("Cuts", "")
+  plain.type("Script", lines.join("\n"))
+
+  script = lines.join(each("\u{2028}", "\u{2029}", "\r\n"))
+  saved = `{"script": ` + json.encode(script) + "}"
+  tab = open_scene("")
+  match each("paste", "text file", "project file", "storage") {
+    "paste" => tab.paste("Script", script)
+    "text file" => {
+      tab.add_file("reel.txt", "text/plain", script.bytes)
+      tab.drop_files("Script", ["reel.txt"])
+    }
+    "project file" => {
+      tab.add_file("reel.json", "application/json", saved.bytes)
+      tab.drop_files("Script", ["reel.json"])
+    }
+    else => tab.store(:unsent, "project", saved)
+  }
+
+  // The field has to agree with what's drawn under it, or the caret would be misplaced.
+  expect tab.value("Script") == plain.value("Script")
+  for part in [".marked .line", "#subtitles tr", "[role=tab]"] {
+    expect tab.texts(css(part)) == plain.texts(css(part))
+  }
+}
+
+test "a paste with any kind of line end leaves the caret after it, and can be undone" {
+  set_time_limit(120s)
+  tab = open_scene("é!")
+  tab.press("left")
+  tab.paste("Script", "a{each("\n", "\u{2028}", "\u{2029}")}b")
+  tab.press("c")
+  expect tab.value("Script") == "éa\nbc!"
+  expect tab.texts(css("#spoken")) == ["bc!"]
+  for _ in 0..2 {
+    if tab.value("Script") != "é!" { tab.press("ctrl+z") }
+  }
+
+  expect tab.value("Script") == "é!"
 }
