@@ -73,16 +73,18 @@ test "a pasted line or paragraph separator ends a note" {
 
 // Each kind of line, with an empty one between the last two.
 const lines = ["// né", "[1s] ANN: One [2s]", "BO: two", "[9s]", "ANN: three", "", "BO: four"]
+const line_ends = ["\u{2028}", "\u{2029}", "\r\n"]
 
 test "however a script arrives, each way to end its lines gives the page that line feeds give" {
   set_time_limit(120s)
-  plain = open_tab("/", browser: "plain")
-  plain.type("Cuts", "")
-  plain.type("Script", lines.join("\n"))
-
-  script = lines.join(each("\u{2028}", "\u{2029}", "\r\n"))
+  script = line_ends.map(end => lines.join(end)).join("\n")
   saved = `{"script": ` + json.encode(script) + "}"
-  tab = open_scene("")
+  plain = open_tab("/", browser: "plain")
+  plain.click("New")
+  plain.paste("Script", line_ends.map(_ => lines.join("\n")).join("\n"))
+
+  tab = open_tab("/")
+  tab.click("New")
   match each("paste", "text file", "project file", "storage") {
     "paste" => tab.paste("Script", script)
     "text file" => {

@@ -28,6 +28,14 @@ pub fn is_blank(c: Char) -> Bool {
   is_space(c) or c == empty_braille_cell or unicode.is_default_ignorable(c)
 }
 
+// A textarea keeps these as they're pasted, but draws them as spaces.
+pub fn has_line_separator(text: Str) -> Bool { text.contains("\u{2028}") or text.contains("\u{2029}") }
+
+// Only a line feed starts a new line both in the rules and in a textarea.
+pub fn with_line_feeds(text: Str) -> Text {
+  text.replace("\r\n", "\n").replace("\r", "\n").replace("\u{2028}", "\n").replace("\u{2029}", "\n")
+}
+
 pub fn trim(text: Str) -> Str { unicode.trim_where(text, is_blank) }
 
 pub fn can_be_seen(text: Str) -> Bool {

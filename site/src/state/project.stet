@@ -5,6 +5,7 @@ import ../rules/checks
 import ../rules/cuts
 import ../rules/scene { Scene }
 import ../rules/script { Script }
+import ../rules/spaces
 import ../rules/style { Style }
 import ./sample
 
@@ -15,7 +16,7 @@ live saved =
   storage.slot("project", Project { script: sample.script, cuts: sample.cuts }, area: :unsent)
 
 pub live everything = @saved.value
-pub live script_text = @saved.value.script
+pub live script_text = spaces.with_line_feeds(@saved.value.script)
 pub live cuts_text = @saved.value.cuts
 pub live house_style = @saved.value.style
 pub live rate = @house_style.rate

@@ -1,11 +1,21 @@
 // Reads and moves the script's caret. The browser counts in UTF-16 units, and the page in bytes.
 import browser
+import ../rules/spaces
 import ../rules/tokens { Span }
 import ./scrolling
 
 pub fn position() -> Int {
   field = document.element("textarea#script")
-  String.slice(field.value, 0, field.selection_start).size
+  spaces.with_line_feeds(String.slice(field.value, 0, field.selection_start)).size
+}
+
+// The script would get its line feeds without this, but by replacing the field's whole text, which
+// loses the caret and the undo history.
+pub fn paste_with_line_feeds(event: TextEvent) {
+  if spaces.has_line_separator(event.text)
+      and document.exec_command(:insert_text, spaces.with_line_feeds(event.text)) {
+    event.prevent_default()
+  }
 }
 
 pub fn select(span: Span) {

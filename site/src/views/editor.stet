@@ -43,6 +43,7 @@ pub view Editor() {
           spellcheck="false"
           placeholder={example}
           value={project.script_text}
+          on.paste={caret.paste_with_line_feeds(event)}
           on.input={
             project.set_script(value)
             playback.follow_caret(caret.position())

@@ -5,6 +5,7 @@ import json { Json }
 import uploads
 import widgets/dialog
 import widgets/toasts
+import ../rules/spaces
 import ../state/playback
 import ../state/project { Project }
 import ../state/sample
@@ -63,9 +64,7 @@ fn project_in(file_name: Str, text: Str) -> Project? {
   if text.is_blank() { return none }
   is_json = file_name.lower_ascii().ends_with(".json")
   opened = if is_json { try saved_project(text) } else { in_house_style(text) }
-
-  // A textarea has only one kind of line break, and positions in the script have to match its own.
-  Project { ..opened, script: opened.script.replace("\r\n", "\n").replace("\r", "\n") }
+  Project { ..opened, script: spaces.with_line_feeds(opened.script) }
 }
 
 // Each of a project's fields has a default, so any other JSON object would read as an empty one.
