@@ -75,3 +75,18 @@ test "a cut just before the next typed start is cleared, or listed if there's no
   tab.type("Script", "[36] {rest}")
   expect tab.count(css(".check"), showing: "stays up across the cut at frame 72.") == 1
 }
+
+const lone_name = "This name isn't shown, and it's used only once. If it's dialogue, put a speaker first on the line to show it."
+
+test "words that are taken for a name are pointed out, until a speaker comes before them" {
+  tab = open_scene(
+    "[24] ANN: Wait. [72]\n[96] NO! LISTEN TO ME: get out [144]\n[168] ANN (softly): Fine. [216]"
+  )
+  expect tab.texts(css(".said")) == ["Wait.", "get out", "Fine."]
+  tab.click("Checks 1")
+  expect tab.texts(css(".check.caution")) == ["{lone_name} NO! LISTEN TO ME:"]
+
+  tab.click(css(".check"))
+  tab.press("x")
+  expect tab.value("Script").contains("\n[96] x get out [144]\n")
+}
