@@ -11,7 +11,6 @@ It's written in Stet, whose pages are experimental. It has only been tried in Ch
 
 ## Open questions for the owner
 
-1. **Should a doubtful speaker be pointed out?** Any capitals before a colon at the start of a line are a name, so `OK: fine` and `NO! LISTEN TO ME: get out` lose words, and Checks says nothing. They're shown if a speaker comes first on the line. Checks could list each name that's used only once.
 4. **What should overlapping speech do?** If one speaker's start is before the other's end, one of the two times is struck out, and its words are timed without it. They could share a subtitle instead.
 5. **Should a long, fast passage always have a number?** It says "too brief" if whole speeches would have to go. And the breaks are chosen without regard to time, so two short speeches can be too brief apart when they'd fit in one subtitle.
 6. **Should more near misses be in Checks?** `[1m30]`, `[0:O5]`, `Dr. Voss:`, and a name or `//` partway along a line are all exported as dialogue. A cut typed as `1,200` is two cuts. An end time on a line of its own starts the next words.
@@ -62,6 +61,7 @@ The proofs stop at these, which are only tested:
 - A passage is the words between two times. If an end is open, it runs up to the neighboring time, unless it needs under half of that room. Then it takes a quarter more than its reading time, and the rest is silence.
 - A subtitle is gone on its out frame, and the next may come in on that same frame. No gap is added, except by a snap: an untyped end may go back from the next typed start to a cut, and an untyped start forward from the last typed end. An edge takes the nearest cut that it can, and stays if it's on one already.
 - A subtitle that would run across a cut is divided there, if a phrase ends nearby and that helps. Any that still crosses one is listed in Checks.
+- Any capitals before a colon at the start of a line are a name, even `NO! LISTEN TO ME:`. So each name that marks a speaker only once gets a caution, whatever its directions.
 - Two speakers share a subtitle, with a dash each, when one of them says very little.
 - If the anchors leave fewer frames than subtitles, the passage becomes one subtitle, whatever its length, bars and speakers.
 - The number to trim counts spaces, and allows for rounding at each break. It's then tried on the passage's longest words, and raised until it works. So it can be more than the fewest that would do. Other ways of trimming can still leave a few, if they move a break or shorten a subtitle that's short already, so it's recounted as you type. In a test of 300 English passages, one was still marked, and six would have done with five fewer.

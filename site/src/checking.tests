@@ -69,8 +69,8 @@ test "a cut just before the next typed start is cleared, or listed if there's no
   tab = open_scene("[35] {rest}", cuts: "72")
   expect tab.texts(css(".edge")) == ["00:00:01:11", "00:00:03:00", "00:00:03:03", "00:00:05:00"]
   expect tab.texts(css(".edge.on_cut")) == ["00:00:03:00"]
-  tab.click(css("[role=tab]", showing: "Checks"))
-  expect tab.count(css(".check"), showing: "stays up across") == 0
+  tab.click("Checks 2")
+  expect tab.texts(css(".check")) == ["{lone_name} ANN:", "{lone_name} BO:"]
 
   tab.type("Script", "[36] {rest}")
   expect tab.count(css(".check"), showing: "stays up across the cut at frame 72.") == 1
@@ -78,7 +78,7 @@ test "a cut just before the next typed start is cleared, or listed if there's no
 
 const lone_name = "This name isn't shown, and it's used only once. If it's dialogue, put a speaker first on the line to show it."
 
-test "words that are taken for a name are pointed out, until a speaker comes before them" {
+test "words that are taken for a name are pointed out" {
   tab = open_scene(
     "[24] ANN: Wait. [72]\n[96] NO! LISTEN TO ME: get out [144]\n[168] ANN (softly): Fine. [216]"
   )

@@ -57,7 +57,7 @@ test "the sample can be brought back from Help" {
   tab.click("Help")
   tab.click("Load the sample scene")
   expect tab.texts(css(".caption p")) == ["You kept the light on."]
-  expect tab.texts(css(".trim")) == ["trim 9"] and tab.is_visible("Checks 1")
+  expect tab.texts(css(".trim")) == ["trim 9"] and tab.is_visible("Checks 2")
 }
 
 test "a look at the sample leaves the frame rate as it was" {

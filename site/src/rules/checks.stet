@@ -17,6 +17,7 @@ pub data Check { severity: Severity, message: Text, span: Span? }
 
 // The problems come first, and each kind is in the script's order.
 pub fn find(
+  text: Str,
   read: Script,
   cuts: Cuts,
   track: [Subtitle],
@@ -34,6 +35,7 @@ pub fn find(
     + track.filter_map(each => lingering(each, words, style))
     + words.filter_map(word => long_word(word, style))
     + words.filter_map(missed_speaker)
+    + lone_names(text, read)
   all.sorted_by(check => (Int(check.severity), check.span?.from else 0))
 }
 
@@ -102,6 +104,39 @@ fn missed_speaker(word: Word) -> Check? {
     "This is shown as dialogue. If it's a speaker, write {unicode.upper(word.text)} in capitals.",
     word.span,
   )
+}
+
+// Any capitals before a colon are read as a name, but a real one seldom speaks just once.
+fn lone_names(text: Str, read: Script) -> List<Check> {
+  var marks = Map<Text, List<Span>>()
+  for token in read.tokens {
+    if token.kind is not :speaker { continue }
+    name = without_parentheses(tokens.name_in(token.span.text_in(text)))
+    marks.get_or_insert(name, []).push(token.span)
+  }
+
+  marks.values()
+    .filter(spans => spans.size == 1)
+    .map(
+      spans => caution(
+        "This name isn't shown, and it's used only once. If it's dialogue, put a speaker first on the line to show it.",
+        spans[0],
+      )
+    )
+}
+
+// A name still has any directions that come before its end, as in "(O.S.) MARA".
+fn without_parentheses(name: Str) -> Text {
+  var outside = "", depth = 0
+  for c in name.chars {
+    match c {
+      '(' => depth += 1
+      ')' if depth > 0 => depth -= 1
+      else => if depth == 0 { outside.push_char(c) }
+    }
+  }
+
+  unicode.words(outside).join(" ")
 }
 
 fn span_of(words: [Word]) -> Span {

@@ -3,7 +3,7 @@ import ./scene { Scene }
 fn checks_of(text: Str, cuts_text: Str = "") -> List<Check> {
   (read, cut_list) = (Script(text, :film), cuts.read(cuts_text, :film))
   timed = Scene(read, cut_list, Style {})
-  find(read, cut_list, timed.subtitles, timed.rushes, Style {})
+  find(text, read, cut_list, timed.subtitles, timed.rushes, Style {})
 }
 
 // Each caution that says this, and the text that pressing it selects.

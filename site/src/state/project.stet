@@ -30,7 +30,7 @@ pub live timed = Scene(@dialogue, @cut_list, @house_style)
 pub live subtitles = @timed.subtitles
 pub live entries = @timed.entries
 pub live rushes = @timed.rushes
-pub live findings = checks.find(@dialogue, @cut_list, @subtitles, @rushes, @house_style)
+pub live findings = checks.find(@script_text, @dialogue, @cut_list, @subtitles, @rushes, @house_style)
 pub live problem_count = @findings.count(check => check.severity is :problem)
 
 pub fn set_script(text: Str) { @saved.change(it => it.script = text) }

@@ -1,4 +1,5 @@
-// The scene that a first visit opens with. One speech is too fast on purpose.
+// The scene that a first visit opens with. One speech is too fast on purpose, and one name is
+// used only once.
 
 pub const script = """
   // The Light at Skerry Point. Change anything.
