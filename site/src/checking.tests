@@ -90,3 +90,43 @@ test "words that are taken for a name are pointed out" {
   tab.press("x")
   expect tab.value("Script").contains("\n[96] x get out [144]\n")
 }
+
+const missed_time =
+  "This is shown as dialogue. A time goes in brackets before or after words, like [1:30] or [90s]."
+
+const missed_note =
+  "This is shown as dialogue. A note goes on a line of its own, which starts with //."
+
+const missed_speaker = "This is shown as dialogue. A speaker goes at the start of a line, in capitals and with a colon, and a line has only one."
+
+test "a mistyped mark is shown as dialogue, and pointed out" {
+  script = "[24] ANN: Hello. [72] BO: Hi. [120]\nDr. Voss: Sit. [1m30] Now. // check\nANN: One thing: go. [door slams]"
+  tab = open_scene(script)
+  expect tab.texts(css(".said")).map(line => line.trim_prefix("- ")).join(" ")
+    == "Hello. BO: Hi. Dr. Voss: Sit. [1m30] Now. // check One thing: go. [door slams]"
+  tab.click("Checks 4")
+  expect tab.texts(css(".check.caution")) == [
+    "{missed_speaker} BO:",
+    "{missed_speaker} Voss:",
+    "{missed_time} [1m30]",
+    "{missed_note} //",
+  ]
+
+  // Each one that's typed over leaves the next at the top.
+  for _ in 0..4 {
+    tab.click(css(".checks li:first-child .check"))
+    tab.press("x")
+  }
+
+  expect tab.value("Script")
+    == "[24] ANN: Hello. [72] x Hi. [120]\nDr. x Sit. x Now. x check\nANN: One thing: go. [door slams]"
+}
+
+test "a speaker before a doubtful name shows its words, and only its colon is pointed out" {
+  tab = open_scene(
+    "[24] ANN: Wait. [72]\n[96] ANN: NO! LISTEN TO ME: get out [144]\n[168] ANN (softly): Fine. [216]"
+  )
+  expect tab.texts(css(".said")) == ["Wait.", "NO! LISTEN TO ME: get out", "Fine."]
+  tab.click("Checks 1")
+  expect tab.texts(css(".check.caution")) == ["{missed_speaker} ME:"]
+}
