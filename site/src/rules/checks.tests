@@ -29,3 +29,26 @@ test "just the names that mark one speech are pointed out" (speeches: [Speech; 6
   lone = speeches.filter(speech => speeches.count(other => other.name == speech.name) == 1)
   expect cautioned(text, "name isn't shown") == lone.map(speech => speech.mark())
 }
+
+// Each word, and the kind of mark that its caution should explain.
+const near_misses = [
+  ("[1m30]", "time"), ("[0:O5]", "time"), ("[3", "time"), ("[1m30]:", "time"),
+  ("\u{200e}[1m30]", "time"), ("//", "note"), ("//Reel:", "note"), ("Voss:", "speaker"),
+  ("WARNING:", "speaker"), ("Élise:", "speaker"), ("(low):", "speaker"), ("警官A:", "speaker"),
+  ("Bo:\u{200f}", "speaker"), (":", "speaker"), ("thing:", ""), ("été:", ""), ("12:", ""),
+  ("\u{200e}so:", ""), ("[door", ""), ("[", ""), ("/", ""), ("http://x", ""), ("A:B", ""),
+]
+
+test "each shown word that's like a mark gets one caution, wherever it is" (
+  picks: List<(u8, Pick)>,
+) {
+  places = [" ", "\nso ", "\nANN: ", "\nANN: so | ", "\n// Note: [1m30]\nso "]
+  chosen = picks.map(((word, _)) => near_misses[Int(word) % near_misses.size])
+  text = "so" + List.filled_by(picks.size, i => "{places[picks[i].1]}{chosen[i].0}").join("")
+  for kind in ["time", "note", "speaker"] {
+    expect cautioned(text, "This is shown as dialogue. A {kind} goes")
+      == chosen.filter(((_, like)) => like == kind).map(((word, _)) => "{word}")
+  }
+
+  expect cautioned(text, "shown as dialogue").size == chosen.count(((_, like)) => like != "")
+}
