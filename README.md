@@ -62,6 +62,7 @@ The proofs stop at these, which are only tested:
 - A subtitle is gone on its out frame, and the next may come in on that same frame. No gap is added, except by a snap: an untyped end may go back from the next typed start to a cut, and an untyped start forward from the last typed end. An edge takes the nearest cut that it can, and stays if it's on one already.
 - A subtitle that would run across a cut is divided there, if a phrase ends nearby and that helps. Any that still crosses one is listed in Checks.
 - Any capitals before a colon at the start of a line are a name, even `NO! LISTEN TO ME:`. So each name that marks a speaker only once gets a caution, whatever its directions.
+- A mistyped mark is shown as dialogue. Each shown word gets one caution if it begins with `[` and a digit, or begins with `//`, or ends in a colon and doesn't begin with a small letter or a digit.
 - Two speakers share a subtitle, with a dash each, when one of them says very little.
 - If the anchors leave fewer frames than subtitles, the passage becomes one subtitle, whatever its length, bars and speakers.
 - The number to trim counts spaces, and allows for rounding at each break. It's then tried on the passage's longest words, and raised until it works. So it can be more than the fewest that would do. Other ways of trimming can still leave a few, if they move a break or shorten a subtitle that's short already, so it's recounted as you type. In a test of 300 English passages, one was still marked, and six would have done with five fewer.

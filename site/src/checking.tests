@@ -17,7 +17,7 @@ test "each mistake is explained, and quoted" {
     "This time can't be read. Write one like [1:05], [1:05.5] or [00:01:05:23]. [0:75]",
     "This time isn't used, since no words follow it. An end time goes straight after a word. [50s]",
     "This subtitle stays up across the cut at frame 72. Hello there.",
-    "This is shown as dialogue. If it's a speaker, write BOB: in capitals. Bob:",
+    "{missed_speaker} Bob:",
     "This is too long for a line of 42. Put a space or a | in it. {long}",
   ]
 
@@ -112,9 +112,8 @@ test "a mistyped mark is shown as dialogue, and pointed out" {
     "{missed_note} //",
   ]
 
-  // Each one that's typed over leaves the next at the top.
-  for _ in 0..4 {
-    tab.click(css(".checks li:first-child .check"))
+  for word in ["BO:", "Voss:", "[1m30]", "//"] {
+    tab.click(css(".check", showing: word))
     tab.press("x")
   }
 

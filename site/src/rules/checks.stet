@@ -4,6 +4,7 @@ import ./anchors { Anchor }
 import ./cuts { Cuts }
 import ./pace { Rush }
 import ./script { Script, Word }
+import ./spaces
 import ./style { Style }
 import ./subtitles { Subtitle }
 import ./tokens { Span }
@@ -34,7 +35,7 @@ pub fn find(
     + track.filter_map(each => crossing(each, words, cuts.frames))
     + track.filter_map(each => lingering(each, words, style))
     + words.filter_map(word => long_word(word, style))
-    + words.filter_map(missed_speaker)
+    + words.filter_map(missed_mark)
     + lone_names(text, read)
   all.sorted_by(check => (Int(check.severity), check.span?.from else 0))
 }
@@ -92,18 +93,30 @@ fn long_word(word: Word, style: Style) -> Check? {
   )
 }
 
-fn missed_speaker(word: Word) -> Check? {
-  starts_line = word.join is :new_line | :forced
-  if not starts_line
-      or not word.text.ends_with(":")
-      or not unicode.is_upper(word.text.char_list()[0]) {
-    return none
+fn missed_mark(word: Word) -> Check? {
+  caution("This is shown as dialogue. {try how_to_write(spaces.trim(word.text))}", word.span)
+}
+
+// How to write the mark that a word looks like, if it looks like one.
+fn how_to_write(word: Str) -> Str? {
+  if word.strip_prefix("[") is some(rest) and starts_with_a(rest, unicode.is_digit) {
+    return "A time goes in brackets before or after words, like [1:30] or [90s]."
   }
 
-  caution(
-    "This is shown as dialogue. If it's a speaker, write {unicode.upper(word.text)} in capitals.",
-    word.span,
-  )
+  if word.starts_with("//") {
+    return "A note goes on a line of its own, which starts with //."
+  }
+
+  if word.ends_with(":")
+      and not starts_with_a(word, c => unicode.is_lower(c) or unicode.is_digit(c)) {
+    return "A speaker goes at the start of a line, in capitals and with a colon, and a line has only one."
+  }
+
+  none
+}
+
+fn starts_with_a(text: Str, is_wanted: fn(Char) -> Bool) -> Bool {
+  text.first_chars(1).char_list().any(is_wanted)
 }
 
 // Any capitals before a colon are read as a name, but a real one seldom speaks just once.
