@@ -129,3 +129,17 @@ test "a speaker before a doubtful name shows its words, and only its colon is po
   tab.click("Checks 1")
   expect tab.texts(css(".check.caution")) == ["{missed_speaker} ME:"]
 }
+
+test "a comma that may be inside a number is pointed out, once for all the cuts" {
+  tab = open_scene("", cuts: "1,200 1,450")
+  expect tab.texts(css(".cut")) == ["1", "200", "450"]
+  tab.click("Checks 1")
+  expect tab.texts(css(".check.caution"))
+    == ["“1,200” in the cuts is read as two cuts. If it's one number, leave out the comma."]
+  tab.click(css(".check"))
+  expect tab.is_focused("Cuts")
+
+  tab.type("Cuts", "96, 120 24,48 0:12,500")
+  expect tab.texts(css(".cut")) == ["24", "48", "96", "120", "300"]
+  expect tab.is_visible("Nothing needs a look.")
+}
