@@ -52,3 +52,21 @@ test "each shown word that's like a mark gets one caution, wherever it is" (
 
   expect cautioned(text, "shown as dialogue").size == chosen.count(((_, like)) => like != "")
 }
+
+// Each cut, whether it ends with a digit, and whether it starts with just three.
+const written_cuts = [
+  ("7", true, false), ("48", true, false), ("200", true, true), ("1450", true, false),
+  ("200f", false, true), ("0:12,500", true, false), ("100,5s", false, true),
+  ("00:00:01:12", true, false),
+]
+
+test "a list gets one caution if any comma between its cuts could group digits" (
+  picks: [(u8, Pick); 3],
+) {
+  chosen = picks.map(((cut, _)) => written_cuts[Int(cut) % written_cuts.size])
+  gaps = picks.map(((_, gap)) => [",", ", ", " ,", ",,", "\n"][gap])
+  text = List.filled_by(3, i => "{gaps[i]}{chosen[i].0}").join("")
+  is_doubtful = [1, 2].any(i => chosen[i - 1].1 and gaps[i] == "," and chosen[i].2)
+  found = checks_of("", cuts_text: text).map(check => check.severity.name).join(" ")
+  expect found == if is_doubtful { "caution" } else { "" }
+}
