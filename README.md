@@ -13,7 +13,6 @@ It's written in Stet, whose pages are experimental. It has only been tried in Ch
 
 4. **What should overlapping speech do?** If one speaker's start is before the other's end, one of the two times is struck out, and its words are timed without it. They could share a subtitle instead.
 5. **Should a long, fast passage always have a number?** It says "too brief" if whole speeches would have to go. And the breaks are chosen without regard to time, so two short speeches can be too brief apart when they'd fit in one subtitle.
-6. **Should more near misses be in Checks?** `[1m30]`, `[0:O5]`, `Dr. Voss:`, and a name or `//` partway along a line are all exported as dialogue. A cut typed as `1,200` is two cuts. An end time on a line of its own starts the next words.
 7. **Are languages without capitals or spaces needed?** Their speakers need Latin names, and Chinese or Japanese needs bars or spaces to be divided.
 8. **Should the page do more when storage fails?** A failed save shows a notice, but leaving the page doesn't ask. Saved work that's damaged gives way to the sample without a word.
 
@@ -29,7 +28,7 @@ It's written in Stet, whose pages are experimental. It has only been tried in Ch
 | `\|`, or an empty line | A new subtitle here |
 | `// Reel 2` | A line that's a note to yourself |
 
-A time or a cut can be a frame (`300`), seconds (`12.5s`), a clock time (`0:12.5`) or a timecode (`00:00:12:12`). A comma parts two cuts, unless it can be read as a decimal mark (`0:12,500` or `48,2s`). Space plays, as does Ctrl+Enter while you're typing, and Help has the other keys. The top bar sets the frame rate and the limits, which start at 24 frames a second, 17 characters a second, 42 to a line, 20 frames for the shortest subtitle and 12 for the farthest snap.
+A time or a cut can be a frame (`300`), seconds (`12.5s`), a clock time (`0:12.5`) or a timecode (`00:00:12:12`). A comma parts two cuts, unless it can be read as a decimal mark (`0:12,500` or `48,2s`). So `1,200` is two cuts, and a list with any comma like that gets one caution. Space plays, as does Ctrl+Enter while you're typing, and Help has the other keys. The top bar sets the frame rate and the limits, which start at 24 frames a second, 17 characters a second, 42 to a line, 20 frames for the shortest subtitle and 12 for the farthest snap.
 
 ## The rules
 

@@ -37,6 +37,7 @@ pub fn find(
     + words.filter_map(word => long_word(word, style))
     + words.filter_map(missed_mark)
     + lone_names(text, read)
+    + [cuts.doubtful_pair].filter_map(pair => pair.map(doubtful_comma))
   all.sorted_by(check => (Int(check.severity), check.span?.from else 0))
 }
 
@@ -152,10 +153,17 @@ fn without_parentheses(name: Str) -> Text {
   unicode.words(outside).join(" ")
 }
 
+fn doubtful_comma(pair: Str) -> Check {
+  caution(
+    "“{pair}” in the cuts is read as two cuts. If it's one number, leave out the comma.",
+    none,
+  )
+}
+
 fn span_of(words: [Word]) -> Span {
   Span { from: words[0].span.from, to: words[words.size - 1].span.to }
 }
 
 fn problem(message: Str, span: Span?) -> Check { Check { severity: :problem, message, span } }
 
-fn caution(message: Str, span: Span) -> Check { Check { severity: :caution, message, span } }
+fn caution(message: Str, span: Span?) -> Check { Check { severity: :caution, message, span } }

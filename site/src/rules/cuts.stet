@@ -3,8 +3,15 @@ import unicode
 import ./clock { Rate }
 import ./spaces
 
+const digits = ascii_set("0123456789")
+
 // The frames are in order, and each is there once.
-pub type Cuts { pub readonly frames: List<Int>, pub readonly unreadable: List<Text> }
+pub type Cuts {
+  pub readonly frames: List<Int>,
+  pub readonly unreadable: List<Text>,
+  // The first two that may have been meant as one number, such as 1,200.
+  pub readonly doubtful_pair: Text? = none,
+}
   claim are_in_order(@frames)
 
 pub spec fn are_in_order(frames: [Int]) -> Bool {
@@ -14,14 +21,18 @@ pub spec fn are_in_order(frames: [Int]) -> Bool {
 }
 
 pub fn read(text: Str, rate: Rate) -> Cuts {
-  typed = entries(text, rate)
+  // A semicolon doesn't part them, or a drop-frame timecode would be misread as two cuts.
+  runs = unicode.split_where(text, spaces.parts_words).map(run => split_at_commas(run, rate))
+  typed = runs.flat_map(entries)
   frames = Set.of(typed.filter_map(entry => rate.read(entry))).keys().sorted()
-  Cuts { frames, unreadable: typed.filter(entry => rate.read(entry) is none) }
+  Cuts {
+    frames,
+    unreadable: typed.filter(entry => rate.read(entry) is none),
+    doubtful_pair: runs.filter_map(doubtful_pair_in).first(),
+  }
 }
 
-// A semicolon doesn't part them, or a drop-frame timecode would be misread as two cuts.
-fn entries(text: Str, rate: Rate) -> List<Text> {
-  parts = unicode.split_where(text, spaces.parts_words).flat_map(run => split_at_commas(run, rate))
+fn entries(parts: [Text]) -> List<Text> {
   parts.map(part => "{spaces.trim(part)}").filter(entry => not entry.is_empty())
 }
 
@@ -37,6 +48,17 @@ fn split_at_commas(run: Str, rate: Rate) -> List<Text> {
   }
 
   parts
+}
+
+fn doubtful_pair_in(parts: [Text]) -> Text? {
+  for i in 1..parts.size {
+    (before, after) = (parts[i - 1], parts[i])
+    if before.bytes.last()?.is_digit() == true and after.bytes.skip(0, digits) == 3 {
+      return "{before},{after}"
+    }
+  }
+
+  none
 }
 
 expect read("", :film) == Cuts { frames: [], unreadable: [] }
