@@ -1,4 +1,5 @@
 import test_tabs { BrowserTab, css, open_tab }
+import ./helpers { choose_rate }
 
 with test_tabs
 
@@ -23,4 +24,57 @@ test "saved work that's cut off gives way to the sample, and the page says so at
   expect says_unreadable(tab) and tab.texts(css(".caption p")) == ["You kept the light on."]
   tab.reload()
   expect says_unreadable(tab) and tab.stored(:unsent, "project") == half
+}
+
+test "any damage is reported, and none is when the work can be read" {
+  damaged = each(
+    "",
+    "null",
+    whole.replace("script", "scrapt"),
+    whole.replace("pal", "pa1"),
+    whole.replace(":6", ":66"),
+  )
+  expect says_unreadable(open_with_stored(damaged))
+
+  tab = open_with_stored(whole)
+  expect not says_unreadable(tab) and tab.value("Script") == "ANN: Mine."
+}
+
+// Uses all that the page has, apart from the script and the ways to replace it.
+fn use_the_rest(tab: BrowserTab) {
+  tab.type("Cuts", "7")
+  choose_rate(tab, "30")
+  for control in ["Play", "Pause", "Next subtitle", "Zoom in", "Copy SRT", "Save"] {
+    tab.click(control)
+  }
+}
+
+test "damaged work is left alone until the script is edited, which saves every change since" {
+  set_time_limit(120s)
+  tab = open_with_stored(half)
+  use_the_rest(tab)
+  expect says_unreadable(tab) and tab.stored(:unsent, "project") == half
+  expect tab.value("Cuts") == "7" and tab.is_visible("30 fps · 17 chars/s")
+
+  tab.type("Script", "So.")
+  expect not says_unreadable(tab)
+  tab.reload()
+  expect not says_unreadable(tab) and tab.value("Script") == "So."
+  expect tab.value("Cuts") == "7" and tab.is_visible("30 fps · 17 chars/s")
+}
+
+test "replacing the script replaces damaged work too" {
+  tab = open_with_stored(half)
+  tab.click("New")
+  tab.reload()
+  expect not says_unreadable(tab) and tab.value("Script") == ""
+}
+
+test "a tab that couldn't read the work takes up what another tab then saves" {
+  (first, second) = (open_with_stored(half), open_tab("/"))
+  first.type("Cuts", "7")
+  second.type("Script", "So.")
+  expect not says_unreadable(first) and first.value("Script") == "So."
+  first.type("Cuts", "8")
+  expect second.value("Script") == "So." and second.value("Cuts") == "8"
 }
