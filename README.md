@@ -68,6 +68,7 @@ The proofs stop at these, which are only tested:
 - A passage says "too brief", with no number, if its subtitles are short already, or it has no time for one of them at all, or a whole speech would have to go.
 - Seconds and clock times are real time, and are read as the nearest frame, or the later one in a tie. So are the labels in the margin and on the timeline, and the times in SRT and WebVTT. A timecode is non-drop, so at 23.976 and 29.97 it falls 3.6 seconds an hour behind the clock. Reading speed and lingering are counted in timecode's seconds.
 - Any kind of space or control character is a space, in the script and in the cuts. One that's no-break or has no width ties the text on both sides into one word, which is never broken. Invisible marks stay with their word, and alone they're nothing. U+2028 and U+2029 in the script become line feeds. So that it can be undone, a paste that has them is entered a line at a time, which took 5 seconds for 800 lines.
+- If saved work can't be read, the page opens on the sample and says so. What's stored is left alone until the script is edited or replaced. Changes to the cuts or the house style aren't saved before then, and give way if another tab saves first.
 - New, the sample and a text file keep the house style. A saved project brings its own.
 - Words are broken only at spaces and bars. Phrases are found by English words, and otherwise by punctuation.
 - Each key retimes the whole script. With 10,000 words that took about 0.2 seconds under the profiler, or 0.3 if every passage was too fast, and 0.45 if they were all one such passage. So a feature is best typed a reel at a time.

@@ -23,6 +23,7 @@
   min-height: 36rem;
 }
 
+.app > .alert { margin: 0; border-radius: 0; }
 .app > main { display: grid; flex: 1; grid-template: minmax(0, 1fr) auto / minmax(0, 1fr); min-height: 0; }
 
 /* On a narrow screen the parts are one above another, and the whole page scrolls. */

@@ -3,6 +3,7 @@ import extra/panes { Pane, Panes }
 import widgets/dialog
 import widgets/toasts
 import widgets/tooltips
+import ./state/project
 import ./views/editor { Editor }
 import ./views/keys
 import ./views/output { Output }
@@ -34,6 +35,11 @@ task follow_width {
 view Page() {
   <div class="app dark" class.is-stacked={not @is_wide} on.keydown={keys.press(event)}>
     <TopBar/>
+    if project.is_unreadable {
+      <p class="alert warning" role="alert">
+        "Your saved work couldn't be read. It's left as it is, and nothing is saved over it until you edit or replace the script."
+      </p>
+    }
     <main>
       if not @is_wide {
         <Preview/>

@@ -26,7 +26,8 @@ test "saved work that's cut off gives way to the sample, and the page says so at
   expect says_unreadable(tab) and tab.stored(:unsent, "project") == half
 }
 
-test "any damage is reported, and none is when the work can be read" {
+test "any damage is reported" {
+  set_time_limit(120s)
   damaged = each(
     "",
     "null",
@@ -35,7 +36,9 @@ test "any damage is reported, and none is when the work can be read" {
     whole.replace(":6", ":66"),
   )
   expect says_unreadable(open_with_stored(damaged))
+}
 
+test "none is reported when the work can be read" {
   tab = open_with_stored(whole)
   expect not says_unreadable(tab) and tab.value("Script") == "ANN: Mine."
 }

@@ -12,13 +12,24 @@ import ./sample
 pub data Project { script: Text = "", cuts: Text = "", style: Style = Style {} }
 Project is Json
 
-live saved =
-  storage.slot("project", Project { script: sample.script, cuts: sample.cuts }, area: :unsent)
+data HasScript is Json { script: Text }
 
-pub live everything = @saved.value
-pub live script_text = spaces.with_line_feeds(@saved.value.script)
-pub live cuts_text = @saved.value.cuts
-pub live house_style = @saved.value.style
+live saved = storage.slot(
+  "project",
+  Project { script: sample.script, cuts: sample.cuts },
+  from_text: from_json,
+  area: :unsent,
+  on.outside_change: @held = none,
+)
+
+// Only a change to the script may replace saved work that can't be read. Others wait here for one.
+var held: Project? = none
+
+pub live is_unreadable = @saved.is_unreadable
+pub live everything = @held else @saved.value
+pub live script_text = spaces.with_line_feeds(@everything.script)
+pub live cuts_text = @everything.cuts
+pub live house_style = @everything.style
 pub live rate = @house_style.rate
 
 pub live has_own_work = not (@script_text.is_blank() or @script_text == sample.script)
@@ -30,13 +41,47 @@ pub live timed = Scene(@dialogue, @cut_list, @house_style)
 pub live subtitles = @timed.subtitles
 pub live entries = @timed.entries
 pub live rushes = @timed.rushes
-pub live findings = checks.find(@script_text, @dialogue, @cut_list, @subtitles, @rushes, @house_style)
+
+pub live findings =
+  checks.find(@script_text, @dialogue, @cut_list, @subtitles, @rushes, @house_style)
+
 pub live problem_count = @findings.count(check => check.severity is :problem)
 
-pub fn set_script(text: Str) { @saved.change(it => it.script = text) }
+pub fn set_script(text: Str) {
+  if @is_unreadable {
+    return set_everything(Project { ..@everything, script: text })
+  }
 
-pub fn set_cuts(text: Str) { @saved.change(it => it.cuts = text) }
+  @saved.change(it => it.script = text)
+}
 
-pub fn set_style(chosen: Style) { @saved.change(it => it.style = chosen) }
+pub fn set_cuts(text: Str) {
+  if @is_unreadable {
+    @held = Project { ..@everything, cuts: text }
+  } else {
+    @saved.change(it => it.cuts = text)
+  }
+}
 
-pub fn set_everything(next: Project) { @saved.set(next) }
+pub fn set_style(chosen: Style) {
+  if @is_unreadable {
+    @held = Project { ..@everything, style: chosen }
+  } else {
+    @saved.change(it => it.style = chosen)
+  }
+}
+
+pub fn set_everything(take next: Project) {
+  @held = none
+  @saved.set(next)
+}
+
+// Each of a project's fields has a default, so any other JSON object would read as an empty one.
+pub fn from_json(text: Str) -> Project? {
+  _ = try json.try_decode<HasScript>(text)
+  json.try_decode<Project>(text)
+}
+
+test "whatever is saved reads back" (written: Project) {
+  expect from_json(json.encode(written)) == written
+}

@@ -1,7 +1,7 @@
 // Starts a new script, or opens or saves one. The browser holds just one at a time.
 import browser
 import icons { Icon }
-import json { Json }
+import json
 import uploads
 import widgets/dialog
 import widgets/toasts
@@ -9,8 +9,6 @@ import ../rules/spaces
 import ../state/playback
 import ../state/project { Project }
 import ../state/sample
-
-data HasScript is Json { script: Text }
 
 pub view FileButtons() {
   <button class="ghost small" aria-label="New" on.click={start_blank()}>
@@ -63,14 +61,8 @@ pub action open_first(files: List<File>) {
 fn project_in(file_name: Str, text: Str) -> Project? {
   if text.is_blank() { return none }
   is_json = file_name.lower_ascii().ends_with(".json")
-  opened = if is_json { try saved_project(text) } else { in_house_style(text) }
+  opened = if is_json { try project.from_json(text) } else { in_house_style(text) }
   Project { ..opened, script: spaces.with_line_feeds(opened.script) }
-}
-
-// Each of a project's fields has a default, so any other JSON object would read as an empty one.
-fn saved_project(text: Str) -> Project? {
-  _ = try json.try_decode<HasScript>(text)
-  json.try_decode<Project>(text)
 }
 
 fn in_house_style(script: Str, cuts: Str = "") -> Project {
@@ -96,8 +88,4 @@ fn replace_with(next: Project) -> Bool {
   project.set_everything(next)
   playback.reset()
   true
-}
-
-test "whatever is saved reads back" (saved: Project) {
-  expect saved_project(json.encode(saved)) == saved
 }
