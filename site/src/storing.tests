@@ -81,3 +81,21 @@ test "a tab that couldn't read the work takes up what another tab then saves" {
   first.type("Cuts", "8")
   expect second.value("Script") == "So." and second.value("Cuts") == "8"
 }
+
+fn asks_before_reload(tab: BrowserTab) -> Bool {
+  before = tab.browser_messages().size
+  tab.reload()
+  tab.browser_messages()[before..] == ["Leave site?"]
+}
+
+test "leaving asks first after a failed save, and not once a later change has saved" {
+  tab = open_with_stored(whole)
+  tab.set_storage_full(true)
+  tab.type("Script", "Lost.")
+  expect asks_before_reload(tab)
+
+  tab.type("Script", "Kept")
+  tab.set_storage_full(false)
+  tab.press(".")
+  expect not asks_before_reload(tab) and tab.value("Script") == "Kept."
+}
