@@ -1,4 +1,4 @@
-import test_tabs { BrowserTab, css, open_tab }
+import test_tabs { BrowserTab, css, open_tab, role }
 import ./helpers { choose_rate }
 
 with test_tabs
@@ -98,4 +98,39 @@ test "leaving asks first after a failed save, and not once a later change has sa
   tab.set_storage_full(false)
   tab.press(".")
   expect not asks_before_reload(tab) and tab.value("Script") == "Kept."
+}
+
+type Change = script | cuts | style | replace
+type Space = free | full
+type Changes = List<(Change, Space)> where it.size <= 3
+
+fn work_in(tab: BrowserTab) -> List<Text> {
+  [tab.value("Script"), tab.value("Cuts")] + tab.texts(role(:button, "House style"))
+}
+
+// Each one leaves the work unlike it has been before.
+fn make(tab: BrowserTab, change: Change, turn: Int) {
+  match change {
+    :script => tab.paste("Script", "{turn}")
+    :cuts => tab.paste("Cuts", "{turn}")
+    :style => choose_rate(tab, ["23.976", "29.97", "30"][turn])
+    :replace => {
+      tab.add_file("{turn}.txt", "text/plain", "Reel {turn}.".bytes)
+      tab.drop_files("Script", ["{turn}.txt"])
+      if tab.is_visible("Replace") { tab.click("Replace") }
+    }
+  }
+}
+
+test "leaving asks first just when it would lose something" (is_damaged: Bool, changes: Changes) {
+  set_time_limit(120s)
+  tab = open_with_stored(if is_damaged { half } else { whole })
+  for turn, (change, space) in changes {
+    tab.set_storage_full(space is :full)
+    make(tab, change, turn)
+  }
+
+  work = work_in(tab)
+  has_asked = asks_before_reload(tab)
+  expect has_asked == (work_in(tab) != work)
 }
