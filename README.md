@@ -9,12 +9,18 @@ It's written in Stet, whose pages are experimental. It has only been tried in Ch
     stet prove
     stet release        # writes the site to site/dist
 
-## Open questions for the owner
+## Known limits
 
-4. **What should overlapping speech do?** If one speaker's start is before the other's end, one of the two times is struck out, and its words are timed without it. They could share a subtitle instead.
-5. **Should a long, fast passage always have a number?** It says "too brief" if whole speeches would have to go. And the breaks are chosen without regard to time, so two short speeches can be too brief apart when they'd fit in one subtitle.
-7. **Are languages without capitals or spaces needed?** Their speakers need Latin names, and Chinese or Japanese needs bars or spaces to be divided.
-8. **Should the page do more when storage fails?** A failed save shows a notice, but leaving the page doesn't ask. Saved work that's damaged gives way to the sample without a word.
+- **Overlapping speech loses a time.** If one speaker's start is before the other's end, one of the two is struck out, and its words are timed without it.
+- **"Too brief" has no number.** A long, fast passage says it too, if whole speeches would have to go.
+- **Breaks are chosen without regard to time.** Two short speeches can be too brief apart when they'd fit in one subtitle. No break is forced at a cut, and Checks lists each cut that's still crossed.
+- **A time on a line of its own starts the next words,** even if it was meant as an end.
+- **Languages without capitals or spaces need help.** Their speakers need Latin names, and Chinese or Japanese needs bars or spaces to be divided.
+- **The caution on a name goes by counting.** `OK: fine` gets none if another line starts with `OK:` too, and both lose that word. A real speaker who's named just once gets one, as the sample's RADIO does.
+- **The cautions on mistyped marks go by a word's first and last characters.** `dr. voss:`, `Voss:Sit`, `[O:05]`, `Now.[1m30]`, `go// check` and a full-width colon get none. Dialogue such as `[3 gunshots]`, `Listen:` or a French colon after a space gets one, as does a word with a colon in a language without capitals.
+- **The caution on the cuts goes by digits.** `96,120` gets it even if two cuts were meant, until a space follows the comma. `1 200` gets none, and nor does `1,200s`, which is 1.2 seconds.
+
+No caution changes how anything is read, and none can be dismissed.
 
 ## Writing a script
 
@@ -52,7 +58,8 @@ The proofs stop at these, which are only tested:
 - That the words after the last time have all the room that they need.
 - That the number to trim isn't too high, that it's enough when a break moves, and when "too brief" is said in its place.
 - The numbers and times in an export's headings, and the checks.
-- Passing what's typed to the rules, and all that the page draws, including the underline itself.
+- Saving, and asking before unsaved work is left.
+- Passing what's typed to the rules, with its line ends made line feeds, and all that the page draws, including the underline itself.
 
 ## Where the brief was silent
 
@@ -69,6 +76,7 @@ The proofs stop at these, which are only tested:
 - Seconds and clock times are real time, and are read as the nearest frame, or the later one in a tie. So are the labels in the margin and on the timeline, and the times in SRT and WebVTT. A timecode is non-drop, so at 23.976 and 29.97 it falls 3.6 seconds an hour behind the clock. Reading speed and lingering are counted in timecode's seconds.
 - Any kind of space or control character is a space, in the script and in the cuts. One that's no-break or has no width ties the text on both sides into one word, which is never broken. Invisible marks stay with their word, and alone they're nothing. U+2028 and U+2029 in the script become line feeds. So that it can be undone, a paste that has them is entered a line at a time, which took 5 seconds for 800 lines.
 - If saved work can't be read, the page opens on the sample and says so. What's stored is left alone until the script is edited or replaced. Changes to the cuts or the house style aren't saved before then, and give way if another tab saves first.
+- Leaving the page asks first while the latest change has failed to save, or is waiting like that. A phone's browser may not ask.
 - New, the sample and a text file keep the house style. A saved project brings its own.
 - Words are broken only at spaces and bars. Phrases are found by English words, and otherwise by punctuation.
 - Each key retimes the whole script. With 10,000 words that took about 0.2 seconds under the profiler, or 0.3 if every passage was too fast, and 0.45 if they were all one such passage. So a feature is best typed a reel at a time.

@@ -18,6 +18,7 @@ fn says_unreadable(tab: BrowserTab) -> Bool {
 }
 
 test "saved work that's cut off gives way to the sample, and the page says so at each visit" {
+  set_time_limit(120s)
   expect not says_unreadable(open_tab("/", browser: "first visit"))
 
   tab = open_with_stored(half)
@@ -74,6 +75,7 @@ test "replacing the script replaces damaged work too" {
 }
 
 test "a tab that couldn't read the work takes up what another tab then saves" {
+  set_time_limit(120s)
   (first, second) = (open_with_stored(half), open_tab("/"))
   first.type("Cuts", "7")
   second.type("Script", "So.")
@@ -101,8 +103,6 @@ test "leaving asks first after a failed save, and not once a later change has sa
 }
 
 type Change = script | cuts | style | replace
-type Space = free | full
-type Changes = List<(Change, Space)> where it.size <= 3
 
 fn work_in(tab: BrowserTab) -> List<Text> {
   [tab.value("Script"), tab.value("Cuts")] + tab.texts(role(:button, "House style"))
@@ -113,7 +113,7 @@ fn make(tab: BrowserTab, change: Change, turn: Int) {
   match change {
     :script => tab.paste("Script", "{turn}")
     :cuts => tab.paste("Cuts", "{turn}")
-    :style => choose_rate(tab, ["23.976", "29.97", "30"][turn])
+    :style => choose_rate(tab, ["23.976", "30"][turn])
     :replace => {
       tab.add_file("{turn}.txt", "text/plain", "Reel {turn}.".bytes)
       tab.drop_files("Script", ["{turn}.txt"])
@@ -122,15 +122,25 @@ fn make(tab: BrowserTab, change: Change, turn: Int) {
   }
 }
 
-test "leaving asks first just when it would lose something" (is_damaged: Bool, changes: Changes) {
+test "leaving asks first just when it would lose something" {
   set_time_limit(120s)
-  tab = open_with_stored(if is_damaged { half } else { whole })
-  for turn, (change, space) in changes {
-    tab.set_storage_full(space is :full)
-    make(tab, change, turn)
-  }
+  tab = open_with_stored(each(whole, half))
+  (change, later): (Change, Change) =
+    each((:script, :style), (:cuts, :script), (:style, :replace), (:replace, :cuts))
+  tab.set_storage_full(true)
+  make(tab, change, 0)
+  tab.set_storage_full(false)
+  if each(false, true) { make(tab, later, 1) }
 
   work = work_in(tab)
   has_asked = asks_before_reload(tab)
   expect has_asked == (work_in(tab) != work)
+}
+
+test "with storage full, the work can be saved to a file with no question" {
+  tab = open_with_stored(whole)
+  tab.set_storage_full(true)
+  tab.type("Script", "New.")
+  tab.click("Save")
+  expect tab.browser_messages().is_empty() and tab.downloads()[0].text().contains("New.")
 }

@@ -29,7 +29,9 @@ pub fn is_blank(c: Char) -> Bool {
 }
 
 // A textarea keeps these as they're pasted, but draws them as spaces.
-pub fn has_line_separator(text: Str) -> Bool { text.contains("\u{2028}") or text.contains("\u{2029}") }
+pub fn has_line_separator(text: Str) -> Bool {
+  text.contains("\u{2028}") or text.contains("\u{2029}")
+}
 
 // Only a line feed starts a new line both in the rules and in a textarea.
 pub fn with_line_feeds(text: Str) -> Text {

@@ -1,5 +1,6 @@
 // What the editor has typed, which is saved in the browser, and all that follows from it.
 import json { Json }
+import router
 import storage
 import ../rules/checks
 import ../rules/cuts
@@ -46,6 +47,12 @@ pub live findings =
   checks.find(@script_text, @dialogue, @cut_list, @subtitles, @rushes, @house_style)
 
 pub live problem_count = @findings.count(check => check.severity is :problem)
+
+task guard_unsaved_work {
+  run while @saved.has_failed or @held is not none
+
+  await router.ask_before_leaving("Your latest changes aren't saved. Leave anyway?")
+}
 
 pub fn set_script(text: Str) {
   if @is_unreadable {
