@@ -67,11 +67,29 @@ test "damaged work is left alone until the script is edited, which saves every c
   expect tab.value("Cuts") == "7" and tab.is_visible("30 fps · 17 chars/s")
 }
 
-test "replacing the script replaces damaged work too" {
+test "every way to replace the script replaces damaged work too" {
+  set_time_limit(120s)
   tab = open_with_stored(half)
-  tab.click("New")
+  var script = tab.value("Script")
+  match each("new", "file", "sample") {
+    "new" => {
+      tab.click("New")
+      script = ""
+    }
+    "file" => {
+      tab.add_file("reel.json", "application/json", whole.bytes)
+      tab.drop_files("Script", ["reel.json"])
+      script = "ANN: Mine."
+    }
+    else => {
+      tab.click("Help")
+      tab.click("Load the sample scene")
+    }
+  }
+
+  expect not says_unreadable(tab)
   tab.reload()
-  expect not says_unreadable(tab) and tab.value("Script") == ""
+  expect not says_unreadable(tab) and tab.value("Script") == script
 }
 
 test "a tab that couldn't read the work takes up what another tab then saves" {
