@@ -52,7 +52,7 @@ These are proved, and hold whenever the code finishes without a panic. The files
 
 The proofs stop at these, which are only tested:
 
-- Finding the words, speakers, times, bars and empty lines in the text, which characters are blank, who says each word, and what frame a typed time or cut names.
+- Finding the words, speakers, times, bars and empty lines in the text, which characters are blank, who says each word, and what time or frame a typed time or cut names.
 - Whether a time starts or ends its words, and that no more times are struck out than have to be.
 - Which of several near cuts an edge takes, which breaks are chosen, how lines are balanced, and that cuts never make a readable script too fast.
 - That the words after the last time have all the room that they need.
@@ -73,8 +73,8 @@ The proofs stop at these, which are only tested:
 - If the anchors leave fewer frames than subtitles, the passage becomes one subtitle, whatever its length, bars and speakers.
 - The number to trim counts spaces, and allows for rounding at each break. It's then tried on the passage's longest words, and raised until it works. So it can be more than the fewest that would do. Other ways of trimming can still leave a few, if they move a break or shorten a subtitle that's short already, so it's recounted as you type. In a test of 300 English passages, one was still marked, and six would have done with five fewer.
 - A passage says "too brief", with no number, if its subtitles are short already, or it has no time for one of them at all, or a whole speech would have to go.
-- Seconds and clock times are real time, and are read as the nearest frame, or the later one in a tie. So are the labels in the margin and on the timeline, and the times in SRT and WebVTT. A timecode is non-drop, so at 23.976 and 29.97 it falls 3.6 seconds an hour behind the clock. Reading speed and lingering are counted in timecode's seconds.
-- Any kind of space or control character is a space, in the script and in the cuts. One that's no-break or has no width ties the text on both sides into one word, which is never broken. Invisible marks stay with their word, and alone they're nothing. U+2028 and U+2029 in the script become line feeds. So that it can be undone, a paste that has them is entered a line at a time, which took 5 seconds for 800 lines.
+- Seconds and clock times are real time, and are read as the nearest frame, or the later one in a tie. Saved projects are read that way too. The labels in the margin and on the timeline are real time, as SRT and WebVTT are. A timecode is non-drop, so at 23.976 and 29.97 it falls 3.6 seconds an hour behind the clock. Reading speed and lingering are counted in timecode's seconds.
+- Any kind of space or control character is a space, in the script and in the cuts. One that's no-break or has no width ties the text on both sides into one word, which is never broken. Invisible marks stay with their word, and alone they're nothing. U+2028 and U+2029 in the script become line feeds. So that it can be undone, a paste that has them is entered a line at a time, which took 5 seconds for 800 lines. Dragging such text in loses the undo history.
 - If saved work can't be read, the page opens on the sample and says so. What's stored is left alone until the script is edited or replaced. Changes to the cuts or the house style aren't saved before then, and give way if another tab saves first.
 - Leaving the page asks first while the latest change has failed to save, or is waiting like that. A phone's browser may not ask.
 - New, the sample and a text file keep the house style. A saved project brings its own.
