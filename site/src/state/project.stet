@@ -82,7 +82,10 @@ pub fn set_everything(take next: Project) {
   @held = none
 
   // The slot writes over text that it can't read only when its value changes.
-  if @is_unreadable and next == @saved.value { @saved.set(Project { ..next, script: next.script + "\n" }) }
+  if @is_unreadable and next == @saved.value {
+    @saved.set(Project { ..next, script: next.script + "\n" })
+  }
+
   @saved.set(next)
 }
 
