@@ -1,6 +1,6 @@
 # Subtitle Script Editor
 
-Type dialogue with a few times, and list the frames where the picture cuts. The page divides the speech into two-line subtitles at natural phrases, shares out the time by length, and snaps their boundaries to the cuts. It plays them over a blank frame while the cursor follows, underlines what's too fast to read, and copies the list out as SRT, WebVTT or timecodes. There's no server, and your work stays in the browser.
+Type dialogue with a few times, and list the frames where the picture cuts, or open the reel's EDL. The page divides the speech into two-line subtitles at natural phrases, shares out the time by length, and snaps their boundaries to the cuts. It plays them over a blank frame while the cursor follows, underlines what's too fast to read, and copies the list out as SRT, WebVTT or timecodes. There's no server, and your work stays in the browser.
 
 It's written in Stet, whose pages are experimental. It has only been tried in Chromium.
 
@@ -19,6 +19,9 @@ It's written in Stet, whose pages are experimental. It has only been tried in Ch
 - **The caution on a name goes by counting.** `OK: fine` gets none if another line starts with `OK:` too, and both lose that word. A real speaker who's named just once gets one, as the sample's RADIO does.
 - **The cautions on mistyped marks go by a word's first and last characters.** `dr. voss:`, `Voss:Sit`, `[O:05]`, `Now.[1m30]`, `go// check` and a full-width colon get none. Dialogue such as `[3 gunshots]`, `Listen:` or a French colon after a space gets one, as does a word with a colon in a language without capitals.
 - **The caution on the cuts goes by digits.** `96,120` gets it even if two cuts were meant, until a space follows the comma. `1 200` gets none, and nor does `1,200s`, which is 1.2 seconds.
+- **The page can't know an EDL's true rate.** An EDL doesn't give one, so it's read at the house style's. One made at 24 is taken at 25 without a word, and one with no `FCM:` line or semicolon is taken as drop-frame or not. Set the rate first.
+- **The page can't know which edits are invisible.** A join in the middle of a shot becomes a cut like any other, and a cut inside one event is missed. Mend those in Cuts.
+- **An EDL's fields go by spaces.** An event whose reel has a space in its name, or no name, isn't seen as picture, and is ignored.
 
 No caution changes how anything is read, and none can be dismissed.
 
@@ -35,6 +38,27 @@ No caution changes how anything is read, and none can be dismissed.
 | `// Reel 2` | A line that's a note to yourself |
 
 A time or a cut can be a frame (`300`), seconds (`12.5s`), a clock time (`0:12.5`) or a timecode (`00:00:12:12`). A comma parts two cuts, unless it can be read as a decimal mark (`0:12,500` or `48,2s`). So `1,200` is two cuts, and a list with any comma like that gets one caution. Space plays, as does Ctrl+Enter while you're typing, and Help has the other keys. The top bar sets the frame rate and the limits, which start at 24 frames a second, 17 characters a second, 42 to a line, 20 frames for the shortest subtitle and 12 for the farthest snap.
+
+## The reel's timecode
+
+"Start timecode" in the house style is the timecode of frame 0. Blank means zero. If it isn't a timecode under 24 hours at this rate, Checks has a problem, and zero is used.
+
+- Timecodes with frames are the reel's, whether they're typed, shown or in the timecode list. Their hours count on past 24.
+- Frame numbers, seconds, clock times and clock labels count from frame 0, as do SRT and WebVTT.
+- A timecode before the start isn't used, in the script or the cuts, and each is a problem in Checks.
+- Changing the start or the rate never rewrites what's typed.
+
+"29.97 drop-frame" is 29.97 in all but its timecodes, which skip the frame labels 00 and 01 as each minute begins, except every tenth minute. They're written `01:00:00;00`, and read with `;` or `:` before the frames. A skipped label can't be read, and nor can a semicolon at any other rate.
+
+## Cuts from an EDL
+
+Open a CMX 3600 edit list whose name ends in `.edl`, or drop it on the script or the cuts. It replaces the cuts and nothing else, and asks first if you have cuts of your own.
+
+- An event is a line that begins with a number. Then come a reel, a track, a transition, perhaps a length, and four timecodes, of which the last two are the record in and out. Other lines are ignored.
+- A picture event has the track `B`, or one with a `V`, and the transition `C`, `D`, or `W` with digits. Its record in and out become cuts, except any frame where a dissolve or a wipe begins. They're written into Cuts as timecodes, in order and once each.
+- The whole file is refused if it has no picture event, or its first `FCM:` line disagrees with the rate about drop-frame. So it is if an event stops before its transition, or a picture event's record times are missing, backward or unreadable at this rate, and then the first such line is named.
+
+Checks and the timeline name each cut as it's first written in Cuts. A label that has no room on the timeline is left off. A cut on frame 0 begins Shot 1.
 
 ## The rules
 
@@ -73,7 +97,10 @@ The proofs stop at these, which are only tested:
 - If the anchors leave fewer frames than subtitles, the passage becomes one subtitle, whatever its length, bars and speakers.
 - The number to trim counts spaces, and allows for rounding at each break. It's then tried on the passage's longest words, and raised until it works. So it can be more than the fewest that would do. Other ways of trimming can still leave a few, if they move a break or shorten a subtitle that's short already, so it's recounted as you type. In a test of 300 English passages, one was still marked, and six would have done with five fewer.
 - A passage says "too brief", with no number, if its subtitles are short already, or it has no time for one of them at all, or a whole speech would have to go.
-- Seconds and clock times are real time, and are read as the nearest frame, or the later one in a tie. Saved projects are read that way too. The labels in the margin and on the timeline are real time, as SRT and WebVTT are. A timecode is non-drop, so at 23.976 and 29.97 it falls 3.6 seconds an hour behind the clock. Reading speed and lingering are counted in timecode's seconds.
+- Seconds and clock times are real time, and are read as the nearest frame, or the later one in a tie. Saved projects are read that way too. The labels in the margin and on the timeline are real time, as SRT and WebVTT are. At 23.976 and plain 29.97 a timecode falls 3.6 seconds an hour behind the clock. Reading speed and lingering are counted in timecode's seconds.
+- No time is read that's 100 hours or more after frame 0, whatever the start. A semicolon goes only before the frames, so `01;00;00;00` can't be read.
+- An EDL's record times before the start don't refuse it. They're written into Cuts and counted, and Checks lists each, so setting the start afterward mends them. Its name may end in `.edl` in any case of letters, its lines may be indented or end in a lone CR, and an `FCM:` line that says neither `DROP` nor `NON` is ignored.
+- Timeline labels get their room from left to right. A cut whose label would run into the last one shown, or off the edge, keeps just its line.
 - Any kind of space or control character is a space, in the script and in the cuts. One that's no-break or has no width ties the text on both sides into one word, which is never broken. Invisible marks stay with their word, and alone they're nothing. U+2028 and U+2029 in the script become line feeds. So that it can be undone, a paste that has them is entered a line at a time, which took 5 seconds for 800 lines. Dragging such text in loses the undo history.
 - If saved work can't be read, the page opens on the sample and says so. What's stored is left alone until the script is edited or replaced. Changes to the cuts or the house style aren't saved before then, and give way if another tab saves first.
 - Leaving the page asks first while the latest change has failed to save, or is waiting like that. A phone's browser may not ask.
