@@ -1,6 +1,7 @@
 // Lists what the editor should look at before the subtitles go out.
 import unicode
 import ./anchors { Anchor }
+import ./clock { Fault }
 import ./cuts { Cuts }
 import ./pace { Rush }
 import ./script { Script, Word }
@@ -26,11 +27,9 @@ pub fn find(
   style: Style,
 ) -> List<Check> {
   words = read.words
-  all = read.unreadable_times.map(span => unreadable_time(span, style))
+  all = read.unreadable_times.map(((span, fault)) => unreadable_time(span, fault, style))
     + read.set_aside.map(anchor => set_aside(anchor, read, style))
-    + cuts.unreadable.map(
-      entry => problem("“{entry}” in the cuts isn't a frame or a timecode, so it's left out.", none)
-    )
+    + cuts.unreadable.map(((entry, fault)) => unreadable_cut(entry, fault))
     + rushes.map(rush => problem(rush.advice(), span_of(words[rush.from..rush.to])))
     + track.filter_map(each => crossing(each, words, cuts.frames))
     + track.filter_map(each => lingering(each, words, style))
@@ -41,11 +40,30 @@ pub fn find(
   all.sorted_by(check => (Int(check.severity), check.span?.from else 0))
 }
 
-fn unreadable_time(span: Span, style: Style) -> Check {
-  problem(
-    "This time can't be read. Write one like [1:05], [1:05.5] or [00:01:05:{style.rate.per_second - 1}].",
-    span,
-  )
+fn unreadable_time(span: Span, fault: Fault, style: Style) -> Check {
+  if reason_for(fault) is some(reason) {
+    return problem("This time isn't used, since {reason}.", span)
+  }
+
+  example = style.rate.timecode(66 * style.rate.per_second - 1)
+  problem("This time can't be read. Write one like [1:05], [1:05.5] or [{example}].", span)
+}
+
+fn unreadable_cut(entry: Str, fault: Fault) -> Check {
+  if reason_for(fault) is some(reason) {
+    return problem("“{entry}” in the cuts is left out, since {reason}.", none)
+  }
+
+  problem("“{entry}” in the cuts isn't a frame or a timecode, so it's left out.", none)
+}
+
+// What's wrong with a time that has the form of a timecode.
+fn reason_for(fault: Fault) -> Text? {
+  match fault {
+    :malformed => none
+    :skipped => "drop-frame skips it: only every tenth minute begins with frames 00 and 01"
+    :semicolon => "a semicolon is read only at the rate 29.97 drop-frame"
+  }
 }
 
 fn set_aside(anchor: Anchor, read: Script, style: Style) -> Check {

@@ -1,18 +1,23 @@
 // Every time on the page is a whole number of frames. This file reads and writes those times.
 import json { Json }
+import ./timecodes
 
-// The two NTSC rates run slower than the frames that their timecode counts, by one part in 1,000.
-pub table Rate | label: Str | per_second: FramesPerSecond | second_ms: Int {
-  ntsc_film    | "23.976"   | 24                          | 1001
-  film         | "24"       | 24                          | 1000
-  pal          | "25"       | 25                          | 1000
-  ntsc         | "29.97"    | 30                          | 1001
-  video        | "30"       | 30                          | 1000
+// The NTSC rates run slower than the frames that their timecode counts, by one part in 1,000.
+pub table Rate | label: Str         | per_second: FramesPerSecond | second_ms: Int | is_drop_frame: Bool {
+  ntsc_film    | "23.976"           | 24                          | 1001           | false
+  film         | "24"               | 24                          | 1000           | false
+  pal          | "25"               | 25                          | 1000           | false
+  ntsc         | "29.97"            | 30                          | 1001           | false
+  ntsc_drop    | "29.97 drop-frame" | 30                          | 1001           | true
+  video        | "30"               | 30                          | 1000           | false
 }
 
 pub Rate is Json
 
 pub type FramesPerSecond = Int where 24 <= it <= 30
+
+// Why a time can't be read.
+pub type Fault = malformed | skipped | semicolon
 
 // Timecode has two digits for the hour.
 const seconds_in_timecode = 100 * 3600
@@ -20,25 +25,23 @@ const decimal_marks = ascii_set(".,")
 
 // Reads a frame number (300 or 300f), seconds (12.5s), a clock time (0:12.5 or 1:00:12) or a
 // timecode (01:00:12:12). Seconds and clock times are real time, while a timecode counts frames.
-pub fn Rate.read(self, text: Str) -> Int? {
-  claim if result is some(frame) { frame >= 0 }
+pub fn Rate.read(self, text: Str) -> Int {
+  claim if succeeds { result >= 0 }
 
-  frame = try match text.count(":") {
-    0 if text.ends_with("s") => @read_clock(text.trim_suffix("s"))
-    0 => read_digits(text.trim_suffix("f"))
-    1 | 2 => @read_clock(text)
-    3 => @read_timecode(text)
-    else => none
+  frame = if text.has(';') or text.count(":") > 2 {
+    timecodes.read(text, self)
+  } else {
+    @read_elapsed(text) else fail Fault.malformed
   }
 
-  if 0 <= frame < seconds_in_timecode * @per_second { frame } else { none }
+  if not 0 <= frame < seconds_in_timecode * @per_second { fail Fault.malformed }
+  frame
 }
 
-fn Rate.read_timecode(self, text: Str) -> Int? {
-  (clock, last) = text.cut_last(':')
-  frames = try read_digits(try last)
-  if frames >= @per_second { return none }
-  (try read_seconds(clock)) * @per_second + frames
+fn Rate.read_elapsed(self, text: Str) -> Int? {
+  if text.has(':') { return @read_clock(text) }
+  if text.ends_with("s") { return @read_clock(text.trim_suffix("s")) }
+  read_digits(text.trim_suffix("f"))
 }
 
 fn Rate.read_clock(self, text: Str) -> Int? {
@@ -88,12 +91,9 @@ fn read_seconds(text: Str) -> Int? {
   seconds
 }
 
-fn read_digits(text: Str) -> Int? { Int(try u32.of(try text.parse_digits(10))) }
+pub fn read_digits(text: Str) -> Int? { Int(try u32.of(try text.parse_digits(10))) }
 
-// Non-drop timecode, as in 00:01:02:12.
-pub fn Rate.timecode(self, frame: Int) -> Text {
-  "{full_clock(frame / @per_second)}:{(frame % @per_second).zero_pad(2)}"
-}
+pub fn Rate.timecode(self, frame: Int) -> Text { timecodes.write(frame, self) }
 
 // What a player's clock says on a frame, as in 1:02.
 pub fn Rate.short_clock(self, frame: Int) -> Text {

@@ -16,14 +16,15 @@ test "what isn't a time is refused" {
     "0:01.",
     "0:01.2345",
     "00:00:01:24",
-    "00:00:01;02",
     "1:2:3:4:5",
     "100:00:00",
     "99999999999999999999",
     "4294967295:00:00",
   )
-  expect Rate.film.read(text) is none
+  expect Rate.film.read(text) fails :malformed
 }
+
+expect Rate.film.read("00:00:01;02") fails :semicolon
 
 expect Rate.pal.read("90:00") == 135_000
 expect Rate.pal.read("1:00:00") == 90_000
@@ -67,7 +68,7 @@ test "a real time is exported within half a frame, however it's typed" (
   ]
 
   for typed in forms {
-    frame = rate.read(typed) else panic("{typed} is a time")
+    frame = rate.read(typed)
     fields = rate.timestamp(frame, ":").split(':').list().filter_map(field => field.to_int())
     exported = ((fields[0] * 60 + fields[1]) * 60 + fields[2]) * 1000 + fields[3]
     half_frame = F64(rate.second_ms) / F64(rate.per_second) / 2.0
@@ -81,7 +82,7 @@ test "a second's label begins on the very frame that it's read as" (
 ) {
   for seconds in 1..60 {
     typed = "{minutes}:{seconds.zero_pad(2)}"
-    frame = rate.read(typed) else panic("{typed} is a time")
+    frame = rate.read(typed)
     expect rate.short_clock(frame) == typed
     expect rate.short_clock(frame - 1) == "{minutes}:{(seconds - 1).zero_pad(2)}"
   }

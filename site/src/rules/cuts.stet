@@ -1,6 +1,6 @@
 // Reads the list of frames where the picture cuts.
 import unicode
-import ./clock { Rate }
+import ./clock { Fault, Rate }
 import ./spaces
 
 const digits = ascii_set("0123456789")
@@ -8,7 +8,7 @@ const digits = ascii_set("0123456789")
 // The frames are in order, and each is there once.
 pub type Cuts {
   pub readonly frames: List<Int>,
-  pub readonly unreadable: List<Text>,
+  pub readonly unreadable: List<(Text, Fault)>,
   // The first two that may have been meant as one number, such as 1,200.
   pub readonly doubtful_pair: Text? = none,
 }
@@ -23,11 +23,19 @@ pub spec fn are_in_order(frames: [Int]) -> Bool {
 pub fn read(text: Str, rate: Rate) -> Cuts {
   // A semicolon doesn't part them, or a drop-frame timecode would be misread as two cuts.
   runs = unicode.split_where(text, spaces.parts_words).map(run => split_at_commas(run, rate))
-  typed = runs.flat_map(entries)
-  frames = Set.of(typed.filter_map(entry => rate.read(entry))).keys().sorted()
+  var frames = Set<Int>(), unreadable = List<(Text, Fault)>()
+  for entry in runs.flat_map(entries) {
+    frame = rate.read(entry) catch fault {
+      unreadable.push((entry, fault))
+      continue
+    }
+
+    frames.add(frame)
+  }
+
   Cuts {
-    frames,
-    unreadable: typed.filter(entry => rate.read(entry) is none),
+    frames: frames.keys().sorted(),
+    unreadable,
     doubtful_pair: runs.filter_map(doubtful_pair_in).first(),
   }
 }
@@ -40,7 +48,7 @@ fn entries(parts: [Text]) -> List<Text> {
 fn split_at_commas(run: Str, rate: Rate) -> List<Text> {
   var parts = List<Text>()
   for part in run.split(',') {
-    if edit parts.last() is some(last) and rate.read(spaces.trim("{last},{part}")) is not none {
+    if edit parts.last() is some(last) and is_a_time("{last},{part}", rate) {
       last.add(",{part}")
     } else {
       parts.push(part)
@@ -48,6 +56,11 @@ fn split_at_commas(run: Str, rate: Rate) -> List<Text> {
   }
 
   parts
+}
+
+fn is_a_time(text: Str, rate: Rate) -> Bool {
+  _ = rate.read(spaces.trim(text)) catch _ { return false }
+  true
 }
 
 fn doubtful_pair_in(parts: [Text]) -> Text? {
@@ -63,11 +76,13 @@ fn doubtful_pair_in(parts: [Text]) -> Text? {
 
 expect read("", :film) == Cuts { frames: [], unreadable: [] }
 
-expect read("96,48\n2s 00:00:01:01, x -3 00:00:01;02", :film)
-  == Cuts { frames: [25, 48, 96], unreadable: ["x", "-3", "00:00:01;02"] }
+expect read("96,48\n2s 00:00:01:01, x -3 00:00:01;02", :film) == Cuts {
+  frames: [25, 48, 96],
+  unreadable: [("x", :malformed), ("-3", :malformed), ("00:00:01;02", :semicolon)],
+}
 
 // The last is 1,200 as it's written in French, and mustn't be taken for two cuts.
 expect read("\u{feff}24,\u{a0}48\u{2003}72 \u{a0} 1\u{202f}200", :film)
-  == Cuts { frames: [24, 48, 72], unreadable: ["1\u{202f}200"] }
+  == Cuts { frames: [24, 48, 72], unreadable: [("1\u{202f}200", :malformed)] }
 
 expect read("00:00:12,500 20,5s", :film) == Cuts { frames: [300, 492], unreadable: [] }

@@ -1,7 +1,7 @@
 // Reads the dialogue: its words, who says them, and the times that are typed among them.
 import unicode
 import ./anchors { Anchor, Role, are_consistent }
-import ./clock { Rate }
+import ./clock { Fault, Rate }
 import ./seams { Seam }
 import ./spaces
 import ./tokens { Span, Token }
@@ -29,7 +29,7 @@ pub type Script {
   pub readonly speakers: List<Text>,
   pub readonly anchors: List<Anchor>,
   pub readonly set_aside: List<Anchor>,
-  pub readonly unreadable_times: List<Span>,
+  pub readonly unreadable_times: List<(Span, Fault)>,
 }
   claim are_consistent(@anchors, @words.size)
   claim marks_each_new_speaker(@words)
@@ -62,13 +62,15 @@ spec fn Word.is_typed_in(self, text: Str) -> Bool {
 spec fn typed_frame(time: Span, text: Str, rate: Rate) -> Int? {
   opaque
 
-  rate.read(spaces.trim(time.text_in(text).trim_prefix("[").trim_suffix("]")))
+  rate.read(spaces.trim(time.text_in(text).trim_prefix("[").trim_suffix("]"))) catch _ {
+    return none
+  }
 }
 
 // Each of the times is an anchor on the frame that it names, or else it's listed as unreadable.
 spec fn has_each_time(
   typed: [Anchor],
-  unreadable: [Span],
+  unreadable: [(Span, Fault)],
   found: [Token],
   text: Str,
   rate: Rate,
@@ -76,7 +78,7 @@ spec fn has_each_time(
   every token in found {
     token.kind is not :time or match typed_frame(token.span, text, rate) {
       some(frame) => any anchor in typed { anchor.span == token.span and anchor.frame == frame }
-      none => unreadable.has(token.span)
+      none => any time in unreadable { time.0 == token.span }
     }
   }
 }
@@ -145,7 +147,7 @@ type Reader {
   words: List<Word> = [],
   speakers: List<Text> = [],
   anchors: List<Anchor> = [],
-  unreadable_times: List<Span> = [],
+  unreadable_times: List<(Span, Fault)> = [],
   speaker: Int? = none,
   next_join: Join = :forced,
 }
@@ -232,10 +234,11 @@ fn Reader.add_word(edit self, text: Str, span: Span) {
 }
 
 fn Reader.add_time(edit self, typed: Str, span: Span, role: Role) {
-  match @rate.read(spaces.trim(typed.trim_prefix("[").trim_suffix("]"))) {
-    some(frame) => @anchors.push(Anchor { gap: @words.size, role, frame, span })
-    none => @unreadable_times.push(span)
+  frame = @rate.read(spaces.trim(typed.trim_prefix("[").trim_suffix("]"))) catch fault {
+    return @unreadable_times.push((span, fault))
   }
+
+  @anchors.push(Anchor { gap: @words.size, role, frame, span })
 }
 
 fn Reader.change_speaker(edit self, name: Str) {

@@ -23,7 +23,7 @@ test "times that can't be used are reported, and aren't dialogue" {
   text = "[50] one [1:75] two [20] three [90]"
   script = Script(text, :pal)
   expect script.words.map(word => word.text) == ["one", "two", "three"]
-  expect script.unreadable_times.map(span => span.text_in(text)) == ["[1:75]"]
+  expect script.unreadable_times.map(((span, _)) => span.text_in(text)) == ["[1:75]"]
   expect script.set_aside.map(anchor => anchor.span.text_in(text)) == ["[20]"]
 }
 
