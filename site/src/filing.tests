@@ -1,5 +1,5 @@
 import test_tabs { BrowserTab, css, open_tab }
-import ./helpers { open_scene }
+import ./helpers { choose_rate, choose_start, open_scene }
 
 with test_tabs
 
@@ -115,4 +115,35 @@ test "a house style that's saved before any dialogue can be opened" {
   tab = open_scene("")
   choose_style(tab)
   expect save_and_open_elsewhere(tab).is_visible("30 fps · 12 chars/s")
+}
+
+test "the start and drop-frame outlast a reload, a saved file, New and a text file" {
+  set_time_limit(120s)
+  var tab = open_scene("")
+  choose_rate(tab, "29.97 drop-frame")
+  choose_start(tab, "10:00:00;00")
+  match each("reload", "saved file", "new", "text file") {
+    "reload" => tab.reload()
+    "saved file" => tab = save_and_open_elsewhere(tab)
+    "new" => tab.click("New")
+    else => {
+      tab.add_file("reel.txt", "text/plain", "Hello.".bytes)
+      tab.drop_files("Script", ["reel.txt"])
+    }
+  }
+
+  expect tab.is_visible("29.97 drop-frame fps · 17 chars/s")
+  expect tab.texts(css(".timecode")) == ["10:00:00;00"]
+}
+
+test "a project from before there was a start opens with none, and is exported as it was" {
+  tab = open_scene("")
+  choose_start(tab, "01:00:00:00")
+  older = `{"script":"[01:00:10:00] ANN: Hello. [01:00:12:00]","cuts":"","style":{"rate":"ntsc_film","line_length":42,"reading_speed":17,"shortest":20,"reach":12}}`
+  tab.add_file("old.json", "application/json", older.bytes)
+  tab.drop_files("Script", ["old.json"])
+  tab.click("Copy SRT")
+  expect tab.copied() == "1\n01:00:13,610 --> 01:00:15,612\nHello.\n"
+  tab.click("House style")
+  expect tab.value("Start timecode") == ""
 }

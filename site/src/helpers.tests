@@ -15,3 +15,9 @@ pub fn choose_rate(tab: BrowserTab, label: Str) {
   tab.type("Frames a second", label)
   tab.press("escape")
 }
+
+pub fn choose_start(tab: BrowserTab, timecode: Str) {
+  tab.click("House style")
+  tab.type("Start timecode", timecode)
+  tab.press("escape")
+}

@@ -1,5 +1,7 @@
+import ./timebase { Timebase }
+
 fn laid_out(text: Str, line_length: Int) -> Text? {
-  words = script.Script(text, :film).words
+  words = script.Script(text, Timebase(:film)).words
   layout = try lay_out(words, 0, words.size, line_length)
   layout.card.lines(words).map(line => line.text).join(" / ")
 }

@@ -1,21 +1,24 @@
 // Lists what the editor should look at before the subtitles go out.
 import unicode
 import ./anchors { Anchor }
-import ./clock { Fault }
 import ./cuts { Cuts }
 import ./pace { Rush }
 import ./script { Script, Word }
 import ./spaces
 import ./style { Style }
 import ./subtitles { Subtitle }
+import ./timebase { Timebase }
+import ./timecodes { Fault }
 import ./tokens { Span }
 
 const longest_seconds = 7
 
 pub type Severity = problem | caution
 
-// `span` is the place in the script. A check with none is about the list of cuts.
-pub data Check { severity: Severity, message: Text, span: Span? }
+// Where to go to mend it.
+pub type Place = script(Span) | cuts | start
+
+pub data Check { severity: Severity, message: Text, place: Place }
 
 // The problems come first, and each kind is in the script's order.
 pub fn find(
@@ -27,50 +30,66 @@ pub fn find(
   style: Style,
 ) -> List<Check> {
   words = read.words
-  all = read.unreadable_times.map(((span, fault)) => unreadable_time(span, fault, style))
-    + read.set_aside.map(anchor => set_aside(anchor, read, style))
-    + cuts.unreadable.map(((entry, fault)) => unreadable_cut(entry, fault))
-    + rushes.map(rush => problem(rush.advice(), span_of(words[rush.from..rush.to])))
+  timebase = Timebase(style.rate, start: style.start)
+  all = [timebase.start_fault].filter_map(fault => unusable_start(try fault, style, timebase))
+    + read.unreadable_times.map(((span, fault)) => unreadable_time(span, fault, timebase))
+    + read.set_aside.map(anchor => set_aside(anchor, read, timebase))
+    + cuts.unreadable.map(((entry, fault)) => unreadable_cut(entry, fault, timebase))
+    + rushes.map(rush => problem(rush.advice(), place_of(words[rush.from..rush.to])))
     + track.filter_map(each => crossing(each, words, cuts.frames))
     + track.filter_map(each => lingering(each, words, style))
     + words.filter_map(word => long_word(word, style))
     + words.filter_map(missed_mark)
     + lone_names(text, read)
     + [cuts.doubtful_pair].filter_map(pair => pair.map(doubtful_comma))
-  all.sorted_by(check => (Int(check.severity), check.span?.from else 0))
+  all.sorted_by(
+    check => (Int(check.severity), if check.place is :script(span) { span.from } else { 0 })
+  )
 }
 
-fn unreadable_time(span: Span, fault: Fault, style: Style) -> Check {
-  if reason_for(fault) is some(reason) {
-    return problem("This time isn't used, since {reason}.", span)
-  }
-
-  example = style.rate.timecode(66 * style.rate.per_second - 1)
-  problem("This time can't be read. Write one like [1:05], [1:05.5] or [{example}].", span)
+fn unusable_start(fault: Fault, style: Style, timebase: Timebase) -> Check {
+  reason = reason_for(fault, timebase) else "it isn't a timecode under 24 hours at this rate"
+  problem(
+    "The start timecode “{spaces.trim(style.start)}” is taken as zero, since {reason}.",
+    :start,
+  )
 }
 
-fn unreadable_cut(entry: Str, fault: Fault) -> Check {
-  if reason_for(fault) is some(reason) {
-    return problem("“{entry}” in the cuts is left out, since {reason}.", none)
+fn unreadable_time(span: Span, fault: Fault, timebase: Timebase) -> Check {
+  if reason_for(fault, timebase) is some(reason) {
+    return problem("This time isn't used, since {reason}.", :script(span))
   }
 
-  problem("“{entry}” in the cuts isn't a frame or a timecode, so it's left out.", none)
+  example = timebase.timecode(66 * timebase.rate.per_second - 1)
+  problem("This time can't be read. Write one like [1:05], [1:05.5] or [{example}].", :script(span))
+}
+
+fn unreadable_cut(entry: Str, fault: Fault, timebase: Timebase) -> Check {
+  if reason_for(fault, timebase) is some(reason) {
+    return problem("“{entry}” in the cuts is left out, since {reason}.", :cuts)
+  }
+
+  problem("“{entry}” in the cuts isn't a frame or a timecode, so it's left out.", :cuts)
 }
 
 // What's wrong with a time that has the form of a timecode.
-fn reason_for(fault: Fault) -> Text? {
+fn reason_for(fault: Fault, timebase: Timebase) -> Text? {
   match fault {
     :malformed => none
     :skipped => "drop-frame skips it: only every tenth minute begins with frames 00 and 01"
     :semicolon => "a semicolon is read only at the rate 29.97 drop-frame"
+    :before_start => "it's before the start, {timebase.timecode(0)}"
   }
 }
 
-fn set_aside(anchor: Anchor, read: Script, style: Style) -> Check {
-  problem("This time isn't used, since {why_set_aside(anchor, read, style)}.", anchor.span)
+fn set_aside(anchor: Anchor, read: Script, timebase: Timebase) -> Check {
+  problem(
+    "This time isn't used, since {why_set_aside(anchor, read, timebase)}.",
+    :script(anchor.span),
+  )
 }
 
-fn why_set_aside(anchor: Anchor, read: Script, style: Style) -> Text {
+fn why_set_aside(anchor: Anchor, read: Script, timebase: Timebase) -> Text {
   if anchor.role.starts and anchor.gap == read.words.size {
     return "no words follow it. An end time goes straight after a word"
   }
@@ -78,7 +97,7 @@ fn why_set_aside(anchor: Anchor, read: Script, style: Style) -> Text {
   rival = read.anchors.first_where(
     other => not other.can_precede(anchor) and not anchor.can_precede(other)
   ) else return "it leaves no time for the words before it"
-  "it conflicts with the one at {style.rate.timecode(rival.frame)}"
+  "it conflicts with the one at {timebase.timecode(rival.frame)}"
 }
 
 fn crossing(subtitle: Subtitle, words: [Word], cuts: [Int]) -> Check? {
@@ -90,7 +109,7 @@ fn crossing(subtitle: Subtitle, words: [Word], cuts: [Int]) -> Check? {
 
   caution(
     "This subtitle stays up across {which}.",
-    span_of(words[subtitle.card.from..subtitle.card.to]),
+    place_of(words[subtitle.card.from..subtitle.card.to]),
   )
 }
 
@@ -100,7 +119,7 @@ fn lingering(subtitle: Subtitle, words: [Word], style: Style) -> Check? {
   seconds = subtitle.frames() / style.rate.per_second
   caution(
     "This subtitle lingers for {seconds} seconds. If there's a silence here, type its times.",
-    span_of(words[subtitle.card.from..subtitle.card.to]),
+    place_of(words[subtitle.card.from..subtitle.card.to]),
   )
 }
 
@@ -108,12 +127,15 @@ fn long_word(word: Word, style: Style) -> Check? {
   if word.length <= style.line_length { return none }
   caution(
     "This is too long for a line of {style.line_length}. Put a space or a | in it.",
-    word.span,
+    :script(word.span),
   )
 }
 
 fn missed_mark(word: Word) -> Check? {
-  caution("This is shown as dialogue. {try how_to_write(spaces.trim(word.text))}", word.span)
+  caution(
+    "This is shown as dialogue. {try how_to_write(spaces.trim(word.text))}",
+    :script(word.span),
+  )
 }
 
 // How to write the mark that a word looks like, if it looks like one.
@@ -152,7 +174,7 @@ fn lone_names(text: Str, read: Script) -> List<Check> {
     .map(
       spans => caution(
         "This name isn't shown, and it's used only once. If it's dialogue, put a speaker first on the line to show it.",
-        spans[0],
+        :script(spans[0]),
       )
     )
 }
@@ -174,14 +196,14 @@ fn without_parentheses(name: Str) -> Text {
 fn doubtful_comma(pair: Str) -> Check {
   caution(
     "“{pair}” in the cuts is read as two cuts. If it's one number, leave out the comma.",
-    none,
+    :cuts,
   )
 }
 
-fn span_of(words: [Word]) -> Span {
-  Span { from: words[0].span.from, to: words[words.size - 1].span.to }
+fn place_of(words: [Word]) -> Place {
+  :script(Span { from: words[0].span.from, to: words[words.size - 1].span.to })
 }
 
-fn problem(message: Str, span: Span?) -> Check { Check { severity: :problem, message, span } }
+fn problem(message: Str, place: Place) -> Check { Check { severity: :problem, message, place } }
 
-fn caution(message: Str, span: Span?) -> Check { Check { severity: :caution, message, span } }
+fn caution(message: Str, place: Place) -> Check { Check { severity: :caution, message, place } }

@@ -1,7 +1,7 @@
 import ./scene { Scene }
 
 fn checks_of(text: Str, cuts_text: Str = "") -> List<Check> {
-  (read, cut_list) = (Script(text, :film), cuts.read(cuts_text, :film))
+  (read, cut_list) = (Script(text, Timebase(:film)), cuts.read(cuts_text, Timebase(:film)))
   timed = Scene(read, cut_list, Style {})
   find(text, read, cut_list, timed.subtitles, timed.rushes, Style {})
 }
@@ -10,7 +10,11 @@ fn checks_of(text: Str, cuts_text: Str = "") -> List<Check> {
 fn cautioned(text: Str, saying: Str) -> List<Text> {
   checks_of(text)
     .filter(check => check.severity is :caution and check.message.contains(saying))
-    .filter_map(check => check.span.map(span => "{span.text_in(text)}"))
+    .filter_map(check => if check.place is :script(span) {
+      some("{span.text_in(text)}")
+    } else {
+      none
+    })
 }
 
 type Pick = Int where 0 <= it < 5

@@ -1,6 +1,6 @@
-// Every time on the page is a whole number of frames. This file reads and writes those times.
+// Every time on the page is a whole number of frames. This file reads and writes those times, apart
+// from timecodes.
 import json { Json }
-import ./timecodes
 
 // The NTSC rates run slower than the frames that their timecode counts, by one part in 1,000.
 pub table Rate | label: Str         | per_second: FramesPerSecond | second_ms: Int | is_drop_frame: Bool {
@@ -16,29 +16,11 @@ pub Rate is Json
 
 pub type FramesPerSecond = Int where 24 <= it <= 30
 
-// Why a time can't be read.
-pub type Fault = malformed | skipped | semicolon
-
-// Timecode has two digits for the hour.
-const seconds_in_timecode = 100 * 3600
 const decimal_marks = ascii_set(".,")
 
-// Reads a frame number (300 or 300f), seconds (12.5s), a clock time (0:12.5 or 1:00:12) or a
-// timecode (01:00:12:12). Seconds and clock times are real time, while a timecode counts frames.
-pub fn Rate.read(self, text: Str) -> Int {
-  claim if succeeds { result >= 0 }
-
-  frame = if text.has(';') or text.count(":") > 2 {
-    timecodes.read(text, self)
-  } else {
-    @read_elapsed(text) else fail Fault.malformed
-  }
-
-  if not 0 <= frame < seconds_in_timecode * @per_second { fail Fault.malformed }
-  frame
-}
-
-fn Rate.read_elapsed(self, text: Str) -> Int? {
+// Reads a frame number (300 or 300f), seconds (12.5s) or a clock time (0:12.5 or 1:00:12). Seconds
+// and clock times are real time.
+pub fn Rate.read_elapsed(self, text: Str) -> Int? {
   if text.has(':') { return @read_clock(text) }
   if text.ends_with("s") { return @read_clock(text.trim_suffix("s")) }
   read_digits(text.trim_suffix("f"))
@@ -92,8 +74,6 @@ fn read_seconds(text: Str) -> Int? {
 }
 
 pub fn read_digits(text: Str) -> Int? { Int(try u32.of(try text.parse_digits(10))) }
-
-pub fn Rate.timecode(self, frame: Int) -> Text { timecodes.write(frame, self) }
 
 // What a player's clock says on a frame, as in 1:02.
 pub fn Rate.short_clock(self, frame: Int) -> Text {

@@ -1,7 +1,8 @@
 // Reads the list of frames where the picture cuts.
 import unicode
-import ./clock { Fault, Rate }
 import ./spaces
+import ./timebase { Timebase }
+import ./timecodes { Fault }
 
 const digits = ascii_set("0123456789")
 
@@ -20,12 +21,12 @@ pub spec fn are_in_order(frames: [Int]) -> Bool {
   }
 }
 
-pub fn read(text: Str, rate: Rate) -> Cuts {
+pub fn read(text: Str, timebase: Timebase) -> Cuts {
   // A semicolon doesn't part them, or a drop-frame timecode would be misread as two cuts.
-  runs = unicode.split_where(text, spaces.parts_words).map(run => split_at_commas(run, rate))
+  runs = unicode.split_where(text, spaces.parts_words).map(run => split_at_commas(run, timebase))
   var frames = Set<Int>(), unreadable = List<(Text, Fault)>()
   for entry in runs.flat_map(entries) {
-    frame = rate.read(entry) catch fault {
+    frame = timebase.read(entry) catch fault {
       unreadable.push((entry, fault))
       continue
     }
@@ -45,10 +46,10 @@ fn entries(parts: [Text]) -> List<Text> {
 }
 
 // A comma parts two cuts, unless it's the decimal mark of one, as in 00:00:12,500.
-fn split_at_commas(run: Str, rate: Rate) -> List<Text> {
+fn split_at_commas(run: Str, timebase: Timebase) -> List<Text> {
   var parts = List<Text>()
   for part in run.split(',') {
-    if edit parts.last() is some(last) and is_a_time("{last},{part}", rate) {
+    if edit parts.last() is some(last) and is_a_time("{last},{part}", timebase) {
       last.add(",{part}")
     } else {
       parts.push(part)
@@ -58,8 +59,8 @@ fn split_at_commas(run: Str, rate: Rate) -> List<Text> {
   parts
 }
 
-fn is_a_time(text: Str, rate: Rate) -> Bool {
-  _ = rate.read(spaces.trim(text)) catch _ { return false }
+fn is_a_time(text: Str, timebase: Timebase) -> Bool {
+  _ = timebase.read(spaces.trim(text)) catch _ { return false }
   true
 }
 
@@ -74,15 +75,15 @@ fn doubtful_pair_in(parts: [Text]) -> Text? {
   none
 }
 
-expect read("", :film) == Cuts { frames: [], unreadable: [] }
+expect read("", Timebase(:film)) == Cuts { frames: [], unreadable: [] }
 
-expect read("96,48\n2s 00:00:01:01, x -3 00:00:01;02", :film) == Cuts {
+expect read("96,48\n2s 00:00:01:01, x -3 00:00:01;02", Timebase(:film)) == Cuts {
   frames: [25, 48, 96],
   unreadable: [("x", :malformed), ("-3", :malformed), ("00:00:01;02", :semicolon)],
 }
 
 // The last is 1,200 as it's written in French, and mustn't be taken for two cuts.
-expect read("\u{feff}24,\u{a0}48\u{2003}72 \u{a0} 1\u{202f}200", :film)
+expect read("\u{feff}24,\u{a0}48\u{2003}72 \u{a0} 1\u{202f}200", Timebase(:film))
   == Cuts { frames: [24, 48, 72], unreadable: [("1\u{202f}200", :malformed)] }
 
-expect read("00:00:12,500 20,5s", :film) == Cuts { frames: [300, 492], unreadable: [] }
+expect read("00:00:12,500 20,5s", Timebase(:film)) == Cuts { frames: [300, 492], unreadable: [] }

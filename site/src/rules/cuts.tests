@@ -1,3 +1,5 @@
+import ./clock { Rate }
+
 type Form = Int where 0 <= it < 8
 
 data Listed { seconds: u16, form: Form }
@@ -13,14 +15,14 @@ fn Listed.typed(self) -> Text {
     "{Rate.film.short_clock(frame)},50",
     Rate.film.timestamp(frame, "."),
     Rate.film.timestamp(frame, ","),
-    Rate.film.timecode(frame),
+    Timebase(:film).timecode(frame),
   ]
   forms[@form]
 }
 
 test "a list names just its own frames, however they're written and parted" (list: List<Listed>) {
   between = each(" ", "\n", ", ", ",")
-  cuts = read(list.map(cut => cut.typed()).join(between), :film)
+  cuts = read(list.map(cut => cut.typed()).join(between), Timebase(:film))
   expect cuts.frames == Set.of(list.map(cut => Int(cut.seconds) * 24 + 12)).keys().sorted()
   expect cuts.unreadable.is_empty()
 }

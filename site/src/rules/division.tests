@@ -1,5 +1,7 @@
+import ./timebase { Timebase }
+
 fn divided(text: Str, at_cuts: [Int] = []) -> List<Text> {
-  words = script.Script(text, :film).words
+  words = script.Script(text, Timebase(:film)).words
   chosen = divide(words, 0, words.size, 42, Set.of(at_cuts))
   chosen.map(card => card.lines(words).map(line => line.text).join(" / "))
 }

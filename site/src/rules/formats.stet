@@ -2,6 +2,7 @@
 import ./cards { Line }
 import ./clock { Rate }
 import ./listing { Entry }
+import ./timebase { Timebase }
 
 pub table Format | label: Str      | file_name: Str  | preamble: Str {
   srt            | "SRT"           | "subtitles.srt" | ""
@@ -23,19 +24,19 @@ spec fn Format.rows(self, lines: [Line]) -> [u8] {
   lines.flat_map(line => (if self is :vtt { escaped(line.text) } else { line.text.bytes }) + "\n")
 }
 
-pub fn Format.write(self, entries: [Entry], rate: Rate) -> Text {
+pub fn Format.write(self, entries: [Entry], timebase: Timebase) -> Text {
   // Every line is written once, in order, under its own subtitle's heading.
   claim result
-    == @preamble + entries.map(entry => @heading(entry, rate) + @rows(entry.lines)).join("\n")
+    == @preamble + entries.map(entry => @heading(entry, timebase) + @rows(entry.lines)).join("\n")
 
-  @preamble + entries.map(entry => @heading(entry, rate) + @text_of(entry.lines)).join("\n")
+  @preamble + entries.map(entry => @heading(entry, timebase) + @text_of(entry.lines)).join("\n")
 }
 
-fn Format.heading(self, entry: Entry, rate: Rate) -> Text {
+fn Format.heading(self, entry: Entry, timebase: Timebase) -> Text {
   match self {
-    :srt => cue(entry, rate, ",")
-    :vtt => cue(entry, rate, ".")
-    :list => spot(entry, rate)
+    :srt => cue(entry, timebase.rate, ",")
+    :vtt => cue(entry, timebase.rate, ".")
+    :list => spot(entry, timebase)
   }
 }
 
@@ -45,8 +46,9 @@ fn cue(entry: Entry, rate: Rate, decimal_mark: Str) -> Text {
   "{entry.number}\n{start} --> {end}\n"
 }
 
-fn spot(entry: Entry, rate: Rate) -> Text {
-  row = "{entry.number}  {rate.timecode(entry.start)}  {rate.timecode(entry.end)}  {entry.speakers}"
+fn spot(entry: Entry, timebase: Timebase) -> Text {
+  (start, end) = (timebase.timecode(entry.start), timebase.timecode(entry.end))
+  row = "{entry.number}  {start}  {end}  {entry.speakers}"
   "{row.trim_end()}\n"
 }
 

@@ -9,10 +9,10 @@ test "each format reads back as the typed words, on their subtitles' frames" (
   format: Format,
 ) {
   typed = type_out([Step.say(0)][..] + steps)
-  read = Script(typed.text, :film)
+  read = Script(typed.text, Timebase(:film))
   cuts = cuts_for(shots)
   timed = track.subtitle(read, cuts, Style {})
-  written = format.write(listing.entries(timed, read, cuts, Style {}), :film)
+  written = format.write(listing.entries(timed, read, cuts, Style {}), Timebase(:film))
 
   blocks = written.trim_prefix("WEBVTT\n\n").split_text("\n\n").list()
   expect blocks.size == timed.size
@@ -23,8 +23,8 @@ test "each format reads back as the typed words, on their subtitles' frames" (
     heading = rows[..heading_rows].join(" ").replace("-->", "")
     fields = heading.words().list()
     expect fields[0] == "{index + 1}"
-    expect Rate.film.read(fields[1]) == timed[index].start
-    expect Rate.film.read(fields[2]) == timed[index].end
+    expect Timebase(:film).read(fields[1]) == timed[index].start
+    expect Timebase(:film).read(fields[2]) == timed[index].end
     for row in rows[heading_rows..] { shown.push(row.trim_prefix("- ")) }
   }
 

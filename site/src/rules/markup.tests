@@ -1,6 +1,7 @@
 import ./cuts
 import ./helpers { Step, cuts_for, type_out }
 import ./style { Style }
+import ./timebase { Timebase }
 
 type Part = Int where 0 <= it < 12
 
@@ -10,8 +11,8 @@ test "each row's pieces spell its line" (chosen: List<Part>) {
     "né", "ANN:", " ", "  ", "\n", "[9]", "[40]", "[1:99]", "|", "//", "😀", "and on, and on. ",
   ]
   text = chosen.map(part => parts[part]).join("")
-  read = Script(text, :film)
-  marked = rows(text, read, Scene(read, cuts.read("", :film), Style {}))
+  read = Script(text, Timebase(:film))
+  marked = rows(text, read, Scene(read, cuts.read("", Timebase(:film)), Style {}))
   drawn = marked.map(row => row.pieces.map(piece => piece.span.text_in(row.text)).join(""))
   expect drawn == text.split('\n').list().map(line => "{line}")
 }
@@ -22,8 +23,8 @@ test "the underlined words are those between two times that hold a subtitle that
   style: Style,
 ) {
   typed = type_out(steps)
-  read = Script(typed.text, style.rate)
-  cut_list = cuts.read(cuts_for(shots).map(cut => "{cut}").join(" "), style.rate)
+  read = Script(typed.text, Timebase(style.rate))
+  cut_list = cuts.read(cuts_for(shots).map(cut => "{cut}").join(" "), Timebase(style.rate))
   timed = Scene(read, cut_list, style)
 
   // A passage is known by the number of times that are typed before it.

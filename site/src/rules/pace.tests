@@ -1,7 +1,8 @@
+import ./timebase { Timebase }
 import ./track
 
 fn rushes_of(text: Str, style: Style = Style {}) -> List<Rush> {
-  read = script.Script(text, style.rate)
+  read = script.Script(text, Timebase(style.rate))
   rushes(track.subtitle(read, [], style), read, style)
 }
 

@@ -1,8 +1,9 @@
 import ./style { Style }
+import ./timebase { Timebase }
 import ./track
 
 const text = "[10] A: one two [90]\n[100] B: six [150]\n"
-const dialogue = script.Script(text, :film)
+const dialogue = script.Script(text, Timebase(:film))
 const timed = track.subtitle(dialogue, [], Style {})
 
 expect whole([], [], :film) == Stretch { first: 0, last: 24 }

@@ -1,9 +1,10 @@
 // Reads the dialogue: its words, who says them, and the times that are typed among them.
 import unicode
 import ./anchors { Anchor, Role, are_consistent }
-import ./clock { Fault, Rate }
 import ./seams { Seam }
 import ./spaces
+import ./timebase { Timebase }
+import ./timecodes { Fault }
 import ./tokens { Span, Token }
 
 // What comes between a word and the one before it, from the weakest break to the strongest.
@@ -59,10 +60,10 @@ spec fn Word.is_typed_in(self, text: Str) -> Bool {
     and @length == unicode.grapheme_count(@text)
 }
 
-spec fn typed_frame(time: Span, text: Str, rate: Rate) -> Int? {
+spec fn typed_frame(time: Span, text: Str, timebase: Timebase) -> Int? {
   opaque
 
-  rate.read(spaces.trim(time.text_in(text).trim_prefix("[").trim_suffix("]"))) catch _ {
+  timebase.read(spaces.trim(time.text_in(text).trim_prefix("[").trim_suffix("]"))) catch _ {
     return none
   }
 }
@@ -73,10 +74,10 @@ spec fn has_each_time(
   unreadable: [(Span, Fault)],
   found: [Token],
   text: Str,
-  rate: Rate,
+  timebase: Timebase,
 ) -> Bool {
   every token in found {
-    token.kind is not :time or match typed_frame(token.span, text, rate) {
+    token.kind is not :time or match typed_frame(token.span, text, timebase) {
       some(frame) => any anchor in typed { anchor.span == token.span and anchor.frame == frame }
       none => any time in unreadable { time.0 == token.span }
     }
@@ -91,7 +92,7 @@ spec fn are_where_typed(typed: [Anchor], words: [Word]) -> Bool {
   }
 }
 
-pub fn Script.new(text: Str, rate: Rate) -> Script {
+pub fn Script.new(text: Str, timebase: Timebase) -> Script {
   // Each word that's found is kept just as it was typed, and none is blank.
   claim has_each_word(result.words, result.tokens)
   claim every word in result.words { word.is_typed_in(text) }
@@ -102,7 +103,7 @@ pub fn Script.new(text: Str, rate: Rate) -> Script {
     result.unreadable_times,
     result.tokens,
     text,
-    rate,
+    timebase,
   )
   claim are_where_typed(result.anchors, result.words)
 
@@ -115,13 +116,13 @@ pub fn Script.new(text: Str, rate: Rate) -> Script {
     if tokens.scan(text, line).is_empty() { breaks_at(result.words, line.from) }
   }
 
-  var reader = Reader { rate }
+  var reader = Reader { timebase }
   lines = tokens.line_spans(text)
   for index, line in lines {
     invariant if index < lines.size { reader.is_before(lines[index].from) }
     invariant has_each_word(reader.words, reader.tokens) and reader.keeps_bars()
     invariant every word in reader.words { word.is_typed_in(text) }
-    invariant reader.rate == rate and reader.keeps_times(text)
+    invariant reader.timebase == timebase and reader.keeps_times(text)
     invariant every i in 0..index {
       if tokens.scan(text, lines[i]).is_empty() { reader.breaks_at(lines[i].from) }
     }
@@ -142,7 +143,7 @@ pub fn Script.new(text: Str, rate: Rate) -> Script {
 }
 
 type Reader {
-  rate: Rate,
+  timebase: Timebase,
   tokens: List<Token> = [],
   words: List<Word> = [],
   speakers: List<Text> = [],
@@ -172,7 +173,7 @@ spec fn Reader.keeps_bars(self) -> Bool {
 }
 
 spec fn Reader.keeps_times(self, text: Str) -> Bool {
-  has_each_time(@anchors, @unreadable_times, @tokens, text, @rate)
+  has_each_time(@anchors, @unreadable_times, @tokens, text, @timebase)
     and are_where_typed(@anchors, @words)
 }
 
@@ -182,7 +183,7 @@ fn Reader.read_line(edit self, text: Str, span: Span) {
   proved require every word in @words { word.is_typed_in(text) }
   proved require @keeps_times(text)
   claim @is_before(span.to + 1)
-  claim @rate == old @rate and @keeps_times(text)
+  claim @timebase == old @timebase and @keeps_times(text)
   claim has_each_word(@words, @tokens)
   claim @keeps_bars()
   claim every word in @words { word.is_typed_in(text) }
@@ -234,7 +235,7 @@ fn Reader.add_word(edit self, text: Str, span: Span) {
 }
 
 fn Reader.add_time(edit self, typed: Str, span: Span, role: Role) {
-  frame = @rate.read(spaces.trim(typed.trim_prefix("[").trim_suffix("]"))) catch fault {
+  frame = @timebase.read(spaces.trim(typed.trim_prefix("[").trim_suffix("]"))) catch fault {
     return @unreadable_times.push((span, fault))
   }
 

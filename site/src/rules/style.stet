@@ -9,6 +9,8 @@ pub type Reach = Int where 0 <= it <= 30, "Choose from 0 to 30."
 
 pub data Style {
   rate: Rate = :film,
+  // The timecode of frame 0, as it was typed.
+  start: Text = "",
   // In characters.
   line_length: LineLength = 42,
   // In characters a second.

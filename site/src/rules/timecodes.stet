@@ -1,6 +1,9 @@
 // A timecode is a label on a frame. This file turns one into a count of frames from 00:00:00:00,
 // and back.
-import ./clock { Fault, Rate, read_digits }
+import ./clock { Rate, read_digits }
+
+// Why a time can't be used.
+pub type Fault = malformed | skipped | semicolon | before_start
 
 data Timecode { hours: Int, minutes: Int, seconds: Int, frames: Int }
 
@@ -21,6 +24,10 @@ pub fn write(count: Int, rate: Rate) -> Text {
   Timecode { hours, minutes, seconds, frames } = label_of(count, rate)
   mark = if rate.is_drop_frame { ";" } else { ":" }
   "{hours.zero_pad(2)}:{minutes.zero_pad(2)}:{seconds.zero_pad(2)}{mark}{frames.zero_pad(2)}"
+}
+
+pub fn frames_in_day(rate: Rate) -> Int {
+  Timecode { hours: 24, minutes: 0, seconds: 0, frames: 0 }.count(rate)
 }
 
 fn fields_of(text: Str) -> Timecode? {

@@ -1,10 +1,11 @@
 import ./helpers { Step, cuts_for, type_out }
+import ./timebase { Timebase }
 
 // At this pace a character takes two frames to read, so the answers are easy to work out.
 const simple = Style { rate: :film, reading_speed: 12, shortest: 10 }
 
 fn timed(text: Str, cuts: [Int] = []) -> List<Text> {
-  read = Script(text, simple.rate)
+  read = Script(text, Timebase(simple.rate))
   subtitle(read, cuts, simple).map(each => {
     "{each.start}-{each.end} {each.card.lines(read.words).map(line => line.text).join(" / ")}"
   })
@@ -77,7 +78,7 @@ test "what's typed is what's shown, from the text to the lines" (
 ) {
   typed = type_out(steps)
   cuts = cuts_for(shots)
-  read = Script(typed.text, style.rate)
+  read = Script(typed.text, Timebase(style.rate))
   track = subtitle(read, cuts, style)
 
   lines = track.flat_map(each => each.card.lines(read.words)).map(line => line.text)
@@ -95,7 +96,7 @@ test "typed breaks start subtitles, and each line has just its own speaker's wor
   style: Style,
 ) {
   typed = type_out(steps)
-  read = Script(typed.text, style.rate)
+  read = Script(typed.text, Timebase(style.rate))
   track = subtitle(read, [], style)
   for word in typed.breaks {
     expect word == typed.words.size or track.any(each => each.card.from == word)
@@ -114,7 +115,7 @@ test "cuts never make a readable script too fast" (
   shots: List<u8>,
   style: Style,
 ) {
-  read = Script(type_out(steps).text, style.rate)
+  read = Script(type_out(steps).text, Timebase(style.rate))
   cuts = cuts_for(shots)
   if can_read(subtitle(read, [], style), read, style) {
     expect can_read(subtitle(read, cuts, style), read, style)
@@ -147,7 +148,7 @@ test "a speaker's direction isn't shown, even if it's long or has a colon" {
 
 // In the page's first limits, where the question needs 37 frames.
 fn spans(text: Str, cuts: [Int]) -> List<(Int, Int)> {
-  subtitle(Script(text, :film), cuts, Style {}).map(each => (each.start, each.end))
+  subtitle(Script(text, Timebase(:film)), cuts, Style {}).map(each => (each.start, each.end))
 }
 
 test "an end goes back to a cut before the next typed start, if there's still time to read" {

@@ -1,9 +1,10 @@
 import random
 import ./pace { Rush }
+import ./timebase { Timebase }
 import ./track
 
 fn rush_in(speech: Str, frames: Int, cuts: [Int] = [], style: Style = Style {}) -> Rush? {
-  read = script.Script("[0] {speech} [{frames}]", style.rate)
+  read = script.Script("[0] {speech} [{frames}]", Timebase(style.rate))
   pace.rushes(track.subtitle(read, cuts, style), read, style).first()
 }
 

@@ -8,6 +8,7 @@ import ../rules/scene { Scene }
 import ../rules/script { Script }
 import ../rules/spaces
 import ../rules/style { Style }
+import ../rules/timebase { Timebase }
 import ./sample
 
 pub data Project { script: Text = "", cuts: Text = "", style: Style = Style {} }
@@ -32,12 +33,13 @@ pub live script_text = spaces.with_line_feeds(@everything.script)
 pub live cuts_text = @everything.cuts
 pub live house_style = @everything.style
 pub live rate = @house_style.rate
+pub live timebase = Timebase(@rate, start: @house_style.start)
 
 pub live has_own_work = not (@script_text.is_blank() or @script_text == sample.script)
   or not (@cuts_text.is_blank() or @cuts_text == sample.cuts)
 
-pub live dialogue = Script(@script_text, @rate)
-pub live cut_list = cuts.read(@cuts_text, @rate)
+pub live dialogue = Script(@script_text, @timebase)
+pub live cut_list = cuts.read(@cuts_text, @timebase)
 pub live timed = Scene(@dialogue, @cut_list, @house_style)
 pub live subtitles = @timed.subtitles
 pub live entries = @timed.entries

@@ -4,6 +4,7 @@ import ../rules/checks { Check }
 import ../state/playback
 import ../state/project
 import ./caret
+import ./settings
 
 pub view CheckList() {
   <div class="checks">
@@ -16,7 +17,7 @@ pub view CheckList() {
           <button class="plain check {check.severity.name}" on.click={visit(check)}>
             <Icon name={if check.severity is :problem { icons.circle_alert } else { icons.info }}/>
             <span class="message">{check.message}</span>
-            if check.span is some(span) {
+            if check.place is :script(span) {
               <small>{span.text_in(project.script_text).first_chars(160)}</small>
             }
           </button>
@@ -27,7 +28,12 @@ pub view CheckList() {
 }
 
 fn visit(check: Check) {
-  span = check.span else return Window.focus("cuts")
-  playback.follow_caret(span.from)
-  caret.edit_span(span)
+  match check.place {
+    :script(span) => {
+      playback.follow_caret(span.from)
+      caret.edit_span(span)
+    }
+    :cuts => Window.focus("cuts")
+    :start => settings.edit_start()
+  }
 }

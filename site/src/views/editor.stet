@@ -123,7 +123,7 @@ view CutsField() {
       aria-describedby="cuts-hint"
       aria-invalid={not project.cut_list.unreadable.is_empty()}
       spellcheck="false"
-      placeholder="48, 130, 00:00:09:12"
+      placeholder="48, 130, {project.timebase.timecode(9 * project.rate.per_second + 12)}"
       value={project.cuts_text}
       on.input={project.set_cuts(value)}
     ></textarea>

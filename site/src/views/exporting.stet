@@ -32,7 +32,7 @@ pub view ExportButtons() {
 action copy_as(format: Format) {
   queue if running
 
-  if await Clipboard.write(format.write(project.entries, project.rate)) {
+  if await Clipboard.write(format.write(project.entries, project.timebase)) {
     report("Copied", format)
   } else {
     toasts.show("This browser wouldn't copy the list. Download it instead.", kind: :error)
@@ -40,7 +40,7 @@ action copy_as(format: Format) {
 }
 
 fn download_as(format: Format) {
-  Files.download(File([format.write(project.entries, project.rate)], format.file_name))
+  Files.download(File([format.write(project.entries, project.timebase)], format.file_name))
   report("Downloaded", format)
 }
 

@@ -72,7 +72,7 @@ view Cell(entry: Entry, field: Text) {
 
 view Edge(frame: Int, hold: Hold) {
   <div class="edge {hold.name}">
-    {project.rate.timecode(frame)}
+    {project.timebase.timecode(frame)}
     match hold {
       :typed => <span role="img" aria-label="Typed" data-tip="Typed, so it never moves">
         <Icon name={icons.anchor}/>

@@ -34,7 +34,7 @@ view Picture() {
 view Transport() {
   <div class="transport">
     <span class="timecode" role="timer" aria-label="Playhead">
-      {project.rate.timecode(playback.frame)}
+      {project.timebase.timecode(playback.frame)}
     </span>
     <div class="buttons">
       <button class="ghost icon" aria-label="Previous subtitle" on.click={playback.to_previous()}>

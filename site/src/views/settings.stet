@@ -1,4 +1,5 @@
-// The house style's controls. They're sliders, so the subtitles can be watched as a limit changes.
+// The house style's controls. The limits are sliders, so the subtitles can be watched as one
+// changes.
 import icons { Icon }
 import widgets/menus
 import ../rules/clock { Rate }
@@ -8,7 +9,12 @@ import ../state/project { set_style }
 pub view Settings() {
   live current = project.house_style
 
-  <menus.Popover class="ghost small" aria-label="House style" popup_label="House style settings">
+  <menus.Popover
+    id="house-style"
+    class="ghost small"
+    aria-label="House style"
+    popup_label="House style settings"
+  >
     view label() {
       <Icon name={icons.sliders_horizontal}/>
       <span class="wide-only">"{@current.rate.label} fps · {@current.reading_speed} chars/s"</span>
@@ -20,6 +26,20 @@ pub view Settings() {
           for rate in Rate.all { <option value={rate.name}>{rate.label}</option> }
         </select>
       </label>
+      <div class="limit">
+        <label for="start">"Start timecode"</label>
+        <small id="start-hint">"of frame 0"</small>
+        <input
+          id="start"
+          aria-describedby="start-hint"
+          aria-invalid={project.timebase.start_fault is not none}
+          autocomplete="off"
+          spellcheck="false"
+          placeholder={project.timebase.timecode(0)}
+          value={@current.start}
+          on.input={set_style(Style { ..@current, start: value })}
+        />
+      </div>
       <div class="limit">
         <label for="reading-speed">"Reading speed"</label>
         <small>"{@current.reading_speed} characters a second"</small>
@@ -70,4 +90,12 @@ pub view Settings() {
       </div>
     </div>
   </menus.Popover>
+}
+
+pub action edit_start() {
+  skip if running
+
+  menus.open_menu("house-style")
+  await Window.wait_for_match("#start")
+  Window.focus("start")
 }

@@ -82,7 +82,7 @@ view Slider() {
   <input
     type="range"
     aria-label="Position"
-    aria-valuetext={project.rate.timecode(playback.frame)}
+    aria-valuetext={project.timebase.timecode(playback.frame)}
     min={playback.whole.first}
     max={playback.whole.last}
     value={playback.frame}

@@ -1,0 +1,41 @@
+// The reel's rate and start, by which typed times are read as frames and frames are shown.
+import ./clock { Rate }
+import ./spaces
+import ./timecodes { Fault }
+
+// No time is read that's this long after frame 0.
+const longest_seconds = 100 * 3600
+
+pub type Timebase {
+  pub readonly rate: Rate,
+  // The timecode of frame 0, in frames from 00:00:00:00.
+  start: Int = 0,
+  // Why the start that was typed isn't used.
+  pub readonly start_fault: Fault? = none,
+}
+  claim @start >= 0
+
+pub fn Timebase.new(rate: Rate, start: Str = "") -> Timebase {
+  typed = spaces.trim(start)
+  if typed.is_empty() { return Timebase { rate } }
+  count = timecodes.read(typed, rate) catch fault { return Timebase { rate, start_fault: fault } }
+  if count >= timecodes.frames_in_day(rate) { return Timebase { rate, start_fault: :malformed } }
+  Timebase { rate, start: count }
+}
+
+// Reads a timecode, which is the reel's, or any other time, which counts from frame 0.
+pub fn Timebase.read(self, text: Str) -> Int {
+  claim if succeeds { result >= 0 }
+
+  frame = if text.has(';') or text.count(":") > 2 {
+    timecodes.read(text, @rate) - @start
+  } else {
+    @rate.read_elapsed(text) else fail Fault.malformed
+  }
+
+  if frame < 0 { fail Fault.before_start }
+  if frame >= longest_seconds * @rate.per_second { fail Fault.malformed }
+  frame
+}
+
+pub fn Timebase.timecode(self, frame: Int) -> Text { timecodes.write(@start + frame, @rate) }
