@@ -140,6 +140,6 @@ test "a comma that may be inside a number is pointed out, once for all the cuts"
   expect tab.is_focused("Cuts")
 
   tab.type("Cuts", "96, 120 24,48 0:12,500")
-  expect tab.texts(css(".cut")) == ["24", "48", "96", "120", "300"]
+  expect tab.texts(css(".cut")) == ["24", "48", "96", "120", "0:12,500"]
   expect tab.is_visible("Nothing needs a look.")
 }

@@ -1,4 +1,4 @@
-import test_tabs { BrowserTab, open_tab }
+import test_tabs { BrowserTab, css, open_tab }
 
 // Opens the page, and pastes a scene over the sample.
 pub fn open_scene(script: Str, cuts: Str = "") -> BrowserTab {
@@ -20,4 +20,15 @@ pub fn choose_start(tab: BrowserTab, timecode: Str) {
   tab.click("House style")
   tab.type("Start timecode", timecode)
   tab.press("escape")
+}
+
+// The timeline has some labels, and each is whole, and clear of every other cut's label and line.
+pub fn are_labels_readable(tab: BrowserTab) -> Bool {
+  lanes = tab.bounding_box(css(".lanes"))
+  (labels, cuts) = (tab.bounding_boxes(css(".cut b")), tab.bounding_boxes(css(".cut")))
+  not labels.is_empty() and labels.all(label => {
+    lanes.x <= label.x
+      and label.x + label.width <= lanes.x + lanes.width
+      and cuts.count(cut => cut.overlaps(label)) == 1
+  })
 }

@@ -1,5 +1,5 @@
 import test_tabs { BrowserTab, css }
-import ./helpers { choose_rate, open_scene }
+import ./helpers { are_labels_readable, choose_rate, open_scene }
 
 with test_tabs
 
@@ -64,11 +64,26 @@ test "at 29.97 the margin, the ruler and the cuts all keep real time" {
   tab = open_scene("[20:00] ANN: Hello. [1202s]", cuts: "20:00")
   choose_rate(tab, "29.97")
   tab.click("Go to subtitle 1")
-  expect tab.is_visible("frame 35964") and tab.texts(css(".cut")) == ["35964"]
+  expect tab.is_visible("frame 35964") and tab.texts(css(".cut")) == ["20:00"]
+  expect tab.bounding_box(css(".cut")).x == tab.bounding_box(css(".block")).x
   expect tab.attribute(css(".overview .voice-1"), "width") == "60"
   expect tab.texts(css(".clock")) == ["20:00"]
 
   block = tab.bounding_box(css(".block"))
   expect (tab.bounding_box(css(".tick", text: "20:00")).x - block.x).abs() < 0.5
   expect (tab.bounding_box(css(".tick", text: "20:02")).x - block.x - block.width).abs() < 0.5
+}
+
+test "a cut's label is whole or left off, at any width and zoom" {
+  set_time_limit(120s)
+  names =
+    List.filled_by(120, i => if i % 3 == 0 { "00:00:{(i / 3).zero_pad(2)}:00" } else { "{i * 8}" })
+  tab = open_scene("", cuts: names.join(" "))
+  for width in [1280, 900, 340] {
+    tab.resize(width, 800)
+    for zoom in ["Zoom in", "Zoom out", "Zoom out", "Zoom in"] {
+      tab.click(zoom)
+      expect are_labels_readable(tab) and tab.count(css(".cut b")) < tab.count(css(".cut"))
+    }
+  }
 }

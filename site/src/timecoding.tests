@@ -55,7 +55,13 @@ test "timecodes are the reel's, and all else counts from frame 0" {
 
   tab.type("Position", "0")
   tab.type("Cuts", "01:00:01:08 32 01:00:11:00 264")
-  expect tab.count(css(".cut")) == 2 and tab.texts(css(".edge.on_cut")) == ["01:00:01:08"]
+  expect tab.texts(css(".edge.on_cut")) == ["01:00:01:08"]
+  expect tab.texts(css(".cut")) == ["01:00:01:08", "01:00:11:00"]
+  tab.click("Checks 1")
+  expect tab.texts(css(".message")) == ["This subtitle stays up across the cut at 01:00:11:00."]
+  tab.type("Cuts", "264 01:00:01:08 32 01:00:11:00")
+  expect tab.texts(css(".cut")) == ["01:00:01:08", "264"]
+  expect tab.texts(css(".message")) == ["This subtitle stays up across the cut at frame 264."]
 }
 
 test "the start moves the SRT, and leaves the script and the timecode list alone" {
@@ -102,7 +108,7 @@ test "a timecode before the start isn't used, and its problem gives the start" {
   tab = open_scene("[00:59:59:23] ANN: Hello. [01:00:02:00]", cuts: "00:59:58:00 01:00:00:00")
   choose_start(tab, "01:00:00:00")
   expect tab.texts(css(".edge")) == ["01:00:00:23", "01:00:02:00"]
-  expect tab.texts(css(".unused-time")) == ["[00:59:59:23]"]
+  expect tab.texts(css(".unused-time")) == ["[00:59:59:23]"] and tab.is_visible("Shot 1")
   expect problems(tab) == [
     "This time isn't used, since it's before the start, 01:00:00:00. [00:59:59:23]",
     "“00:59:58:00” in the cuts is left out, since it's before the start, 01:00:00:00.",

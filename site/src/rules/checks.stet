@@ -36,7 +36,7 @@ pub fn find(
     + read.set_aside.map(anchor => set_aside(anchor, read, timebase))
     + cuts.unreadable.map(((entry, fault)) => unreadable_cut(entry, fault, timebase))
     + rushes.map(rush => problem(rush.advice(), place_of(words[rush.from..rush.to])))
-    + track.filter_map(each => crossing(each, words, cuts.frames))
+    + track.filter_map(each => crossing(each, words, cuts))
     + track.filter_map(each => lingering(each, words, style))
     + words.filter_map(word => long_word(word, style))
     + words.filter_map(missed_mark)
@@ -100,11 +100,13 @@ fn why_set_aside(anchor: Anchor, read: Script, timebase: Timebase) -> Text {
   "it conflicts with the one at {timebase.timecode(rival.frame)}"
 }
 
-fn crossing(subtitle: Subtitle, words: [Word], cuts: [Int]) -> Check? {
-  which = match subtitle.cuts_crossed(cuts) {
+fn crossing(subtitle: Subtitle, words: [Word], cuts: Cuts) -> Check? {
+  names = subtitle.cuts_crossed(cuts.frames).map(cut => cuts.name_of(cut))
+  are_numbers = names.all(name => name.to_int() is not none)
+  which = match names {
     [] => return none
-    [only] => "the cut at frame {only}"
-    several => "the cuts at frames {several.map(cut => "{cut}").join(", ")}"
+    [only] => "the cut at {if are_numbers { "frame " } else { "" }}{only}"
+    several => "the cuts at {if are_numbers { "frames " } else { "" }}{several.join(", ")}"
   }
 
   caution(

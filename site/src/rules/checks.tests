@@ -74,3 +74,14 @@ test "a list gets one caution if any comma between its cuts could group digits" 
   found = checks_of("", cuts_text: text).map(check => check.severity.name).join(" ")
   expect found == if is_doubtful { "caution" } else { "" }
 }
+
+test "the cuts that a subtitle crosses are named as they're written" {
+  (listed, named) = each(
+    ("30", "the cut at frame 30"),
+    ("40 30", "the cuts at frames 30, 40"),
+    ("30f 30", "the cut at 30f"),
+    ("40 00:00:01:06", "the cuts at 00:00:01:06, 40"),
+  )
+  expect checks_of("[24] Hello. [48]", cuts_text: listed).map(check => check.message)
+    == ["This subtitle stays up across {named}."]
+}

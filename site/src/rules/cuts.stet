@@ -9,6 +9,8 @@ const digits = ascii_set("0123456789")
 // The frames are in order, and each is there once.
 pub type Cuts {
   pub readonly frames: List<Int>,
+  // How each frame was first written.
+  names: Map<Int, Text>,
   pub readonly unreadable: List<(Text, Fault)>,
   // The first two that may have been meant as one number, such as 1,200.
   pub readonly doubtful_pair: Text? = none,
@@ -24,21 +26,31 @@ pub spec fn are_in_order(frames: [Int]) -> Bool {
 pub fn read(text: Str, timebase: Timebase) -> Cuts {
   // A semicolon doesn't part them, or a drop-frame timecode would be misread as two cuts.
   runs = unicode.split_where(text, spaces.parts_words).map(run => split_at_commas(run, timebase))
-  var frames = Set<Int>(), unreadable = List<(Text, Fault)>()
+  var names = Map<Int, Text>(), unreadable = List<(Text, Fault)>()
   for entry in runs.flat_map(entries) {
     frame = timebase.read(entry) catch fault {
       unreadable.push((entry, fault))
       continue
     }
 
-    frames.add(frame)
+    if not names.has(frame) { names[frame] = entry }
   }
 
   Cuts {
-    frames: frames.keys().sorted(),
+    frames: names.keys().sorted(),
+    names,
     unreadable,
     doubtful_pair: runs.filter_map(doubtful_pair_in).first(),
   }
+}
+
+pub fn Cuts.name_of(self, frame: Int) -> Text {
+  @names.get(frame) else panic("each cut was written somehow")
+}
+
+// The first shot is 1, whether or not its first frame is listed.
+pub fn Cuts.shot_at(self, frame: Int) -> Int {
+  1 + @frames.partition_point(cut => cut <= frame) - if @frames.first() == 0 { 1 } else { 0 }
 }
 
 fn entries(parts: [Text]) -> List<Text> {
@@ -75,15 +87,22 @@ fn doubtful_pair_in(parts: [Text]) -> Text? {
   none
 }
 
-expect read("", Timebase(:film)) == Cuts { frames: [], unreadable: [] }
+expect read("", Timebase(:film)) == Cuts { frames: [], names: Map(), unreadable: [] }
 
-expect read("96,48\n2s 00:00:01:01, x -3 00:00:01;02", Timebase(:film)) == Cuts {
-  frames: [25, 48, 96],
-  unreadable: [("x", :malformed), ("-3", :malformed), ("00:00:01;02", :semicolon)],
+test "what can't be read is listed" {
+  cuts = read("96,48\n2s 00:00:01:01, x -3 00:00:01;02", Timebase(:film))
+  expect cuts.frames == [25, 48, 96] and cuts.doubtful_pair is none
+  expect cuts.unreadable == [("x", :malformed), ("-3", :malformed), ("00:00:01;02", :semicolon)]
 }
 
 // The last is 1,200 as it's written in French, and mustn't be taken for two cuts.
-expect read("\u{feff}24,\u{a0}48\u{2003}72 \u{a0} 1\u{202f}200", Timebase(:film))
-  == Cuts { frames: [24, 48, 72], unreadable: [("1\u{202f}200", :malformed)] }
+test "a no-break space doesn't part two cuts" {
+  cuts = read("\u{feff}24,\u{a0}48\u{2003}72 \u{a0} 1\u{202f}200", Timebase(:film))
+  expect cuts.frames == [24, 48, 72] and cuts.doubtful_pair is none
+  expect cuts.unreadable == [("1\u{202f}200", :malformed)]
+}
 
-expect read("00:00:12,500 20,5s", Timebase(:film)) == Cuts { frames: [300, 492], unreadable: [] }
+test "a decimal comma doesn't either" {
+  cuts = read("00:00:12,500 20,5s", Timebase(:film))
+  expect cuts.frames == [300, 492] and cuts.unreadable.is_empty() and cuts.doubtful_pair is none
+}

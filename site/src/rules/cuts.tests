@@ -26,3 +26,17 @@ test "a list names just its own frames, however they're written and parted" (lis
   expect cuts.frames == Set.of(list.map(cut => Int(cut.seconds) * 24 + 12)).keys().sorted()
   expect cuts.unreadable.is_empty()
 }
+
+test "each cut is named as it's first written" (list: List<Listed>) {
+  // With so few frames, most are written more than once.
+  few = list.map(cut => Listed { ..cut, seconds: cut.seconds % 3 })
+  cuts = read(few.map(cut => cut.typed()).join(" "), Timebase(:film))
+  for frame in cuts.frames {
+    expect cuts.name_of(frame) == few.first_where(cut => Int(cut.seconds) == frame / 24)?.typed()
+  }
+}
+
+test "a cut on frame 0 begins the first shot" {
+  cuts = read(each("48 96", "0 48 96"), Timebase(:film))
+  expect [0, 47, 48, 95, 96].map(frame => cuts.shot_at(frame)) == [1, 1, 2, 2, 3]
+}

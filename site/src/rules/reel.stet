@@ -17,6 +17,26 @@ pub fn Stretch.marks(self, seconds_apart: Int, rate: Rate) -> List<Int> {
   List.filled_by(last - first + 1, i => rate.frame_at((first + i) * seconds_apart * 1000))
 }
 
+// Text that begins at a frame, and is `width` characters wide.
+pub data Label { frame: Int, width: Int }
+
+// Whether a label ends by this frame, when the stretch is drawn `columns` characters wide.
+fn Stretch.has_room(self, label: Label, up_to: Int, columns: Int) -> Bool {
+  label.width * (@last - @first) <= (up_to - label.frame) * columns
+}
+
+// The labels to draw, which get their room in turn.
+pub fn Stretch.with_room(self, labels: [Label], columns: Int) -> List<Label> {
+  var drawn = List<Label>()
+  for label in labels {
+    if label.frame < @first or not @has_room(label, @last, columns) { continue }
+    if drawn.last() is some(last) and not @has_room(last, label.frame, columns) { continue }
+    drawn.push(label)
+  }
+
+  drawn
+}
+
 // From zero to a second after the last subtitle or cut. A long empty lead is left off, since a reel
 // often begins at 01:00:00:00.
 pub fn whole(track: [Subtitle], cuts: [Int], rate: Rate) -> Stretch {

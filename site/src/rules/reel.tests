@@ -24,3 +24,11 @@ test "the caret finds a word on its own line" {
 }
 
 expect frame_at_caret([], [], "A:", 1) is none
+
+test "a label is left off if it would run into the last one drawn, or off the edge" {
+  // Each character takes two frames.
+  labels = [99, 100, 119, 120, 140, 180, 181].map(frame => Label { frame, width: 10 })
+  shown = Stretch { first: 100, last: 200 }
+  expect shown.with_room(labels, 50).map(label => label.frame) == [100, 120, 140, 180]
+  expect shown.with_room(labels[6..], 50).is_empty() and shown.with_room(labels, 0).is_empty()
+}

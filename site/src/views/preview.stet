@@ -14,13 +14,13 @@ pub view Preview() {
 
 // Each shot has a faint tint, so that the cuts can be seen without any picture.
 view Picture() {
-  live shot = project.cut_list.frames.partition_point(cut => cut <= playback.frame)
+  live shot = project.cut_list.shot_at(playback.frame)
 
   <div
-    class="picture tint-{@shot % shot_tints}"
+    class="picture tint-{(@shot - 1) % shot_tints}"
     style.--line-length={project.house_style.line_length}
   >
-    <span class="shot">"Shot {@shot + 1}"</span>
+    <span class="shot">"Shot {@shot}"</span>
     <div class="caption">
       if playback.showing is some(index) {
         for row, line in project.entries[index].lines key row {

@@ -33,10 +33,18 @@ header { display: flex; align-items: center; gap: 0.25rem; }
 }
 
 .lanes > * { position: absolute; pointer-events: none; }
-.tick, .cut b { padding-inline: 0.3rem; font: 0.68rem / 1rem var(--font-script); }
-.tick { top: 0.1rem; border-left: 1px solid #ffffff30; color: var(--muted-foreground); }
-.cut { top: 1.1rem; bottom: 0; display: flex; align-items: end; border-left: 1px solid #ffffffd0; }
-.cut b { display: flex; align-items: center; gap: 0.2rem; background: var(--sidebar); }
+.tick, .cut b, .character { font: 0.68rem / 1rem var(--font-script); }
+.tick { top: 0.1rem; padding-inline: 0.3rem; border-left: 1px solid #ffffff30; color: var(--muted-foreground); }
+.character { width: 1ch; }
+
+/* Only a labeled cut's line reaches the labels, so none is drawn through another's. */
+.cut { top: 1.1rem; bottom: 1.1rem; display: flex; align-items: end; border-left: 1px solid #ffffffd0; }
+.cut:has(b) { bottom: 0; }
+
+/* The icon and margins have to fit in timeline.stet's label_trim. */
+.cut b { display: flex; align-items: center; gap: 0.4ch; padding-inline: 0.5ch; white-space: nowrap; }
+.cut b :global(svg) { width: 1.6ch; height: 1.6ch; }
+
 .playhead { inset-block: 0; width: 2px; margin-left: -1px; background: var(--playhead); }
 
 .block {

@@ -1,13 +1,17 @@
 // The subtitles and the cuts, laid along the time that's near the playhead.
+import browser
 import icons { Icon }
 import ../rules/listing { Entry }
-import ../rules/reel { Stretch }
+import ../rules/reel { Label, Stretch }
 import ../state/playback
 import ../state/project
 import ./voices { voice }
 
 // The seconds between the ruler's marks, at each level of zoom.
 const tick_seconds = [1, 2, 5, 10, 20]
+
+// What a cut's icon and margins add to its name, in characters.
+const label_trim = 4
 
 var zoom = 1
 var first_frame = 0
@@ -118,13 +122,43 @@ view Lanes(shown: Stretch, seconds_apart: Int) {
     for entry in project.entries if entry.end > shown.first and entry.start < shown.last {
       <Block entry={entry} shown={shown}/>
     }
-    for cut in project.cut_list.frames if shown.first <= cut <= shown.last {
-      <span class="cut" style.left="{shown.percent(cut)}%">
-        <b><Icon name={icons.scissors}/>"{cut}"</b>
-      </span>
-    }
+    <CutLines shown={shown}/>
     <Playhead shown={shown}/>
   </div>
+}
+
+view CutLines(shown: Stretch) {
+  // How many of a label's characters would fit across the lanes.
+  var columns = 0
+
+  live cuts = project.cut_list.frames.filter(cut => shown.first <= cut <= shown.last)
+  live labels = @cuts.map(frame => {
+    Label { frame, width: project.cut_list.name_of(frame).size + label_trim }
+  })
+
+  live labeled = Set.of(shown.with_room(@labels, @columns).map(label => label.frame))
+
+  fn measure(character: HTMLElement) {
+    lanes = character.parent_element else panic("it's drawn in the lanes")
+    observer = ResizeObserver(_ => {
+      across = lanes.get_bounding_client_rect().width / character.get_bounding_client_rect().width
+
+      // Neither has a width while the timeline is hidden.
+      @columns = across.floor().to_int() else 0
+    })
+
+    observer.observe(lanes)
+    observer.observe(character)
+  }
+
+  <span class="character" on.mount={measure(element)}></span>
+  for cut in @cuts {
+    <span class="cut" style.left="{shown.percent(cut)}%">
+      if @labeled.has(cut) {
+        <b><Icon name={icons.scissors}/>{project.cut_list.name_of(cut)}</b>
+      }
+    </span>
+  }
 }
 
 view Block(entry: Entry, shown: Stretch) {
