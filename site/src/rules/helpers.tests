@@ -71,3 +71,20 @@ fn Typed.force_break(edit self, mark: Str) {
 pub fn cuts_for(shots: [u8]) -> List<Int> {
   List.filled_by(shots.size, i => shots[..i + 1].sum(shot => Int(shot) + 1))
 }
+
+const reel_lines = [
+  "TITLE: REEL 1",
+  "FCM: NON-DROP FRAME",
+  "001  A001  V     C        14:10:00:00 14:10:03:00 01:00:00:00 01:00:03:00",
+  "* FROM CLIP NAME: CAFÉ 01:00:01:00",
+  "002  S001  AA    C        09:00:00:00 09:00:04:00 01:00:01:12 01:00:05:12",
+  "003  A002  AA/V  C        15:00:00:28 15:00:04:28 01:00:03:00 01:00:07:00",
+  "004  A002  V     C        15:00:04:28 15:00:04:28 01:00:07:00 01:00:07:00",
+  "004  A003  V     D    024 16:00:00:00 16:00:03:00 01:00:07:00 01:00:10:00",
+  "005  A004  B     C        17:00:00:00 17:00:02:00 01:00:11:00 01:00:13:00",
+]
+
+// An edit list from Windows, in Latin-1.
+pub fn reel_edl() -> List<u8> {
+  (reel_lines.join("\r\n") + "\r\n").bytes.replace("É", [0xc9])
+}

@@ -1,0 +1,105 @@
+import ./helpers { reel_edl }
+
+const reel_cuts: List<Text> = [
+  "01:00:00:00", "01:00:03:00", "01:00:10:00", "01:00:11:00", "01:00:13:00",
+]
+
+test "a reel's cuts are found, whatever its line ends" {
+  expect read(reel_edl().replace("\r\n", each("\r\n", "\n", "\r")), :film) == reel_cuts
+}
+
+test "an event with a bad record time refuses the file, by its line" {
+  (last, flaw): (Str, Flaw) = each(
+    ("", :missing_time),
+    ("86712", :missing_time),
+    ("01:00:13:00 01:00:14:00", :missing_time),
+    ("01:00:10:00", :backward),
+    ("01:00:13:24", :unreadable("01:00:13:24", :malformed)),
+    ("1:00:13", :unreadable("1:00:13", :malformed)),
+    ("01:00:13;00", :unreadable("01:00:13;00", :semicolon)),
+  )
+  file = reel_edl().replace("01:00:13:00", last).replace("\r\n", each("\r\n", "\n", "\r"))
+  expect refusal_of(file, :film) == Refusal.bad_event(9, flaw)
+}
+
+fn refusal_of(file: [u8], rate: Rate) -> Refusal? {
+  _ = read(file, rate) catch refusal { return refusal }
+  none
+}
+
+const times = "00:00:00:00 00:00:01:00 00:00:02:00 00:00:03:00"
+
+test "a dissolve's length doesn't stand in for a missing time" {
+  expect read("1 A V D 024 00:00:00:00 00:00:01:00 00:00:02:00", :film) fails :bad_event(
+    1,
+    :missing_time,
+  )
+}
+
+test "an event of any kind that stops before its transition refuses the file" {
+  stub = each("2", "2 A", "2 A V", "2 A AA")
+  expect read("1 A V C {times}\n\n{stub}\n3", :film) fails :bad_event(3, :stops_early)
+}
+
+test "a file needs a picture event" {
+  line = each("", "TITLE: 1 A V C {times}", "1st A V C {times}", "2 V AA C {times}", "2 A V K B")
+  expect read(line, :film) fails :no_picture
+}
+
+test "the first FCM line has to agree with the rate, wherever it is" {
+  (rate, mode) = (each(Rate.all), each("DROP FRAME", "NON-DROP FRAME", "NON DROP FRAME"))
+  file = "1 A V C {times}\nFCM: {mode}\nFCM: DROP FRAME\nFCM: NON-DROP FRAME"
+  agrees = (mode == "DROP FRAME") == (rate is :ntsc_drop)
+  expect refusal_of(file, rate) == if agrees { none } else { some(Refusal.wrong_frame_mode) }
+}
+
+expect read("1 A V C 0:0:0:0 0:0:0:0 0:0:59:29 0:1:0;2", :ntsc_drop)
+  == ["00:00:59;29", "00:01:00;02"]
+
+expect read("1 A V C 0:0:0:0 0:0:0:0 0:0:0:0 0:1:0:0", :ntsc_drop) fails :bad_event(
+  1,
+  :unreadable(_, :skipped),
+)
+
+test "a byte order mark, a tab or a last Ctrl+Z hides no event" {
+  expect read("\u{feff}1\tA\tV\tC\t{times}\u{1a}", :film) == ["00:00:02:00", "00:00:03:00"]
+}
+
+test "bytes that aren't UTF-8 hide none either" {
+  byte = u8(each(128..256))
+  file = concat(["* ", [byte], "\n1 A", [byte], " V C {times}"])
+  expect read(file, :film) == ["00:00:02:00", "00:00:03:00"]
+}
+
+type Pick = Int where 0 <= it < 8
+
+data Drawn { track: Pick, transition: Pick, from: Pick, length: Pick }
+
+// The first four tracks and transitions are the picture's, and of those all but the first blend in.
+const tracks = ["V", "B", "AA/V", "A2/V", "A", "AA", "NONE", "AB"]
+const transitions = ["C", "D 024", "W001 012", "W19 1", "K B", "K 030", "W", "CD"]
+
+fn Drawn.is_picture(self) -> Bool { @track < 4 and @transition < 4 }
+
+fn second(n: Int) -> Text { "01:00:{n.zero_pad(2)}:00" }
+
+test "the cuts are the edges of picture events, but for where one blends in" (events: List<Drawn>) {
+  lines = events.map(event => {
+    record = "{second(event.from)} {second(event.from + event.length)}"
+    "001 V {tracks[event.track]} {transitions[event.transition]} 09;00;00;59 08:00:00:29 {record}"
+  })
+
+  file = lines.join("\nM2 A 048.0 01:00:20:00\n")
+  pictures = events.filter(event => event.is_picture())
+  if pictures.is_empty() {
+    expect read(file, :pal) fails :no_picture
+    return
+  }
+
+  cuts = List.filled_by(16, n => n).filter(n => {
+    pictures.any(event => event.from == n or event.from + event.length == n)
+      and not pictures.any(event => event.from == n and event.transition > 0)
+  })
+
+  expect read(file, :pal) == cuts.map(second)
+}
