@@ -48,7 +48,7 @@ pub fn find(
 }
 
 fn unusable_start(fault: Fault, style: Style, timebase: Timebase) -> Check {
-  reason = reason_for(fault, timebase) else "it isn't a timecode under 24 hours at this rate"
+  reason = timebase.reason_for(fault) else "it isn't a timecode under 24 hours at this rate"
   problem(
     "The start timecode “{spaces.trim(style.start)}” is taken as zero, since {reason}.",
     :start,
@@ -56,7 +56,7 @@ fn unusable_start(fault: Fault, style: Style, timebase: Timebase) -> Check {
 }
 
 fn unreadable_time(span: Span, fault: Fault, timebase: Timebase) -> Check {
-  if reason_for(fault, timebase) is some(reason) {
+  if timebase.reason_for(fault) is some(reason) {
     return problem("This time isn't used, since {reason}.", :script(span))
   }
 
@@ -65,21 +65,11 @@ fn unreadable_time(span: Span, fault: Fault, timebase: Timebase) -> Check {
 }
 
 fn unreadable_cut(entry: Str, fault: Fault, timebase: Timebase) -> Check {
-  if reason_for(fault, timebase) is some(reason) {
+  if timebase.reason_for(fault) is some(reason) {
     return problem("“{entry}” in the cuts is left out, since {reason}.", :cuts)
   }
 
   problem("“{entry}” in the cuts isn't a frame or a timecode, so it's left out.", :cuts)
-}
-
-// What's wrong with a time that has the form of a timecode.
-fn reason_for(fault: Fault, timebase: Timebase) -> Text? {
-  match fault {
-    :malformed => none
-    :skipped => "drop-frame skips it: only every tenth minute begins with frames 00 and 01"
-    :semicolon => "a semicolon is read only at the rate 29.97 drop-frame"
-    :before_start => "it's before the start, {timebase.timecode(0)}"
-  }
 }
 
 fn set_aside(anchor: Anchor, read: Script, timebase: Timebase) -> Check {

@@ -1,5 +1,6 @@
 // Finds the picture's cuts in a CMX 3600 edit list.
 import ./clock { Rate }
+import ./timebase { Timebase }
 import ./timecodes { Fault }
 
 // What's wrong with an event.
@@ -73,4 +74,29 @@ fn cuts_of(pictures: [Picture]) -> List<Int> {
   }
 
   edges.keys().filter(frame => not blends.has(frame)).sorted()
+}
+
+pub fn Refusal.reason(self, timebase: Timebase) -> Text {
+  rate = timebase.rate
+  match self {
+    :no_picture => "It has no picture event"
+    :wrong_frame_mode => {
+      mode = if rate.is_drop_frame { "non-drop" } else { "drop-frame" }
+      "Its FCM: line says {mode}, but the rate is {rate.label}"
+    }
+    :bad_event(line, flaw) => "On line {line}, {flaw.reason(timebase)}"
+  }
+}
+
+fn Flaw.reason(self, timebase: Timebase) -> Text {
+  match self {
+    :stops_early => "the event stops before its transition"
+    :missing_time => "the record in and out can't be found, since there aren't four timecodes"
+    :backward => "the record out is before the record in"
+    :unreadable(time, fault) => {
+      why = timebase.reason_for(fault)
+        else "it isn't a timecode at {timebase.rate.label} frames a second"
+      "“{time}” can't be read, since {why}"
+    }
+  }
 }

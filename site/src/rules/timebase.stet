@@ -39,3 +39,13 @@ pub fn Timebase.read(self, text: Str) -> Int {
 }
 
 pub fn Timebase.timecode(self, frame: Int) -> Text { timecodes.write(@start + frame, @rate) }
+
+// What's wrong with a time that has the form of a timecode.
+pub fn Timebase.reason_for(self, fault: Fault) -> Text? {
+  match fault {
+    :malformed => none
+    :skipped => "drop-frame skips it: only every tenth minute begins with frames 00 and 01"
+    :semicolon => "a semicolon is read only at the rate 29.97 drop-frame"
+    :before_start => "it's before the start, {@timecode(0)}"
+  }
+}

@@ -35,8 +35,10 @@ pub live house_style = @everything.style
 pub live rate = @house_style.rate
 pub live timebase = Timebase(@rate, start: @house_style.start)
 
-pub live has_own_work = not (@script_text.is_blank() or @script_text == sample.script)
-  or not (@cuts_text.is_blank() or @cuts_text == sample.cuts)
+pub live has_own_cuts = not (@cuts_text.is_blank() or @cuts_text == sample.cuts)
+
+pub live has_own_work =
+  not (@script_text.is_blank() or @script_text == sample.script) or @has_own_cuts
 
 pub live dialogue = Script(@script_text, @timebase)
 pub live cut_list = cuts.read(@cuts_text, @timebase)

@@ -115,9 +115,11 @@ view Words(text: Str, from: Int, column: Int, speech: Speech) {
 }
 
 view CutsField() {
-  <footer>
+  <footer on.drop={files.drop_on_cuts(event.files)}>
     <label for="cuts">"Cuts"</label>
-    <small id="cuts-hint">"The first frame of each shot, as a number or a timecode"</small>
+    <small id="cuts-hint">
+      "The first frame of each shot, as a number or a timecode, or drop an EDL here"
+    </small>
     <textarea
       id="cuts"
       aria-describedby="cuts-hint"

@@ -1,10 +1,12 @@
-// Starts a new script, or opens or saves one. The browser holds just one at a time.
+// Starts a new script, opens or saves one, or takes its cuts from an EDL. The browser holds just
+// one at a time.
 import browser
 import icons { Icon }
 import json
 import uploads
 import widgets/dialog
 import widgets/toasts
+import ../rules/edl
 import ../rules/spaces
 import ../state/playback
 import ../state/project { Project }
@@ -17,8 +19,8 @@ pub view FileButtons() {
   <uploads.FileButton
     class="ghost small"
     aria-label="Open"
-    data-tip="Open a saved project, or a script in plain text"
-    accept=".json,.txt"
+    data-tip="Open a saved project, a script in plain text, or an EDL"
+    accept=".json,.txt,.edl"
     multiple={false}
     on.files={open_first(value)}
   >
@@ -50,12 +52,45 @@ pub action open_first(files: List<File>) {
   skip if running
 
   file = files.first() else return
+  if is_edl(file) { return await take_cuts_from(file) }
   name = Files.name(file)
   if await Files.read_text(file) is some(text) and project_in(name, text) is some(opened) {
     _ = await replace_with(opened)
   } else {
     toasts.show("{name} isn't a saved project or a script in UTF-8 text.", kind: :error)
   }
+}
+
+// A file that's dropped on the cuts isn't meant to replace the script.
+pub fn drop_on_cuts(files: List<File>) {
+  file = files.first() else return
+  if is_edl(file) { return open_first(files) }
+  toasts.show("{Files.name(file)} isn't an EDL, whose name would end in .edl.", kind: :error)
+}
+
+fn is_edl(file: File) -> Bool { Files.name(file).lower_ascii().ends_with(".edl") }
+
+fn take_cuts_from(file: File) {
+  name = Files.name(file)
+  bytes =
+    await Files.read_bytes(file) else return toasts.show("{name} couldn't be read.", kind: :error)
+  cuts = edl.read(bytes, project.rate) catch refusal {
+    return toasts.show("{name} wasn't used. {refusal.reason(project.timebase)}.", kind: :error)
+  }
+
+  count = cuts.size.with_noun("cut", "cuts")
+  if project.has_own_cuts {
+    is_sure = await dialog.confirm(
+      "Replace your cuts?",
+      detail: "{name} has {count}. Yours will be lost, unless you've saved them to a file.",
+      accept: "Replace",
+      is_destructive: true,
+    )
+    if not is_sure { return }
+  }
+
+  project.set_cuts(cuts.join(", "))
+  toasts.show("Found {count} in {name}.", kind: :success)
 }
 
 fn project_in(file_name: Str, text: Str) -> Project? {
