@@ -133,3 +133,11 @@ test "drop-frame counts from its own start" {
   expect exported(tab, "timecode list") == "1  10:00:59;00  10:01:01;00  ANN\nHello.\n"
   expect exported(tab, "SRT") == "1\n00:00:59,059 --> 00:01:00,994\nHello.\n"
 }
+
+test "Help explains the start, drop-frame and EDLs" {
+  tab = open_scene("")
+  tab.click("Help")
+  for topic in ["Start timecode", "Drop-frame", "EDL"] {
+    expect tab.texts(css(".help dt")).has(topic)
+  }
+}

@@ -13,11 +13,26 @@ const marks = [
   ("// Reel 2", "A line that starts this way is a note to yourself."),
   (
     "[300] [12.5s] [0:12.5] [00:00:12:12]",
-    "At 24 frames a second, these are all the same frame. Cuts are written the same ways, without brackets.",
+    "At 24 frames a second with no start set, these are all the same frame. Cuts are written the same ways, without brackets.",
   ),
   (
     "[1:00:00] [01:00:00:00]",
-    "Seconds and clock times are real time, as a player shows it. A timecode counts frames, so at 23.976 and 29.97 the second of these is 3.6 seconds later than the first.",
+    "Seconds and clock times are real time, as a player shows it. A timecode counts frames, so with no start set, at 23.976 and plain 29.97 the second of these is 3.6 seconds later than the first.",
+  ),
+]
+
+const reel_topics = [
+  (
+    "Start timecode",
+    "Set it in the house style to the timecode of frame 0, such as 01:00:00:00. Timecodes with frames are then the reel's, and one before the start isn't used. Frame numbers, seconds, clock times, SRT and WebVTT still count from frame 0.",
+  ),
+  (
+    "Drop-frame",
+    "The rate 29.97 drop-frame skips the frame labels 00 and 01 as each minute begins, except every tenth. Its timecodes are written 01:00:00;00, and you can type ; or : before the frames. No other rate reads a semicolon.",
+  ),
+  (
+    "EDL",
+    "Open a CMX 3600 .edl file, or drop it on the script or the cuts. Each picture event's record in and out replace your cuts, except where a dissolve or a wipe begins. Set the rate first, since an EDL doesn't give one, and then take out any edits that can't be seen.",
   ),
 ]
 
@@ -43,6 +58,13 @@ pub view Help() {
       <dl class="marks">
         for (example, meaning) in marks key example {
           <dt>{example}</dt>
+          <dd>{meaning}</dd>
+        }
+      </dl>
+      <h3>"Your reel"</h3>
+      <dl class="marks">
+        for (topic, meaning) in reel_topics key topic {
+          <dt>{topic}</dt>
           <dd>{meaning}</dd>
         }
       </dl>
