@@ -1,4 +1,5 @@
 import test_tabs { css, open_tab }
+import ./helpers { choose_rate }
 
 with test_tabs
 
@@ -8,6 +9,15 @@ test "the page fits a phone, a tablet and a small laptop" {
     tab.resize(width, 800)
     expect not tab.overflows_horizontally(css("html"))
     expect not tab.overflows_horizontally(css("#subtitles, .edge, .caption"))
+  }
+}
+
+test "it still fits with the longest rate's name in the top bar" {
+  tab = open_tab("/")
+  choose_rate(tab, "29.97 drop-frame")
+  for width in [340, 700, 780, 900, 1090] {
+    tab.resize(width, 800)
+    expect not tab.overflows_horizontally(css("html"))
   }
 }
 

@@ -75,7 +75,9 @@ fn take_cuts_from(file: File) {
   bytes =
     await Files.read_bytes(file) else return toasts.show("{name} couldn't be read.", kind: :error)
   cuts = edl.read(bytes, project.rate) catch refusal {
-    return toasts.show("{name} wasn't used. {refusal.reason(project.timebase)}.", kind: :error)
+    // It stays long enough to find the line.
+    reason = refusal.reason(project.timebase)
+    return toasts.show("{name} wasn't used. {reason}.", kind: :error, duration: 20s)
   }
 
   count = cuts.size.with_noun("cut", "cuts")

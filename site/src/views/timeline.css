@@ -45,7 +45,7 @@ header { display: flex; align-items: center; gap: 0.25rem; }
 .cut b { display: flex; align-items: center; gap: 0.4ch; padding-inline: 0.5ch; white-space: nowrap; }
 .cut b :global(svg) { width: 1.6ch; height: 1.6ch; }
 
-.playhead { inset-block: 0; width: 2px; margin-left: -1px; background: var(--playhead); }
+.playhead { inset-block: 0 1.1rem; width: 2px; margin-left: -1px; background: var(--playhead); }
 
 .block {
   top: 1.45rem;
