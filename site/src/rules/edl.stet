@@ -33,6 +33,21 @@ fn says_drop_frame(lines: [Str]) -> Bool? {
 }
 
 fn pictures_in(lines: [Str], rate: Rate) -> List<Picture> {
+  // Every line is taken, or else the first bad one is named.
+  claim succeeds == every line in lines { picture_on(line, rate) succeeds }
+  claim if succeeds {
+    every picture: Picture {
+      result.has(picture)
+        == any line in lines { picture_on(line, rate) returns found and found == picture }
+    }
+  }
+
+  claim if fails :bad_event(number, _) {
+    1 <= number <= lines.size
+      and picture_on(lines[number - 1], rate) fails _
+      and every line in lines[..number - 1] { picture_on(line, rate) succeeds }
+  }
+
   var pictures = List<Picture>()
   for index, line in lines {
     found = picture_on(line, rate) catch flaw { fail Refusal.bad_event(index + 1, flaw) }
@@ -66,8 +81,26 @@ fn record_time(field: Str, rate: Rate) -> Int {
 }
 
 fn cuts_of(pictures: [Picture]) -> List<Int> {
+  claim every frame: Int {
+    result.has(frame)
+      == ((any picture in pictures { picture.record_in == frame or picture.record_out == frame })
+        and not any picture in pictures { picture.blends_in and picture.record_in == frame })
+  }
+
+  claim every i in 1..result.size { result[i - 1] < result[i] }
+
   var edges = Set<Int>(), blends = Set<Int>()
-  for picture in pictures {
+  for index, picture in pictures {
+    invariant every frame: Int {
+      edges.has(frame)
+        == any done in pictures[..index] { done.record_in == frame or done.record_out == frame }
+    }
+
+    invariant every frame: Int {
+      blends.has(frame)
+        == any done in pictures[..index] { done.blends_in and done.record_in == frame }
+    }
+
     edges.add(picture.record_in)
     edges.add(picture.record_out)
     if picture.blends_in { blends.add(picture.record_in) }

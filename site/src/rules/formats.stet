@@ -79,3 +79,14 @@ fn escape(text: Str) -> Text {
 
   bytes.utf8() else panic("only ASCII was replaced")
 }
+
+// An export is just headings and lines, so the start changes nothing in SRT or WebVTT.
+pub proof fn only_the_list_has_the_start(
+  format: Format,
+  entry: Entry,
+  one: Timebase,
+  other: Timebase,
+) {
+  require format is not :list and one.rate == other.rate
+  claim format.heading(entry, one) == format.heading(entry, other)
+}

@@ -27,6 +27,21 @@ fn Stretch.has_room(self, label: Label, up_to: Int, columns: Int) -> Bool {
 
 // The labels to draw, which get their room in turn.
 pub fn Stretch.with_room(self, labels: [Label], columns: Int) -> List<Label> {
+  // Each is whole, and ends before the next begins.
+  claim every label in result {
+    labels.has(label) and label.frame >= @first and @has_room(label, @last, columns)
+  }
+
+  claim every i in 1..result.size { @has_room(result[i - 1], result[i].frame, columns) }
+
+  // One is left off only for the edge, or for another that's drawn.
+  claim every label in labels {
+    result.has(label)
+      or label.frame < @first
+      or not @has_room(label, @last, columns)
+      or any other in result { not @has_room(other, label.frame, columns) }
+  }
+
   var drawn = List<Label>()
   for label in labels {
     if label.frame < @first or not @has_room(label, @last, columns) { continue }

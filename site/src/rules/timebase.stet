@@ -13,7 +13,7 @@ pub type Timebase {
   // Why the start that was typed isn't used.
   pub readonly start_fault: Fault? = none,
 }
-  claim @start >= 0
+  claim 0 <= @start < timecodes.frames_in_day(@rate)
 
 pub fn Timebase.new(rate: Rate, start: Str = "") -> Timebase {
   typed = spaces.trim(start)
@@ -27,7 +27,7 @@ pub fn Timebase.new(rate: Rate, start: Str = "") -> Timebase {
 pub fn Timebase.read(self, text: Str) -> Int {
   claim if succeeds { result >= 0 }
 
-  frame = if text.has(';') or text.count(":") > 2 {
+  frame = if timecodes.looks_like_one(text) {
     timecodes.read(text, @rate) - @start
   } else {
     @rate.read_elapsed(text) else fail Fault.malformed
@@ -38,7 +38,28 @@ pub fn Timebase.read(self, text: Str) -> Int {
   frame
 }
 
-pub fn Timebase.timecode(self, frame: Int) -> Text { timecodes.write(@start + frame, @rate) }
+pub fn Timebase.timecode(self, frame: Int) -> Text {
+  require frame >= 0
+
+  timecodes.write(@start + frame, @rate)
+}
+
+// Whatever the start is, a frame's timecode is read as that frame. So moving the start and a
+// timecode together changes nothing that's worked out from it.
+pub proof fn reads_back(timebase: Timebase, frame: Int) {
+  require 0 <= frame < longest_seconds * timebase.rate.per_second
+  claim timebase.read(timebase.timecode(frame)) returns found and found == frame
+
+  proof timecodes.reads_back(timebase.start + frame, timebase.rate)
+}
+
+// A timecode that's used is shown as itself, whatever the start is.
+pub proof fn shows_what_was_typed(timebase: Timebase, text: Str) {
+  require timecodes.looks_like_one(text)
+  claim if timebase.read(text) returns frame {
+    timebase.timecode(frame) == timecodes.write(timecodes.read(text, timebase.rate), timebase.rate)
+  }
+}
 
 // What's wrong with a time that has the form of a timecode.
 pub fn Timebase.reason_for(self, fault: Fault) -> Text? {
