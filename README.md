@@ -19,7 +19,7 @@ It's written in Stet, whose pages are experimental. It has only been tried in Ch
 - **The caution on a name goes by counting.** `OK: fine` gets none if another line starts with `OK:` too, and both lose that word. A real speaker who's named just once gets one, as the sample's RADIO does.
 - **The cautions on mistyped marks go by a word's first and last characters.** `dr. voss:`, `Voss:Sit`, `[O:05]`, `Now.[1m30]`, `go// check` and a full-width colon get none. Dialogue such as `[3 gunshots]`, `Listen:` or a French colon after a space gets one, as does a word with a colon in a language without capitals.
 - **The caution on the cuts goes by digits.** `96,120` gets it even if two cuts were meant, until a space follows the comma. `1 200` gets none, and nor does `1,200s`, which is 1.2 seconds.
-- **The page can't know an EDL's true rate.** An EDL doesn't give one, so it's read at the house style's. One made at 24 is taken at 25 without a word, and one with no `FCM:` line or semicolon is taken as drop-frame or not. Set the rate first.
+- **The page can't know an EDL's true rate.** An EDL doesn't give one, so it's read at the house style's. One made at 24 is taken at 25 without a word, and a non-drop one with no `FCM:` line can be taken as drop-frame. Set the rate first.
 - **The page can't know which edits are invisible.** A join in the middle of a shot becomes a cut like any other, and a cut inside one event is missed. Mend those in Cuts.
 - **An EDL's fields go by spaces.** An event whose reel has a space in its name, or no name, isn't seen as picture, and is ignored.
 
@@ -37,7 +37,7 @@ No caution changes how anything is read, and none can be dismissed.
 | `\|`, or an empty line | A new subtitle here |
 | `// Reel 2` | A line that's a note to yourself |
 
-A time or a cut can be a frame (`300`), seconds (`12.5s`), a clock time (`0:12.5`) or a timecode (`00:00:12:12`). A comma parts two cuts, unless it can be read as a decimal mark (`0:12,500` or `48,2s`). So `1,200` is two cuts, and a list with any comma like that gets one caution. Space plays, as does Ctrl+Enter while you're typing, and Help has the other keys. The top bar sets the frame rate and the limits, which start at 24 frames a second, 17 characters a second, 42 to a line, 20 frames for the shortest subtitle and 12 for the farthest snap.
+A time or a cut can be a frame (`300`), seconds (`12.5s`), a clock time (`0:12.5`) or a timecode (`00:00:12:12`). A comma parts two cuts, unless it can be read as a decimal mark (`0:12,500` or `48,2s`). So `1,200` is two cuts, and a list with any comma like that gets one caution. Space plays, as does Ctrl+Enter while you're typing, and Help has the other keys. The top bar sets the frame rate, the start timecode and the limits, which begin at 24 frames a second, 17 characters a second, 42 to a line, 20 frames for the shortest subtitle and 12 for the farthest snap.
 
 ## The reel's timecode
 
@@ -52,7 +52,7 @@ A time or a cut can be a frame (`300`), seconds (`12.5s`), a clock time (`0:12.5
 
 ## Cuts from an EDL
 
-Open a CMX 3600 edit list whose name ends in `.edl`, or drop it on the script or the cuts. It replaces the cuts and nothing else, and asks first if you have cuts of your own.
+Open a CMX 3600 edit list whose name ends in `.edl`, or drop it on the script or the cuts. Any other file that's dropped on the cuts is refused. It replaces the cuts and nothing else, and asks first if you have cuts of your own.
 
 - An event is a line that begins with a number. Then come a reel, a track, a transition, perhaps a length, and four timecodes, of which the last two are the record in and out. Other lines are ignored.
 - A picture event has the track `B`, or one with a `V`, and the transition `C`, `D`, or `W` with digits. Its record in and out become cuts, except any frame where a dissolve or a wipe begins. They're written into Cuts as timecodes, in order and once each.
@@ -68,6 +68,10 @@ These are proved, and hold whenever the code finishes without a panic. The files
 - **Every word appears once, in order.** Each word that's found is kept as it was typed, and none is blank (script.stet). The lines in the list spell just those words, apart from the speakers' dashes (scene.stet, listing.stet). Each export has every one of those lines, in order, under its subtitle's heading (formats.stet).
 - **Typed anchors never move.** Each time that's found is either used, on the frame that it's read as and between the words where it was typed, or listed as struck out or unreadable (script.stet). Each one that's used starts or ends a subtitle on its very frame (track.stet).
 - **A real time goes to its nearest frame, and that frame's real time is within half a frame of it,** give or take half a millisecond (clock.stet). Reading the typed digits and writing the export's are only tested.
+- **At every rate and start, a frame's timecode reads back as that frame,** for the 100 hours that can be typed (timebase.stet). No two labels name the same frame, a later label names a later frame, and a timecode that's read is written with the four numbers that were typed (timecodes.stet).
+- **The start has no part in writing SRT or WebVTT** (formats.stet).
+- **The events that are found in an EDL are all taken, or else it's refused at the first bad line.** Its cuts are just the picture events' record ins and outs, apart from where one dissolves or wipes in, in order and once each (edl.stet).
+- **By their widths in characters, the cuts' labels fit the timeline and don't overlap,** and one is left off only if it has no room (reel.stet).
 - **An untimed boundary snaps only to a near cut, and only if both neighbors are then long enough to read.** None is left off a cut that it could have snapped to, even where it meets a neighbor's typed time, and any that hasn't snapped is where sharing the time in proportion puts it (track.stet, timing.stet).
 - **No subtitle gets less than it needs while its passage has time for them all** (track.stet, timing.stet).
 - **A passage is underlined, all of it, exactly when one of its subtitles is too fast to read** (pace.stet). The list marks just the subtitles that are (listing.stet).
@@ -77,6 +81,10 @@ These are proved, and hold whenever the code finishes without a panic. The files
 The proofs stop at these, which are only tested:
 
 - Finding the words, speakers, times, bars and empty lines in the text, which characters are blank, who says each word, and what time or frame a typed time or cut names.
+- Reading the start, and which labels drop-frame skips.
+- That moving the start and every timecode together leaves a whole script's subtitles as they were. What's proved is that each timecode is then read as the same frame.
+- Finding an EDL's lines, events and `FCM:` line, which events are picture, and that opening one changes only the cuts.
+- The cuts' names, the shots' numbers, and measuring the timeline for its labels.
 - Whether a time starts or ends its words, and that no more times are struck out than have to be.
 - Which of several near cuts an edge takes, which breaks are chosen, how lines are balanced, and that cuts never make a readable script too fast.
 - That the words after the last time have all the room that they need.
