@@ -70,7 +70,7 @@ These are proved, and hold whenever the code finishes without a panic. The files
 - **A real time goes to its nearest frame, and that frame's real time is within half a frame of it,** give or take half a millisecond (clock.stet). Reading the typed digits and writing the export's are only tested.
 - **At every rate and start, a frame's timecode reads back as that frame,** for the 100 hours that can be typed (timebase.stet). No two labels name the same frame, a later label names a later frame, and a timecode that's read is written with the four numbers that were typed (timecodes.stet).
 - **The start has no part in writing SRT or WebVTT** (formats.stet).
-- **The events that are found in an EDL are all taken, or else it's refused at the first bad line.** Its cuts are just the picture events' record ins and outs, apart from where one dissolves or wipes in, in order and once each (edl.stet).
+- **An EDL's picture events are all gathered, or else its first bad line is named.** The cuts that are made from them are just their record ins and outs, apart from where one dissolves or wipes in, in order and once each (edl.stet).
 - **By their widths in characters, the cuts' labels fit the timeline and don't overlap,** and one is left off only if it has no room (reel.stet).
 - **An untimed boundary snaps only to a near cut, and only if both neighbors are then long enough to read.** None is left off a cut that it could have snapped to, even where it meets a neighbor's typed time, and any that hasn't snapped is where sharing the time in proportion puts it (track.stet, timing.stet).
 - **No subtitle gets less than it needs while its passage has time for them all** (track.stet, timing.stet).
@@ -83,7 +83,7 @@ The proofs stop at these, which are only tested:
 - Finding the words, speakers, times, bars and empty lines in the text, which characters are blank, who says each word, and what time or frame a typed time or cut names.
 - Reading the start, and which labels drop-frame skips.
 - That moving the start and every timecode together leaves a whole script's subtitles as they were. What's proved is that each timecode is then read as the same frame.
-- Finding an EDL's lines, events and `FCM:` line, which events are picture, and that opening one changes only the cuts.
+- Finding an EDL's lines, events and `FCM:` line, which events are picture or bad, the other refusals, writing its cuts into Cuts, and that nothing else changes.
 - The cuts' names, the shots' numbers, and measuring the timeline for its labels.
 - Whether a time starts or ends its words, and that no more times are struck out than have to be.
 - Which of several near cuts an edge takes, which breaks are chosen, how lines are balanced, and that cuts never make a readable script too fast.

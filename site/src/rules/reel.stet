@@ -34,12 +34,18 @@ pub fn Stretch.with_room(self, labels: [Label], columns: Int) -> List<Label> {
 
   claim every i in 1..result.size { @has_room(result[i - 1], result[i].frame, columns) }
 
-  // One is left off only for the edge, or for another that's drawn.
-  claim every label in labels {
-    result.has(label)
-      or label.frame < @first
-      or not @has_room(label, @last, columns)
-      or any other in result { not @has_room(other, label.frame, columns) }
+  // One is left off only for the edge, or for an earlier one that's drawn.
+  claim if every i, label in labels {
+    every j in 0..i { labels[j].frame <= label.frame }
+  } {
+    every label in labels {
+      result.has(label)
+        or label.frame < @first
+        or not @has_room(label, @last, columns)
+        or any other in result {
+          other.frame <= label.frame and not @has_room(other, label.frame, columns)
+        }
+    }
   }
 
   var drawn = List<Label>()
