@@ -37,7 +37,21 @@ No caution changes how anything is read, and none can be dismissed.
 | `\|`, or an empty line | A new subtitle here |
 | `// Reel 2` | A line that's a note to yourself |
 
-A time or a cut can be a frame (`300`), seconds (`12.5s`), a clock time (`0:12.5`) or a timecode (`00:00:12:12`). A comma parts two cuts, unless it can be read as a decimal mark (`0:12,500` or `48,2s`). So `1,200` is two cuts, and a list with any comma like that gets one caution. Space plays, as does Ctrl+Enter while you're typing, and Help has the other keys. The top bar sets the frame rate, the start timecode and the limits, which begin at 24 frames a second, 17 characters a second, 42 to a line, 20 frames for the shortest subtitle and 12 for the farthest snap.
+A time or a cut can be a frame (`300`), seconds (`12.5s`), a clock time (`0:12.5`) or a timecode (`00:00:12:12`). A comma parts two cuts, unless it can be read as a decimal mark (`0:12,500` or `48,2s`). So `1,200` is two cuts, and a list with any comma like that gets one caution. Space plays, as does Ctrl+Enter while you're typing, and Help has the other keys. The top bar sets the frame rate, the start timecode and the limits, which begin at 24 frames a second, 17 characters a second, 42 to a line, 20 frames for the shortest subtitle, 12 for the farthest snap and no gap between subtitles.
+
+## The gap between subtitles
+
+"Gap between subtitles" in the house style is from 0 to 12 frames, and older projects open with 0. A subtitle goes out at least that many frames before the next comes in. The list, its characters a second, the timeline, the preview and the exports all have those frames.
+
+The words are divided, timed and snapped as if there were no gap. Then the gap comes off the end of the earlier subtitle, which loses no more than it has to. So no start moves, a silence that's long enough stays as it is, and the last subtitle keeps its end.
+
+Three rules come before the gap:
+
+- **A typed end never moves.** A time between two words is an end as well as a start, so `Hi. [48] Bye.` has no gap. Begin a new line with the time, and it's only a start.
+- **A subtitle that's long enough to read stays so.** It gives just the frames that it can spare.
+- **A subtitle lasts at least a frame.** One that's too fast to read already gives all that the gap needs, down to that frame.
+
+Where they leave less than the whole gap, Checks has one caution for the pair, which says how many frames are between them and why. Pressing it goes to the earlier subtitle's words.
 
 ## The reel's timecode
 
@@ -48,7 +62,7 @@ A time or a cut can be a frame (`300`), seconds (`12.5s`), a clock time (`0:12.5
 - A timecode before the start isn't used, in the script or the cuts, and each is a problem in Checks.
 - Changing the start or the rate never rewrites what's typed.
 
-"29.97 drop-frame" is 29.97 in all but its timecodes, which skip the frame labels 00 and 01 as each minute begins, except every tenth minute. They're written `01:00:00;00`, and read with `;` or `:` before the frames. A skipped label can't be read, and nor can a semicolon at any other rate.
+"29.97 drop-frame" is 29.97 in all but its timecodes, which skip the frame labels 00 and 01 as each minute begins, except every tenth minute. They're written `01:00:00;00`, and read with `;` or `:` between any of the four numbers, so `01;00;00;00` is the same. A skipped label can't be read, and nor can a semicolon at any other rate.
 
 ## Cuts from an EDL
 
@@ -97,7 +111,9 @@ The proofs stop at these, which are only tested:
 
 - Times that contradict each other can't all hold. As few as possible are struck out and explained in Checks, and none is nudged.
 - A passage is the words between two times. If an end is open, it runs up to the neighboring time, unless it needs under half of that room. Then it takes a quarter more than its reading time, and the rest is silence.
-- A subtitle is gone on its out frame, and the next may come in on that same frame. No gap is added, except by a snap: an untyped end may go back from the next typed start to a cut, and an untyped start forward from the last typed end. An edge takes the nearest cut that it can, and stays if it's on one already.
+- A subtitle is gone on its out frame, and with a gap of 0 the next may come in on that same frame. A snap can part them too: an untyped end may go back from the next typed start to a cut, and an untyped start forward from the last typed end. An edge takes the nearest cut that it can, and stays if it's on one already.
+- The gap never delays the later subtitle or undoes its snap, even where that would make room, as after a typed end. An end that the gap has moved doesn't snap again.
+- The number to trim and the frames to add are what it takes to read a passage, and leave the gap out. So a passage that's only just mended can have cautions on its gaps.
 - A subtitle that would run across a cut is divided there, if a phrase ends nearby and that helps. Any that still crosses one is listed in Checks.
 - Any capitals before a colon at the start of a line are a name, even `NO! LISTEN TO ME:`. So each name that marks a speaker only once gets a caution, whatever its directions.
 - A mistyped mark is shown as dialogue. Each shown word gets one caution if it begins with `[` and a digit, or begins with `//`, or ends in a colon and doesn't begin with a small letter or a digit.
@@ -106,7 +122,7 @@ The proofs stop at these, which are only tested:
 - The number to trim counts spaces, and allows for rounding at each break. It's then tried on the passage's longest words, and raised until it works. So it can be more than the fewest that would do. Other ways of trimming can still leave a few, if they move a break or shorten a subtitle that's short already, so it's recounted as you type. In a test of 300 English passages, one was still marked, and six would have done with five fewer.
 - A passage says "too brief", with no number, if its subtitles are short already, or it has no time for one of them at all, or a whole speech would have to go.
 - Seconds and clock times are real time, and are read as the nearest frame, or the later one in a tie. Saved projects are read that way too. The labels in the margin and on the timeline are real time, as SRT and WebVTT are. At 23.976 and plain 29.97 a timecode falls 3.6 seconds an hour behind the clock. Reading speed and lingering are counted in timecode's seconds.
-- No time is read that's 100 hours or more after frame 0, whatever the start. A semicolon goes only before the frames, so `01;00;00;00` can't be read.
+- No time is read that's 100 hours or more after frame 0, whatever the start.
 - An EDL's record times before the start don't refuse it. They're written into Cuts and counted, and Checks lists each, so setting the start afterward mends them. Its name may end in `.edl` in any case of letters, its lines may be indented or end in a lone CR, and an `FCM:` line that says neither `DROP` nor `NON` is ignored.
 - Timeline labels get their room from left to right. A cut whose label would run into the last one shown, or off the edge, keeps just its line.
 - Any kind of space or control character is a space, in the script and in the cuts. One that's no-break or has no width ties the text on both sides into one word, which is never broken. Invisible marks stay with their word, and alone they're nothing. U+2028 and U+2029 in the script become line feeds. So that it can be undone, a paste that has them is entered a line at a time, which took 5 seconds for 800 lines. Dragging such text in loses the undo history.
