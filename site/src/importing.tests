@@ -110,6 +110,21 @@ test "an EDL that's refused gives its reason, asks nothing and changes nothing" 
   }
 }
 
+test "an EDL with semicolons throughout is read in drop-frame, and refused at plain 29.97" {
+  event = "001 AX V C 00;00;00;00 00;00;02;00 01;00;00;00 01;00;02;00"
+  tab = open_scene("")
+  choose_rate(tab, "29.97")
+  drop(tab, event, name: "a.edl")
+  expect tab.value("Cuts") == ""
+  expect tab.is_visible(
+    "a.edl wasn't used. On line 1, “01;00;00;00” can't be read, since a semicolon is read only at the rate 29.97 drop-frame."
+  )
+
+  choose_rate(tab, "29.97 drop-frame")
+  drop(tab, event, name: "b.edl")
+  expect tab.value("Cuts") == "01:00:00;00, 01:00:02;00"
+}
+
 test "an EDL's cuts before the start are kept, and listed until the start is moved" {
   tab = open_scene("")
   choose_start(tab, "01:00:05:00")

@@ -16,6 +16,18 @@ test "drop-frame timecode is read with either mark, and shown with a semicolon" 
   expect tab.texts(css(".timecode")) == ["00:01:00;02"]
 }
 
+test "semicolons throughout are read in the start, the script and the cuts" {
+  tab = open_scene("[10;00;58;15] Hello. [10;01:00;02]", cuts: "10;00;58;15,10;01;00:02")
+  choose_rate(tab, "29.97 drop-frame")
+  choose_start(tab, "10;00;00;00")
+  expect tab.texts(css(".edge")) == ["10:00:58;15", "10:01:00;02"] and tab.is_visible("Checks 0")
+  tab.click("Go to subtitle 1")
+  expect tab.is_visible("frame 1755") and tab.is_visible("Shot 2")
+
+  choose_rate(tab, "29.97")
+  expect problems(tab).count(problem => problem.contains("a semicolon is read only at")) == 5
+}
+
 test "Checks says why a skipped label or a semicolon can't be read" {
   (rate, time, reason) = each(
     (

@@ -11,10 +11,12 @@ data Timecode { hours: Int, minutes: Int, seconds: Int, frames: Int }
 const frames_in_short_minute = 60 * 30 - 2
 const frames_in_ten_minutes = 10 * 60 * 30 - 9 * 2
 
+const separators = ascii_set(":;")
+
 // Whether it's meant as a timecode, and not as a clock time.
 pub fn looks_like_one(text: Str) -> Bool { text.has(';') or text.count(":") > 2 }
 
-// Reads 01:00:12:12, or in drop-frame 01:00:12;12 too.
+// Reads 01:00:12:12, or in drop-frame the same with a semicolon for any of the colons.
 pub fn read(text: Str, rate: Rate) -> Int {
   claim if succeeds { result >= 0 }
 
@@ -38,9 +40,9 @@ pub fn frames_in_day(rate: Rate) -> Int {
 }
 
 fn fields_of(text: Str) -> Timecode? {
-  (hours, some(after_hours)) = text.cut(':') else return none
-  (minutes, some(rest)) = after_hours.cut(':') else return none
-  (seconds, some(frames)) = rest.cut(if rest.has(';') { ';' } else { ':' }) else return none
+  (hours, some(after_hours)) = text.cut_in(separators) else return none
+  (minutes, some(rest)) = after_hours.cut_in(separators) else return none
+  (seconds, some(frames)) = rest.cut_in(separators) else return none
   Timecode {
     hours: try read_digits(hours),
     minutes: try read_digits(minutes),

@@ -14,8 +14,29 @@ expect read("00:01:00:00", :ntsc_drop) fails :skipped
 expect read("00:01:00;02", :ntsc) fails :semicolon
 expect read("00:00:01;29", :film) fails :semicolon
 
-test "a semicolon goes only before the frames" {
-  text = each("00;01;00;02", "00:01;00:02", "01:00;02", "00:00:01:00;02", "00:01:00;", "0:0:0;30")
+test "a semicolon goes between any of the numbers, in drop-frame alone" {
+  (first, second, third) = (each(":", ";"), each(":", ";"), each(":", ";"))
+  text = "01{first}01{second}02{third}03"
+  expect read(text, :ntsc_drop) == 107_892 + 1800 + 2 * 30 + 3 - 2
+  expect read("01{first}01{second}00{third}01", :ntsc_drop) fails :skipped
+  if not text.has(';') { return }
+  for rate in Rate.all {
+    if rate is not :ntsc_drop { expect read(text, rate) fails :semicolon }
+  }
+}
+
+test "a timecode with semicolons still needs four numbers that are in range" {
+  text = each(
+    "01:00;02",
+    "01;00;02",
+    "00:00:01:00;02",
+    "0;0;1;0;2",
+    "00:01:00;",
+    "0;;0;0",
+    ";0;0;0",
+    "0:0:0;30",
+    "0;60;0;0",
+  )
   expect read(text, :ntsc_drop) fails :malformed
 }
 

@@ -28,7 +28,7 @@ const reel_topics = [
   ),
   (
     "Drop-frame",
-    "The rate 29.97 drop-frame skips the frame labels 00 and 01 as each minute begins, except every tenth. Its timecodes are written 01:00:00;00, and you can type ; or : before the frames. No other rate reads a semicolon.",
+    "The rate 29.97 drop-frame skips the frame labels 00 and 01 as each minute begins, except every tenth. Its timecodes are written 01:00:00;00, and you can type ; or : between any of the numbers, as in 01;00;00;00. No other rate reads a semicolon.",
   ),
   (
     "EDL",
