@@ -6,6 +6,7 @@ pub type LineLength = Int where 16 <= it <= 60, "Choose from 16 to 60."
 pub type ReadingSpeed = Int where 5 <= it <= 30, "Choose from 5 to 30."
 pub type Shortest = Int where 1 <= it <= 60, "Choose from 1 to 60."
 pub type Reach = Int where 0 <= it <= 30, "Choose from 0 to 30."
+pub type Gap = Int where 0 <= it <= 12, "Choose from 0 to 12."
 
 pub data Style {
   rate: Rate = :film,
@@ -19,6 +20,8 @@ pub data Style {
   shortest: Shortest = 20,
   // How many frames a boundary may move to meet a cut.
   reach: Reach = 12,
+  // How many empty frames to leave between subtitles.
+  gap: Gap = 0,
 }
 
 pub Style is Json

@@ -1,6 +1,7 @@
-// Turns a whole script into subtitles. The claims on `subtitle` are the page's main promises.
+// Turns a whole script into subtitles. The claims here are the page's main promises.
 import ./anchors { Anchor }
 import ./cuts { are_in_order }
+import ./gaps
 import ./passages { Passage }
 import ./script { Script }
 import ./style { Style }
@@ -29,6 +30,12 @@ pub spec fn gives_time_to_read(track: [Subtitle], script: Script, style: Style) 
 }
 
 pub fn subtitle(script: Script, cuts: [Int], style: Style) -> List<Subtitle> {
+  proved require are_in_order(cuts)
+
+  gaps.leave(without_gaps(script, cuts, style), script.words, style)
+}
+
+pub fn without_gaps(script: Script, cuts: [Int], style: Style) -> List<Subtitle> {
   proved require are_in_order(cuts)
   claim cover(result, 0, script.words.size)
   claim never_overlap(result)
