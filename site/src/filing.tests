@@ -1,5 +1,5 @@
 import test_tabs { BrowserTab, css, open_tab }
-import ./helpers { choose_rate, choose_start, open_scene }
+import ./helpers { choose_gap, choose_rate, choose_start, open_scene }
 
 with test_tabs
 
@@ -76,6 +76,7 @@ const settings = [
   ("Longest line", "37"),
   ("Shortest subtitle", "25"),
   ("Farthest snap to a cut", "6"),
+  ("Gap between subtitles", "2"),
 ]
 
 fn choose_style(tab: BrowserTab) {
@@ -117,11 +118,12 @@ test "a house style that's saved before any dialogue can be opened" {
   expect save_and_open_elsewhere(tab).is_visible("30 fps · 12 chars/s")
 }
 
-test "the start and drop-frame outlast a reload, a saved file, New and a text file" {
+test "the start, drop-frame and the gap outlast a reload, a saved file, New and a text file" {
   set_time_limit(120s)
   var tab = open_scene("")
   choose_rate(tab, "29.97 drop-frame")
   choose_start(tab, "10:00:00;00")
+  choose_gap(tab, "2")
   match each("reload", "saved file", "new", "text file") {
     "reload" => tab.reload()
     "saved file" => tab = save_and_open_elsewhere(tab)
@@ -134,6 +136,7 @@ test "the start and drop-frame outlast a reload, a saved file, New and a text fi
 
   expect tab.is_visible("29.97 drop-frame fps · 17 chars/s")
   expect tab.texts(css(".timecode")) == ["10:00:00;00"]
+  expect style_of(tab).last() == "2"
 }
 
 test "a project from before there was a start opens with none, and is exported as it was" {
@@ -146,4 +149,16 @@ test "a project from before there was a start opens with none, and is exported a
   expect tab.copied() == "1\n01:00:13,610 --> 01:00:15,612\nHello.\n"
   tab.click("House style")
   expect tab.value("Start timecode") == ""
+}
+
+test "a project from before there was a gap opens with none, and is exported as it was" {
+  tab = open_scene("")
+  choose_gap(tab, "2")
+  older = `{"script":"[0] Where were you? | I was at home. [96]","cuts":"","style":{"rate":"film","start":"","line_length":42,"reading_speed":17,"shortest":20,"reach":12}}`
+  tab.add_file("old.json", "application/json", older.bytes)
+  tab.drop_files("Script", ["old.json"])
+  tab.click("Copy SRT")
+  expect tab.copied()
+    == "1\n00:00:00,000 --> 00:00:02,083\nWhere were you?\n\n2\n00:00:02,083 --> 00:00:04,000\nI was at home.\n"
+  expect style_of(tab).last() == "0"
 }

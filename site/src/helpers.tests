@@ -22,6 +22,18 @@ pub fn choose_start(tab: BrowserTab, timecode: Str) {
   tab.press("escape")
 }
 
+pub fn choose_gap(tab: BrowserTab, frames: Str) {
+  tab.click("House style")
+  tab.type("Gap between subtitles", frames)
+  tab.press("escape")
+}
+
+pub fn exported(tab: BrowserTab, format: Str) -> Text {
+  tab.click("More ways to export")
+  tab.click("Copy as {format}")
+  tab.copied() else panic("the list is copied")
+}
+
 // The timeline has some labels, and each is whole, and clear of every other cut's label and line.
 pub fn are_labels_readable(tab: BrowserTab) -> Bool {
   lanes = tab.bounding_box(css(".lanes"))

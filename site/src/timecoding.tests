@@ -1,5 +1,5 @@
 import test_tabs { BrowserTab, css }
-import ./helpers { choose_rate, choose_start, open_scene }
+import ./helpers { choose_rate, choose_start, exported, open_scene }
 
 with test_tabs
 
@@ -44,12 +44,6 @@ test "Checks says why a skipped label or a semicolon can't be read" {
     "This time isn't used, since {reason}. [{time}]",
     "“{time}” in the cuts is left out, since {reason}.",
   ]
-}
-
-fn exported(tab: BrowserTab, format: Str) -> Text {
-  tab.click("More ways to export")
-  tab.click("Copy as {format}")
-  tab.copied() else panic("the list is copied")
 }
 
 test "timecodes are the reel's, and all else counts from frame 0" {

@@ -88,6 +88,18 @@ pub view Settings() {
           on.input={set_style(Style { ..@current, reach: value })}
         />
       </div>
+      <div class="limit">
+        <label for="gap">"Gap between subtitles"</label>
+        <small>{@current.gap.with_noun("frame", "frames")}</small>
+        <input
+          id="gap"
+          type="range"
+          min="0"
+          max="12"
+          value={@current.gap}
+          on.input={set_style(Style { ..@current, gap: value })}
+        />
+      </div>
     </div>
   </menus.Popover>
 }

@@ -1,0 +1,52 @@
+import test_tabs { BrowserTab, css }
+import ./helpers { choose_gap, choose_rate, choose_start, exported, open_scene }
+
+with test_tabs
+
+const scene = "[0] Where were you? | I was at home. [96]"
+
+fn rows(tab: BrowserTab) -> List<Text> { tab.texts(css("#subtitles tr:has(.edge)")) }
+
+test "the list and all three exports have the gap" {
+  tab = open_scene(scene)
+  expect rows(tab)[0] == "1 00:00:00:00 00:00:02:02 Where were you? 7.2"
+  choose_gap(tab, "2")
+  expect tab.is_visible("Checks 0")
+  expect rows(tab) == [
+    "1 00:00:00:00 00:00:02:00 Where were you? 7.5",
+    "2 00:00:02:02 00:00:04:00 I was at home. 7.3",
+  ]
+
+  srt = "1\n00:00:00,000 --> 00:00:02,000\nWhere were you?\n\n2\n00:00:02,083 --> 00:00:04,000\nI was at home.\n"
+  expect exported(tab, "SRT") == srt
+  expect exported(tab, "WebVTT") == "WEBVTT\n\n" + srt.replace(",", ".")
+  expect exported(tab, "timecode list")
+    == "1  00:00:00:00  00:00:02:00\nWhere were you?\n\n2  00:00:02:02  00:00:04:00\nI was at home.\n"
+}
+
+test "the preview has no text in a gap, and the timeline has no block there" {
+  tab = open_scene(scene)
+  choose_gap(tab, "2")
+  for (frame, text) in [
+    ("47", "Where were you?"), ("48", ""), ("49", ""), ("50", "I was at home."),
+  ] {
+    tab.type("Position", frame)
+    expect tab.texts(css(".caption p")).join("") == text
+    expect tab.texts(css(".block.showing")).join("") == text
+  }
+
+  blocks = tab.bounding_boxes(css(".block"))
+  frame_width = (blocks[1].x - blocks[0].x) / 50.0
+  expect blocks.map(block => (block.width / frame_width).round()) == [48.0, 46.0]
+}
+
+test "the gap is in frames at drop-frame too" {
+  tab = open_scene("[10;00;58;15] Where were you?\n[10:01:00;02] I was at home.")
+  choose_rate(tab, "29.97 drop-frame")
+  choose_start(tab, "10;00;00;00")
+  choose_gap(tab, "2")
+  expect tab.is_visible("Checks 0")
+  expect exported(tab, "timecode list")
+    == "1  10:00:58;15  10:00:59;28\nWhere were you?\n\n2  10:01:00;02  10:01:01;03\nI was at home.\n"
+  expect exported(tab, "SRT").starts_with("1\n00:00:58,559 --> 00:00:59,993\n")
+}
