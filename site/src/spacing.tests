@@ -50,3 +50,16 @@ test "the gap is in frames at drop-frame too" {
     == "1  10:00:58;15  10:00:59;28\nWhere were you?\n\n2  10:01:00;02  10:01:01;03\nI was at home.\n"
   expect exported(tab, "SRT").starts_with("1\n00:00:58,559 --> 00:00:59,993\n")
 }
+
+test "pressing a short gap's caution selects the earlier subtitle's words" {
+  tab = open_scene("[0] Well? | Where were you? [72] I was at home. [120]")
+  choose_gap(tab, "2")
+  tab.click("Checks 1")
+  expect tab.texts(css(".check.caution")) == [
+    "This subtitle has 0 frames between it and the next, not 2, since its end is typed. Where were you?",
+  ]
+
+  tab.click(css(".check"))
+  tab.press("x")
+  expect tab.value("Script") == "[0] Well? | x [72] I was at home. [120]"
+}

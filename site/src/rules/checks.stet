@@ -36,6 +36,7 @@ pub fn find(
     + read.set_aside.map(anchor => set_aside(anchor, read, timebase))
     + cuts.unreadable.map(((entry, fault)) => unreadable_cut(entry, fault, timebase))
     + rushes.map(rush => problem(rush.advice(), place_of(words[rush.from..rush.to])))
+    + short_gaps(track, words, style)
     + track.filter_map(each => crossing(each, words, cuts))
     + track.filter_map(each => lingering(each, words, style))
     + words.filter_map(word => long_word(word, style))
@@ -88,6 +89,31 @@ fn why_set_aside(anchor: Anchor, read: Script, timebase: Timebase) -> Text {
     other => not other.can_precede(anchor) and not anchor.can_precede(other)
   ) else return "it leaves no time for the words before it"
   "it conflicts with the one at {timebase.timecode(rival.frame)}"
+}
+
+fn short_gaps(track: [Subtitle], words: [Word], style: Style) -> List<Check> {
+  var found = List<Check>()
+  for i in 1..track.size {
+    between = track[i].start - track[i - 1].end
+    if between < style.gap { found.push(short_gap(track[i - 1], between, words, style)) }
+  }
+
+  found
+}
+
+fn short_gap(earlier: Subtitle, between: Int, words: [Word], style: Style) -> Check {
+  reason = if earlier.is_end_typed {
+    "its end is typed"
+  } else if earlier.frames() == 1 {
+    "it lasts only a frame"
+  } else {
+    "it needs all its time to be read"
+  }
+
+  caution(
+    "This subtitle has {between.with_noun("frame", "frames")} between it and the next, not {style.gap}, since {reason}.",
+    place_of(words[earlier.card.from..earlier.card.to]),
+  )
 }
 
 fn crossing(subtitle: Subtitle, words: [Word], cuts: Cuts) -> Check? {

@@ -1,9 +1,11 @@
+import ./helpers { Step, cuts_for, type_out }
 import ./scene { Scene }
 
-fn checks_of(text: Str, cuts_text: Str = "") -> List<Check> {
-  (read, cut_list) = (Script(text, Timebase(:film)), cuts.read(cuts_text, Timebase(:film)))
-  timed = Scene(read, cut_list, Style {})
-  find(text, read, cut_list, timed.subtitles, timed.rushes, Style {})
+fn checks_of(text: Str, cuts_text: Str = "", style: Style = Style {}) -> List<Check> {
+  (read, cut_list) =
+    (Script(text, Timebase(style.rate)), cuts.read(cuts_text, Timebase(style.rate)))
+  timed = Scene(read, cut_list, style)
+  find(text, read, cut_list, timed.subtitles, timed.rushes, style)
 }
 
 // Each caution that says this, and the text that pressing it selects.
@@ -84,4 +86,52 @@ test "the cuts that a subtitle crosses are named as they're written" {
   )
   expect checks_of("[24] Hello. [48]", cuts_text: listed).map(check => check.message)
     == ["This subtitle stays up across {named}."]
+}
+
+test "a gap that's whole needs no look" {
+  (text, listed, gap): (Str, Str, style.Gap) = each(
+    ("[0] Where were you? | I was at home. [96]", "", 2),
+    ("[0] Where were you? | I was at home. [96]", "55", 2),
+    ("[0] Where were you? | I was at home. [96]", "55", 12),
+    ("[0] Where were you? | I was at home. | All night long? [144]", "", 2),
+    ("[0] Where were you?\n[40] I was at home.", "", 2),
+    ("[0] Where were you?\n[50] I was at home.", "", 2),
+    ("[0] Where were you? [48]\n[50] I was at home.", "", 2),
+    ("[0] Where were you? [48] I was at home.", "", 0),
+  )
+  expect checks_of(text, cuts_text: listed, style: Style { gap }).is_empty()
+}
+
+test "a short gap's caution gives its frames, and the reason" {
+  (times, frames, reason) = each(
+    ("[48]", "0 frames", "its end is typed"),
+    ("[48]\n[50]", "2 frames", "its end is typed"),
+    ("\n[23]", "1 frame", "it needs all its time to be read"),
+    ("\n[2]", "1 frame", "it lasts only a frame"),
+  )
+  found = checks_of("[0] Where were you? {times} I was at home.", style: Style { gap: 3 })
+  expect found.filter(check => check.severity is :caution).map(check => check.message)
+    == ["This subtitle has {frames} between it and the next, not 3, since {reason}."]
+}
+
+test "each pair in the list that's closer than the gap gets one caution, and no other does" (
+  steps: List<Step>,
+  shots: List<u8>,
+  style: Style,
+) {
+  (text, listed) = (type_out(steps).text, cuts_for(shots).map(cut => "{cut}").join(" "))
+  timebase = Timebase(style.rate)
+  read = Script(text, timebase)
+  timed = Scene(read, cuts.read(listed, timebase), style)
+  var close = List<(Int?, Place)>()
+  for i in 1..timed.entries.size {
+    (between, card) =
+      (timed.entries[i].start - timed.entries[i - 1].end, timed.subtitles[i - 1].card)
+    words = Span { from: read.words[card.from].span.from, to: read.words[card.to - 1].span.to }
+    if between < style.gap { close.push((between, :script(words))) }
+  }
+
+  found = checks_of(text, cuts_text: listed, style)
+    .filter(check => check.severity is :caution and check.message.contains("and the next"))
+  expect found.map(check => (check.message.words().list()[3].to_int(), check.place)) == close
 }
