@@ -63,3 +63,9 @@ test "pressing a short gap's caution selects the earlier subtitle's words" {
   tab.press("x")
   expect tab.value("Script") == "[0] Well? | x [72] I was at home. [120]"
 }
+
+test "Help explains the gap" {
+  tab = open_scene("")
+  tab.click("Help")
+  for topic in ["Gap", "A short gap"] { expect tab.texts(css(".help dt")).has(topic) }
+}

@@ -68,6 +68,17 @@ pub view Help() {
           <dd>{meaning}</dd>
         }
       </dl>
+      <h3>"Between subtitles"</h3>
+      <dl class="marks">
+        <dt>"Gap"</dt>
+        <dd>
+          "Set it in the house style, from 0 to 12 frames. Each subtitle goes out at least that long before the next comes in. The gap comes off the end of the earlier one, so no start moves."
+        </dd>
+        <dt>"A short gap"</dt>
+        <dd>
+          "The gap never moves a typed end, makes a subtitle too fast to read, or takes its only frame. Checks lists each pair that's left too close. A time between two words is a typed end too, so to let the gap in, begin a new line with that time."
+        </dd>
+      </dl>
       <h3>"In the list"</h3>
       <dl class="marks">
         <dt><Icon name={icons.anchor}/>" Anchor"</dt>
