@@ -29,6 +29,12 @@ pub fn find(
   rushes: [Rush],
   style: Style,
 ) -> List<Check> {
+  // Two subtitles are closer than the gap only where this says so.
+  claim every i in 1..track.size {
+    track[i].start - track[i - 1].end >= style.gap
+      or result.has(short_gap(track[i - 1], track[i], read.words, style))
+  }
+
   words = read.words
   timebase = Timebase(style.rate, start: style.start)
   all = [timebase.start_fault].filter_map(fault => unusable_start(try fault, style, timebase))
@@ -92,16 +98,22 @@ fn why_set_aside(anchor: Anchor, read: Script, timebase: Timebase) -> Text {
 }
 
 fn short_gaps(track: [Subtitle], words: [Word], style: Style) -> List<Check> {
+  claim every i in 1..track.size {
+    track[i].start - track[i - 1].end >= style.gap
+      or result.has(short_gap(track[i - 1], track[i], words, style))
+  }
+
   var found = List<Check>()
   for i in 1..track.size {
-    between = track[i].start - track[i - 1].end
-    if between < style.gap { found.push(short_gap(track[i - 1], between, words, style)) }
+    (earlier, later) = (track[i - 1], track[i])
+    if later.start - earlier.end < style.gap { found.push(short_gap(earlier, later, words, style)) }
   }
 
   found
 }
 
-fn short_gap(earlier: Subtitle, between: Int, words: [Word], style: Style) -> Check {
+fn short_gap(earlier: Subtitle, later: Subtitle, words: [Word], style: Style) -> Check {
+  between = later.start - earlier.end
   reason = if earlier.is_end_typed {
     "its end is typed"
   } else if earlier.frames() == 1 {

@@ -26,6 +26,7 @@ pub spec fn Passage.is_filled_by(self, timed: [Subtitle]) -> Bool {
       and each.end <= @latest
       and (not @is_start_typed or each.card.from != @from or each.start == @earliest)
       and (not @is_end_typed or each.card.to != @to or each.end == @latest)
+      and each.is_end_typed == (@is_end_typed and each.card.to == @to)
   }
 }
 

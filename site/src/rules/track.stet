@@ -3,7 +3,7 @@ import ./anchors { Anchor }
 import ./cuts { are_in_order }
 import ./gaps
 import ./passages { Passage }
-import ./script { Script }
+import ./script { Script, Word }
 import ./style { Style }
 import ./subtitles { Subtitle, cover, never_overlap }
 import ./timing { keeps_snap_rule, meets_needs, part_of }
@@ -20,6 +20,10 @@ spec fn keeps(subtitle: Subtitle, anchor: Anchor) -> Bool {
     and (not anchor.role.ends or subtitle.card.to != anchor.gap or subtitle.end == anchor.frame)
 }
 
+spec fn is_ended_by_hand(subtitle: Subtitle, script: Script) -> Bool {
+  any anchor in script.anchors { anchor.role.ends and anchor.gap == subtitle.card.to }
+}
+
 pub spec fn gives_time_to_read(track: [Subtitle], script: Script, style: Style) -> Bool {
   every index in 0..=script.anchors.size {
     if passage_before(script, index) is some(passage) {
@@ -31,8 +35,86 @@ pub spec fn gives_time_to_read(track: [Subtitle], script: Script, style: Style) 
 
 pub fn subtitle(script: Script, cuts: [Int], style: Style) -> List<Subtitle> {
   proved require are_in_order(cuts)
+  claim cover(result, 0, script.words.size)
+  claim never_overlap(result)
+  claim every each in result {
+    every anchor in script.anchors { keeps(each, anchor) }
+  }
 
-  gaps.leave(without_gaps(script, cuts, style), script.words, style)
+  claim every each in result { each.is_end_typed == is_ended_by_hand(each, script) }
+
+  // No subtitle gets less than it needs while its passage has time for them all.
+  claim gives_time_to_read(result, script, style)
+
+  // The lines and the starts are those with no gap, and so is which subtitles can be read. So
+  // what's claimed below of lines and snaps carries over.
+  claim gaps.does_no_harm(result, without_gaps(script, cuts, style), script.words, style)
+  claim gaps.takes_no_more(result, without_gaps(script, cuts, style), style.gap)
+  claim gaps.makes_what_it_can(result, script.words, style)
+  claim if style.gap == 0 { result == without_gaps(script, cuts, style) }
+
+  track = without_gaps(script, cuts, style)
+  spaced = gaps.leave(track, script.words, style)
+  proof gaps_leave_time_to_read(spaced, track, script, style)
+  spaced
+}
+
+proof fn gaps_leave_time_to_read(
+  spaced: [Subtitle],
+  track: [Subtitle],
+  script: Script,
+  style: Style,
+) {
+  require gaps.does_no_harm(spaced, track, script.words, style)
+  require gives_time_to_read(track, script, style)
+  claim gives_time_to_read(spaced, script, style)
+
+  prove every index in 0..=script.anchors.size {
+    if passage_before(script, index) is some(passage) {
+      passage.is_filled_by(part_of(spaced, passage))
+        and meets_needs(passage, part_of(spaced, passage), script.words, style)
+    }
+  } by {
+    if passage_before(script, index) is some(passage) {
+      parts_are_unharmed(spaced, track, passage, script.words, style)
+      needs_stay_met(
+        part_of(spaced, passage),
+        part_of(track, passage),
+        passage,
+        script.words,
+        style,
+      )
+    }
+  }
+}
+
+proof fn parts_are_unharmed(
+  spaced: [Subtitle],
+  track: [Subtitle],
+  passage: Passage,
+  words: [Word],
+  style: Style,
+) {
+  require gaps.does_no_harm(spaced, track, words, style)
+  claim gaps.does_no_harm(part_of(spaced, passage), part_of(track, passage), words, style)
+
+  if track.size > 0 {
+    parts_are_unharmed(spaced[..track.size - 1], track[..track.size - 1], passage, words, style)
+  }
+}
+
+proof fn needs_stay_met(
+  spaced: [Subtitle],
+  timed: [Subtitle],
+  passage: Passage,
+  words: [Word],
+  style: Style,
+) {
+  require gaps.does_no_harm(spaced, timed, words, style)
+  require passage.is_filled_by(timed) and meets_needs(passage, timed, words, style)
+  claim passage.is_filled_by(spaced) and meets_needs(passage, spaced, words, style)
+
+  prove timing.needs_of(spaced, words, style) == timing.needs_of(timed, words, style)
 }
 
 pub fn without_gaps(script: Script, cuts: [Int], style: Style) -> List<Subtitle> {
@@ -42,6 +124,8 @@ pub fn without_gaps(script: Script, cuts: [Int], style: Style) -> List<Subtitle>
   claim every each in result {
     every anchor in script.anchors { keeps(each, anchor) }
   }
+
+  claim every each in result { each.is_end_typed == is_ended_by_hand(each, script) }
 
   // Lines keep to the longest line, a bar or an empty line starts a subtitle, and two speakers
   // never share a line. These give way only if there isn't even a frame for each word.
