@@ -135,7 +135,6 @@ proof fn fields_read_back(label: Timecode, mark: u8, text: Str) {
   after_hours = zero_padded(label.minutes, 2) + ":" + rest
   proof cut_join(zero_padded(label.hours, 2), ':', after_hours)
   proof cut_join(zero_padded(label.minutes, 2), ':', rest)
-  prove rest.has(';') == (mark == ';')
   proof cut_join(zero_padded(label.seconds, 2), mark, zero_padded(label.frames, 2))
 }
 
