@@ -14,6 +14,7 @@ It's written in Stet, whose pages are experimental. It has only been tried in Ch
 - **Overlapping speech loses a time.** If one speaker's start is before the other's end, one of the two is struck out, and its words are timed without it.
 - **"Too brief" has no number.** A long, fast passage says it too, if whole speeches would have to go.
 - **Breaks are chosen without regard to time.** Two short speeches can be too brief apart when they'd fit in one subtitle. No break is forced at a cut, and Checks lists each cut that's still crossed.
+- **A gap can be short though the passage has room.** Starts never move for it, so a subtitle can give only its own spare frames. One at an easy pace has about a quarter of its reading time to spare, which may be less than a wide gap.
 - **A time on a line of its own starts the next words,** even if it was meant as an end.
 - **Languages without capitals or spaces need help.** Their speakers need Latin names, and Chinese or Japanese needs bars or spaces to be divided.
 - **The caution on a name goes by counting.** `OK: fine` gets none if another line starts with `OK:` too, and both lose that word. A real speaker who's named just once gets one, as the sample's RADIO does.
@@ -86,7 +87,10 @@ These are proved, and hold whenever the code finishes without a panic. The files
 - **The start has no part in writing SRT or WebVTT** (formats.stet).
 - **An EDL's picture events are all gathered, or else its first bad line is named.** The cuts that are made from them are just their record ins and outs, apart from where one dissolves or wipes in, in order and once each (edl.stet).
 - **By their widths in characters, the cuts' labels fit the timeline and don't overlap,** and one is left off only if it has no room (reel.stet).
-- **An untimed boundary snaps only to a near cut, and only if both neighbors are then long enough to read.** None is left off a cut that it could have snapped to, even where it meets a neighbor's typed time, and any that hasn't snapped is where sharing the time in proportion puts it (track.stet, timing.stet).
+- **An untimed boundary snaps only to a near cut, and only if both neighbors are then long enough to read.** None is left off a cut that it could have snapped to, even where it meets a neighbor's typed time, and any that hasn't snapped is where sharing the time in proportion puts it (track.stet, timing.stet). That's before the gap is taken, which may bring an end back from there, but leaves both neighbors long enough to read.
+- **Each gap is whole, unless the earlier subtitle's end is typed, it has only one frame, or one fewer would make it too fast to read** (gaps.stet, track.stet).
+- **Taking the gap changes only untyped ends, by no more than it needs, and makes no subtitle too fast to read.** The last subtitle keeps its end, and taking a gap of 0 changes nothing (gaps.stet, track.stet).
+- **Each pair of subtitles that's closer than the gap has its caution among the checks** (checks.stet).
 - **No subtitle gets less than it needs while its passage has time for them all** (track.stet, timing.stet).
 - **A passage is underlined, all of it, exactly when one of its subtitles is too fast to read** (pace.stet). The list marks just the subtitles that are (listing.stet).
 - **The number to trim is enough while the breaks stay put,** whichever subtitles it comes from, so long as none is trimmed to less than fills the shortest time (pace.stet, trimming.stet).
@@ -95,7 +99,7 @@ These are proved, and hold whenever the code finishes without a panic. The files
 The proofs stop at these, which are only tested:
 
 - Finding the words, speakers, times, bars and empty lines in the text, which characters are blank, who says each word, and what time or frame a typed time or cut names.
-- Reading the start, and which labels drop-frame skips.
+- Reading the start, where a semicolon is read, and which labels drop-frame skips.
 - That moving the start and every timecode together leaves a whole script's subtitles as they were. What's proved is that each timecode is then read as the same frame.
 - Finding an EDL's lines, events and `FCM:` line, which events are picture or bad, the other refusals, writing its cuts into Cuts, and that nothing else changes.
 - The cuts' names, the shots' numbers, and measuring the timeline for its labels.
@@ -103,7 +107,9 @@ The proofs stop at these, which are only tested:
 - Which of several near cuts an edge takes, which breaks are chosen, how lines are balanced, and that cuts never make a readable script too fast.
 - That the words after the last time have all the room that they need.
 - That the number to trim isn't too high, that it's enough when a break moves, and when "too brief" is said in its place.
-- The numbers and times in an export's headings, and the checks.
+- That the gap has no part in dividing, timing and snapping, which come before it's taken.
+- What a short gap's caution says and where it goes, that there's just one, and that no other pair gets one.
+- The numbers and times in an export's headings, and the other checks.
 - Saving, and asking before unsaved work is left.
 - Passing what's typed to the rules, with its line ends made line feeds, and all that the page draws, including the underline itself.
 
