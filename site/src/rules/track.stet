@@ -43,11 +43,21 @@ pub fn subtitle(script: Script, cuts: [Int], style: Style) -> List<Subtitle> {
 
   claim every each in result { each.is_end_typed == is_ended_by_hand(each, script) }
 
+  // Lines keep to the longest line, a bar or an empty line starts a subtitle, and two speakers
+  // never share a line. These give way only if there isn't even a frame for each word.
+  claim every each in result {
+    each.is_crammed() or each.card.is_well_laid_out(script.words, style.line_length)
+  }
+
+  claim every each in result {
+    each.is_crammed() or each.card.has_one_speaker_a_line(script.words)
+  }
+
   // No subtitle gets less than it needs while its passage has time for them all.
   claim gives_time_to_read(result, script, style)
 
-  // The lines and the starts are those with no gap, and so is which subtitles can be read. So
-  // what's claimed below of lines and snaps carries over.
+  // The lines and the starts are those with no gap, and so is which subtitles can be read. So both
+  // neighbors of a snap are still long enough to read.
   claim gaps.does_no_harm(result, without_gaps(script, cuts, style), script.words, style)
   claim gaps.takes_no_more(result, without_gaps(script, cuts, style), style.gap)
   claim gaps.makes_what_it_can(result, script.words, style)
@@ -117,6 +127,7 @@ proof fn needs_stay_met(
   prove timing.needs_of(spaced, words, style) == timing.needs_of(timed, words, style)
 }
 
+// The subtitles as they're divided, timed and snapped, before the gap comes off any of them.
 pub fn without_gaps(script: Script, cuts: [Int], style: Style) -> List<Subtitle> {
   proved require are_in_order(cuts)
   claim cover(result, 0, script.words.size)
