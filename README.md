@@ -77,41 +77,54 @@ Checks and the timeline name each cut as it's first written in Cuts. A label tha
 
 ## The rules
 
-These are proved, and hold whenever the code finishes without a panic. The files are in site/src/rules. The page gets its subtitles, list and underlines from one call (scene.stet), so each step is proved of what the one before really gave it.
+The rules that follow are proved, and hold whenever the code finishes without a panic. They're about the words, speakers, times and cuts that the page has found. Finding those in what you type is only tested, and so is drawing the result. So a speaker's name could be taken for dialogue, or a word for a time, without breaking any proof. REVIEWS.md has such cases. The files named here are in site/src/rules, where scene.stet joins the steps.
+
+A *passage* is the words between two typed times, or before the first or after the last. A subtitle is *readable* if it lasts at least the shortest time and keeps to the reading speed, counting spaces but not the speakers' dashes. Otherwise it's *too fast*.
+
+Words and lines:
+
+- **Every word appears once, in order, as it was typed,** in the list and in each export. None is blank. The only changes are the speakers' dashes, and WebVTT's escapes for `&`, `<` and `>` (script.stet, scene.stet, listing.stet, formats.stet).
+- **A subtitle has one or two lines** (cards.stet).
+- **Lines keep to the longest line, a bar or an empty line starts a subtitle, and two speakers never share a line** (track.stet, script.stet). There are two exceptions. A subtitle of one word may be too long. And all three rules may give way in a subtitle that has fewer frames than words, which is always too fast (subtitles.stet). Lines are measured in characters, so the preview may still wrap a wide one.
+
+Times:
 
 - **Subtitles are on whole frames, last at least one, and never overlap** (track.stet).
-- **Every word appears once, in order.** Each word that's found is kept as it was typed, and none is blank (script.stet). The lines in the list spell just those words, apart from the speakers' dashes (scene.stet, listing.stet). Each export has every one of those lines, in order, under its subtitle's heading (formats.stet).
-- **Typed anchors never move.** Each time that's found is either used, on the frame that it's read as and between the words where it was typed, or listed as struck out or unreadable (script.stet). Each one that's used starts or ends a subtitle on its very frame (track.stet).
-- **A real time goes to its nearest frame, and that frame's real time is within half a frame of it,** give or take half a millisecond (clock.stet). Reading the typed digits and writing the export's are only tested.
-- **At every rate and start, a frame's timecode reads back as that frame,** for the 100 hours that can be typed (timebase.stet). No two labels name the same frame, a later label names a later frame, and a timecode that's read is written with the four numbers that were typed (timecodes.stet).
-- **The start has no part in writing SRT or WebVTT** (formats.stet).
-- **An EDL's picture events are all gathered, or else its first bad line is named.** The cuts that are made from them are just their record ins and outs, apart from where one dissolves or wipes in, in order and once each (edl.stet).
-- **By their widths in characters, the cuts' labels fit the timeline and don't overlap,** and one is left off only if it has no room (reel.stet).
-- **An untimed boundary snaps only to a near cut, and only if both neighbors are then long enough to read.** None is left off a cut that it could have snapped to, even where it meets a neighbor's typed time, and any that hasn't snapped is where sharing the time in proportion puts it (track.stet, timing.stet). That's before the gap is taken, which may bring an end back from there, but leaves both neighbors long enough to read.
-- **Each gap is whole, unless the earlier subtitle's end is typed, it has only one frame, or one fewer would make it too fast to read** (gaps.stet, track.stet).
-- **Taking the gap changes only untyped ends, by no more than it needs, and makes no subtitle too fast to read.** The last subtitle keeps its end, and taking a gap of 0 changes nothing (gaps.stet, track.stet).
-- **Each pair of subtitles that's closer than the gap has its caution among the checks** (checks.stet).
-- **No subtitle gets less than it needs while its passage has time for them all** (track.stet, timing.stet).
-- **A passage is underlined, all of it, exactly when one of its subtitles is too fast to read** (pace.stet). The list marks just the subtitles that are (listing.stet).
-- **The number to trim is enough while the breaks stay put,** whichever subtitles it comes from, so long as none is trimmed to less than fills the shortest time (pace.stet, trimming.stet).
-- **Lines keep to the longest line, a bar or an empty line starts a subtitle, and two speakers never share a line** (track.stet, script.stet). There are two exceptions. A subtitle of one word may be too long. And all three give way in a subtitle that has fewer frames than words, which is always too fast to read (subtitles.stet).
+- **Typed anchors never move.** Each time either starts or ends a subtitle on its very frame, at the place where it was typed, or is set aside as conflicting or unreadable (script.stet, track.stet).
+- **If a passage has time for all its subtitles, each is readable** (track.stet, timing.stet). That's with the breaks that were chosen, and other breaks might have needed less time.
+- **An untimed boundary snaps only to a near cut, and only if the subtitles that it starts or ends are then readable.** If it can snap, it does, even away from a neighbor's typed time. Otherwise it stays where sharing the time in proportion puts it (track.stet, timing.stet). The gap is taken afterward, and may bring an end back from there.
+- **Seconds and clock times go to the nearest frame.** The time that's worked out for SRT and WebVTT is within half a frame of the typed one, give or take half a millisecond (clock.stet).
 
-The proofs stop at these, which are only tested:
+The gap:
 
-- Finding the words, speakers, times, bars and empty lines in the text, which characters are blank, who says each word, and what time or frame a typed time or cut names.
-- Reading the start, where a semicolon is read, and which labels drop-frame skips.
-- That moving the start and every timecode together leaves a whole script's subtitles as they were. What's proved is that each timecode is then read as the same frame.
-- Finding an EDL's lines, events and `FCM:` line, which events are picture or bad, the other refusals, writing its cuts into Cuts, and that nothing else changes.
-- The cuts' names, the shots' numbers, and measuring the timeline for its labels.
-- Whether a time starts or ends its words, and that no more times are struck out than have to be.
-- Which of several near cuts an edge takes, which breaks are chosen, how lines are balanced, and that cuts never make a readable script too fast.
-- That the words after the last time have all the room that they need.
-- That the number to trim isn't too high, that it's enough when a break moves, and when "too brief" is said in its place.
-- That the gap has no part in dividing, timing and snapping, which come before it's taken.
-- What a short gap's caution says and where it goes, that there's just one, and that no other pair gets one.
-- The numbers and times in an export's headings, and the other checks.
+- **Each gap is whole, unless the earlier subtitle has no frame to give:** its end is typed, it has only one frame, or it's readable and one fewer would make it too fast (gaps.stet, track.stet).
+- **Taking the gap moves only untyped ends, and no farther than it needs.** The last subtitle keeps its end, and taking a gap of 0 changes nothing (gaps.stet, track.stet).
+- **A readable subtitle stays readable** (gaps.stet, track.stet). One that's too fast already gets faster, and may be left with a single frame.
+- **Each pair that's closer than the gap has an entry in Checks** (checks.stet).
+
+Reading speed:
+
+- **A whole passage is underlined exactly when one of its subtitles is too fast.** The list marks just those subtitles (pace.stet, listing.stet).
+- **Trimming the number that's shown makes the passage readable,** if its breaks stay put. The characters can come from any of its subtitles, so long as each that's trimmed still has enough to fill the shortest time (pace.stet, trimming.stet). The number leaves no room for the gap.
+
+Timecodes and cuts:
+
+- **At every rate and start, a frame's timecode reads back as that frame,** for the 100 hours that can be typed (timebase.stet). No two timecodes name the same frame, a later one names a later frame, and a typed one is shown with the same four numbers (timecodes.stet).
+- **The start timecode is never added to the times in SRT or WebVTT** (formats.stet). Changing it still moves them if you've typed timecodes, since those then name other frames.
+- **An EDL's cuts are the record ins and outs of the events that are taken for picture,** in order and once each, except where a dissolve or a wipe begins. If a line is found to be bad, the first such line is named and there are no cuts (edl.stet).
+- **The cuts' labels fit the timeline and don't overlap,** going by their widths in characters. One is left off only if it has no room (reel.stet).
+
+These are only tested:
+
+- Reading the script and the cuts: finding the words, speakers, times, bars and empty lines, which characters are blank, and who says each word. Also the digits of a time, a cut or the start, where a semicolon is read, which timecodes drop-frame skips, and whether a time starts or ends its words.
+- Reading an EDL: finding its events and `FCM:` line, which events are picture or bad, the other refusals, that the cuts reach the Cuts field, and that nothing else changes.
+- Dividing and timing: which breaks are chosen, how lines are balanced, and which of several near cuts a boundary takes. Also that no more times are struck out than have to be, that cuts never make a readable script too fast, that the words after the last time have all the room they need, and that the gap has no part in any of this.
+- Moving the start: that moving it and every timecode together leaves a whole script's subtitles as they were.
+- The number to trim: that it isn't too high, that it's enough when a break moves, and when "too brief" is said in its place.
+- Checks: that a time that's set aside is listed there, and every other check. For a short gap, what the caution says and where it goes, that there's just one, and that no other pair gets one.
+- Exports: writing each subtitle's number and times.
+- The page: passing your text and house style to the rules, and all that's drawn, including the preview, the underline, the cuts' names and the shots' numbers.
 - Saving, and asking before unsaved work is left.
-- Passing what's typed to the rules, with its line ends made line feeds, and all that the page draws, including the underline itself.
 
 ## Where the brief was silent
 
