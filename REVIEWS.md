@@ -55,3 +55,53 @@ Times and cuts that are wrong, with no warning about them:
 - In `[0] Hi there.⏎[0:03]⏎Bye now.`, the time starts the second line, and the first goes out at frame 25.
 
 Overlapping speech is warned of, but can land far from its time. In `[0] ANN: Where were you? [60]⏎[50] BO: At home. [120]`, `[50]` is struck out, and BO comes in at 95 and not at 60.
+
+## 2027-01-08, a second review, of 58a5843
+
+The code is the same as in the review above, so its three bugs are still open. This one looked elsewhere, and found five more. The first freezes the page. None loses work or breaks a proved rule. The notation and the house style are as above.
+
+### What was tried
+
+All of it was on the built page, in Chromium.
+
+- Features of up to 2,000 speeches, with an end time that's far too early.
+- Where subtitles break in German, French, Hindi and Urdu, and around initials and ellipses. Transcripts and screenplays as they'd be pasted.
+- Adding the frames that Checks asks for, in 645 random passages that were too fast. It mended all but one.
+- Two runs of 2,500 random clicks, keys and edits. Nothing panicked, and the typed, drawn and stored scripts agreed each time they were compared. In 800 scripts of mixed alphabets, the drawn text was as tall as the field's own, but for a harmless extra line after a last form feed.
+- Fast typing in a long script with a second tab open, a reload straight after typing, Back to a page that another tab had changed, full storage, dragged text, all four downloads, the keys, playing speed, scrubbing, zooming, resizing, and long lists. Nothing was lost.
+
+### Bugs, worst first
+
+1. **An end time that's too early freezes a long script for most of a minute, at each key and on reload.**
+   - Input: `[0] `, then 2,000 lines that alternate between `ANN: Where were you on the night of the storm?` and `BO: I was at home with my mother and the dog.`, then ` [1:20:00]`. The cuts are 72, 144 and so on, 1,600 in all. Press Backspace three times before the last bracket, which leaves `[1:20]`. Someone who means an hour and twenty minutes could also type that.
+   - Right: the passage is marked as too fast in a second or so, and the time can be mended. The first two Backspaces take 0.2 to 0.8 seconds, and README.md gives 0.45 for 10,000 words in one passage that's too fast.
+   - Seen: the third Backspace froze the page for 40 seconds, and for 63 in another run. One more letter in the dialogue took 54. The script is saved that way, so a reload took 40 as well. With no cuts, a key takes 2 to 3 seconds. With 1,500 lines and `[1:00]` a change took 26 seconds, and with 1,000 and `[0:40]` it took 7.
+2. **Sentence ends are missed in German, Hindi and Urdu, so subtitles break in the middle of a phrase.**
+   - Input: `[0] Er sagte zu mir: „Ich komme heute nicht mehr nach Hause.“ Dann ging er die lange Straße zum Hafen hinunter ohne ein Wort. [240]`.
+   - Right: the second subtitle begins at `Dann`, as it does if the quotes are `"`. SPEC.md asks for natural phrases, and README.md says that other languages go by punctuation.
+   - Seen: the first ends with `„Ich komme heute nicht`, and the second begins `mehr nach Hause.“ Dann ging er`. `»…«` does the same.
+   - The ordinary full stops of Hindi (`।`) and Urdu (`۔`) are missed too. `[0] मैं कल रात बहुत देर से घर वापस आया था और सब लोग सो चुके थे। तुम उस समय कहाँ थे और तुमने मुझे एक बार भी फ़ोन क्यों नहीं किया। मुझे सच बताओ। [300]` breaks after its sixth word, and puts all the rest in one subtitle of 10 seconds. With `.` for `।`, it breaks after the first sentence.
+3. **A subtitle can end inside a spaced ellipsis, or between a name's initials.**
+   - Input: `[0] Well I suppose that we could have gone over to the other side of the river . . . but nobody ever thought about asking the ferryman for it. [240]`.
+   - Right: the three dots stay together, as they do when they're typed `...`. A break among them is at no phrase, and makes the first look like a full stop.
+   - Seen: the first subtitle ends `of the river .`, and the second begins `. . but nobody`. Checks is empty.
+   - Likewise, `[0] Everybody in the village knew that the letter had come from Mr. J. K. Harrington of the shipping company down in Liverpool. [240]` ends one subtitle with `Mr. J.` and begins the next with `K. Harrington`.
+4. **One speaker is shown as two if a direction comes before the name.**
+   - Input: `[0] ANN: Where were you?⏎(O.S.) ANN: Hello? [96]`.
+   - Right: `Where were you? Hello?`, as with `ANN (O.S.):`. README.md allows a speaker "any directions in parentheses", and keeps the dashes for two speakers. Checks counts the two marks as one name.
+   - Seen: the SRT has `- Where were you?` and `- Hello?`, which tells the viewer that someone else answered. The list names the speakers `ANN / (O.S.) ANN`, and Checks is empty.
+5. **The frames that Checks says to add aren't always enough.**
+   - Input: `[0] Yes. | No. | Yes. [2]`.
+   - Right: 58 more frames, since it's first readable with `[60]`. README.md says that the frames to add are what it takes to read a passage.
+   - Seen: "Give it 18 more frames", and then with `[20]`, "Give it 40 more frames".
+   - A cut can also leave the number one short. With the cut `36`, `[0] ANN: light always extraordinary you because keep night why unbelievable because to, and never came?⏎BO: in light, never and, unbelievable in the morning always why light came to never. [207]` asks for 38 more, and with `[245]` asks for another.
+
+### For the owner to decide
+
+Each of these was seen, and follows README.md or isn't ruled out by it, but could hurt.
+
+- **Should a numbered speaker get a caution?** `[0] Speaker 1: Where were you?⏎Speaker 2: At home. [96]`, which is how transcripts often come, goes into the SRT with both labels, and Checks is empty. `COP 2:` in the middle of a line gets no caution either. Nor does a screenplay's name on a line of its own: `MARA⏎You kept the light on.` shows `MARA You kept the light on.`
+- **Should typed dashes mark speakers?** `[0] - Where were you?⏎- At home. [96]` is put on one line. With names as well, the dashes are doubled, as in `- - Where were you?`
+- **Should the list mark what's too fast in a narrow window?** Its only mark is in the Chars/s column, which is there at 1,200 wide and hidden at 1,100, at 1,024 and on a phone. The script's underline and Checks still show it.
+- **Should typed italics be kept?** `<i>` and `</i>` count toward the line, so `<i>Where were you all of last night, then?</i>` takes two lines where one would do. They're tags in the SRT, but WebVTT escapes them, so a player would show them.
+- **Should a file that isn't a script be refused?** An exported SRT or timecode list is opened as dialogue, numbers and times included, with nothing in Checks. If a script and its EDL are dropped together, only the first is used, and nothing says so.
