@@ -55,3 +55,18 @@ test "the underlined words are those between two times that hold a subtitle that
   expect underlined == passages.map(passage => too_fast.has(passage))
   expect labels == too_fast.size
 }
+
+// This has no time limit of its own, so the usual limit on a test's steps is what holds it.
+test "a feature whose end is mistyped is one subtitle that's too brief, with no long wait" {
+  (lines, end, frames) = each((1000, "0:40", 960), (2000, "1:20", 1920))
+  talk = "\nANN: Where were you on the night of the storm?\nBO: I was at home with my mother and the dog."
+  text = "[0] {talk.repeat(lines / 2).trim()} [{end}]"
+  listed = List.filled_by(lines * 4 / 5, i => "{72 * (i + 1)}").join(" ")
+  read = Script(text, Timebase(:film))
+  timed = Scene(read, cuts.read(listed, Timebase(:film)), Style {})
+  expect timed.subtitles.map(each => (each.start, each.end)) == [(0, frames)]
+  expect timed.rushes.map(rush => rush.label()) == ["too brief"]
+
+  marked = rows(text, read, timed)
+  expect marked.size == lines and marked[lines / 2].start == frames / 2
+}
