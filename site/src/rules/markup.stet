@@ -23,14 +23,14 @@ pub data Row { span: Span, text: Text, pieces: List<Piece> = [], start: Int? = n
 
 pub fn rows(text: Str, read: Script, timed: Scene) -> List<Row> {
   used_times = Set.of(read.anchors.map(anchor => anchor.span))
+  word_frames = timed.subtitles.flat_map(each => each.word_frames(read.words))
   var marked = tokens.line_spans(text).map(span => Row { span, text: span.text_in(text) })
   var line = 0, word = 0
   for token in read.tokens {
     while marked[line].span.to < token.span.to { line += 1 }
     if token.kind is :word {
       speech = speech_for(word, timed.subtitles, timed.rushes)
-      frame = timed.subtitles[speech.subtitle].frame_of(word, read.words)
-      marked[line].add_word(token.span, speech, frame)
+      marked[line].add_word(token.span, speech, word_frames[word])
       word += 1
     } else {
       marked[line].add(token.span, look_of_mark(token, text, read, used_times))

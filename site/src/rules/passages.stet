@@ -43,10 +43,7 @@ pub fn Passage.subtitle(self, words: [Word], cuts: [Int], style: Style) -> List<
   }
 
   first = @attempt(words, cuts, style, Set<Int>())
-  at_cuts = first.flat_map(each => {
-    each.cuts_crossed(cuts).filter_map(cut => break_near(each, cut, words, style.reach))
-  })
-
+  at_cuts = first.flat_map(each => breaks_near_cuts(each, words, cuts, style.reach))
   if at_cuts.is_empty() { return first }
 
   second = @attempt(words, cuts, style, Set.of(at_cuts))
@@ -55,15 +52,20 @@ pub fn Passage.subtitle(self, words: [Word], cuts: [Int], style: Style) -> List<
   if is_better { second } else { first }
 }
 
-// Of the words that are spoken within reach of a cut, the most natural one to break before.
-fn break_near(subtitle: Subtitle, cut: Int, words: [Word], reach: Int) -> Int? {
-  var near = List<(Int, Int, Int)>()
-  for word in subtitle.card.from + 1..subtitle.card.to {
-    distance = (subtitle.frame_of(word, words) - cut).abs()
-    if distance <= reach { near.push((words[word].seam.cost, distance, word)) }
-  }
+// For each cut that the subtitle crosses, the most natural word to break before, of those that are
+// spoken within reach of it.
+fn breaks_near_cuts(subtitle: Subtitle, words: [Word], cuts: [Int], reach: Int) -> List<Int> {
+  spoken = subtitle.word_frames(words)
+  subtitle.cuts_crossed(cuts).filter_map(cut => {
+    first = max(spoken.partition_point(frame => frame < cut - reach), 1)
+    var near = List<(Int, Int, Int)>()
+    for i in first..spoken.partition_point(frame => frame <= cut + reach) {
+      word = subtitle.card.from + i
+      near.push((words[word].seam.cost, (spoken[i] - cut).abs(), word))
+    }
 
-  near.min().map(((_, _, word)) => word)
+    near.min().map(((_, _, word)) => word)
+  })
 }
 
 fn count_crossings(timed: [Subtitle], cuts: [Int]) -> Int {

@@ -73,11 +73,7 @@ pub fn showing_at(track: [Subtitle], frame: Int) -> Int? {
 }
 
 pub fn word_at(subtitle: Subtitle, words: [Word], frame: Int) -> Int {
-  for word in reverse subtitle.card.from..subtitle.card.to {
-    if subtitle.frame_of(word, words) <= frame { return word }
-  }
-
-  subtitle.card.from
+  subtitle.card.from + (subtitle.word_frames(words).find_last_where(said => said <= frame) else 0)
 }
 
 // The frame of the word that the caret is in or before. Past a line's last word, it's that word's.
@@ -90,5 +86,6 @@ pub fn frame_at_caret(track: [Subtitle], words: [Word], text: Str, caret: Int) -
     }
   }
 
-  (try track.get(track.partition_point(each => each.card.to <= word))).frame_of(word, words)
+  subtitle = try track.get(track.partition_point(each => each.card.to <= word))
+  subtitle.word_frames(words)[word - subtitle.card.from]
 }

@@ -41,10 +41,17 @@ pub proof fn crammed_is_too_fast(subtitle: Subtitle, words: [Word], style: Style
 
 pub fn Subtitle.frames(self) -> Int { @end - @start }
 
-// When one of its words is spoken, supposing that they come at an even pace.
-pub fn Subtitle.frame_of(self, word: Int, words: [Word]) -> Int {
-  said = cards.length_of(words[@card.from..word]) + 1
-  @start + @frames() * said / (@card.length(words) + 1)
+// When each of its words is spoken, supposing that they come at an even pace. They're found all at
+// once, since a subtitle that's crammed can hold the whole script.
+pub fn Subtitle.word_frames(self, words: [Word]) -> List<Int> {
+  whole = @card.length(words) + 1
+  var spoken = List<Int>(), said = 0
+  for word in words[@card.from..@card.to] {
+    spoken.push(@start + @frames() * said / whole)
+    said += word.length + 1
+  }
+
+  spoken
 }
 
 // The cuts that happen while it shows. They have to be in order.
