@@ -14,7 +14,7 @@ const talk = [
 const alternating = (lines, count) => Array.from({ length: count }, (_, i) => lines[i % 2])
 const cutsEvery = (frames, count) => Array.from({ length: count }, (_, i) => frames * (i + 1))
 
-// Each feature's first end is the right one. The others go from a little fast, through a frame for
+// Each feature's first end is the right one. The others go from too fast, through a frame for
 // each subtitle and one fewer than that, to a single frame in all.
 const features = [
   {
@@ -34,6 +34,12 @@ const features = [
     dialogue: alternating(talk.map(line => line.split(': ')[1]), 1000).join(' '),
     cuts: cutsEvery(1, 800),
     ends: ['0:45:00', '0:45', '0:20'],
+  },
+  {
+    name: 'speeches after a long run with no spaces',
+    dialogue: ['A'.padEnd(10000, 'a'), ...alternating(talk, 1000)].join('\n'),
+    cuts: [],
+    ends: ['1:00:00', '20:00', '0:40'],
   },
 ]
 
