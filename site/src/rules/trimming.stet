@@ -112,13 +112,20 @@ fn shorten(words: [Word], trim: Int, habit: Habit) -> List<Word>? {
     unicode.split_suffix_where(word.text, unicode.is_punctuation_or_symbol).1.char_count()
   })
 
-  for longest in reverse 2..=(words.map(word => word.length).max() else 0) {
-    for step in 0..words.size {
+  sizes = List.filled_by(words.size, i => {
+    words[i].length - if habit.counts_punctuation { 0 } else { marks[i] }
+  })
+
+  order = List.filled_by(words.size, i => if habit.starts_at_end { words.size - 1 - i } else { i })
+  sizes_in_use = Set.of(sizes)
+
+  // These change only as another word's size is reached, so one very long word costs little.
+  var longest = List<Int>()
+  for size in reverse 2..=(sizes.max() else 0) {
+    if sizes_in_use.has(size) { longest = order.filter(i => sizes[i] >= size) }
+    for i in longest {
       if left <= 0 { return shorter }
-      i = if habit.starts_at_end { words.size - 1 - step } else { step }
-      letters = shorter[i].length - marks[i]
-      size = if habit.counts_punctuation { letters + marks[i] } else { letters }
-      if size == longest and letters > 1 {
+      if shorter[i].length - marks[i] > 1 {
         shorter[i].length -= 1
         left -= 1
       }
