@@ -26,3 +26,38 @@ test "punctuation that leads into a word, or has none before it on its line, isn
     == ["0-48 Well.", "48-120 ...and then I left."]
   expect outcome("[0] Well.\n[48]... [120]") == ["0-25 Well.", "48-120 ..."]
 }
+
+type Run = List<u8> where 1 <= it.size <= 3
+
+// Some words, their time and their closing punctuation, and what comes next.
+data Ending { words: u8, time: u8, marks: Run, then: u8 }
+
+fn one_of(choices: [Str], pick: u8) -> Text { choices[Int(pick) % choices.size] }
+
+fn Ending.typed(self, frame: Int, is_time_first: Bool) -> Text {
+  words = one_of(
+    ["No", "né à Zürich", "and on we rowed to the far side of the bay with Dr", "so, OK", "Oh!"],
+    @words,
+  )
+
+  // The last two are struck out, so the words on each side of them can share a subtitle.
+  time = one_of([" [{frame}]", "[{frame}]", "\u{a0}[ {frame} ]", " [0]", " [1:75]"], @time)
+  closers = ".,;:!?…)\"'“”‘’«»‹›」』".char_list()
+  marks = @marks.map(pick => "{closers[Int(pick) % closers.size]}").join("")
+  then = one_of([" ", "\t", "|", "\n", "\u{a0}\n", "\nBO: ", " [{frame + 5}] "], @then)
+  if is_time_first { words + time + marks + then } else { words + marks + time + then }
+}
+
+test "closing punctuation gives the same subtitles and checks on either side of a time" (
+  endings: List<(Ending, u8)>,
+  style: Style,
+) {
+  var after = "[0] ", before = "[0] ", frame = 0
+  for (ending, frames) in endings {
+    frame += Int(frames) + 6
+    after.add(ending.typed(frame, true))
+    before.add(ending.typed(frame, false))
+  }
+
+  expect outcome(after, style) == outcome(before, style)
+}
