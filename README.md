@@ -16,6 +16,7 @@ It's written in Stet, whose pages are experimental. It has only been tried in Ch
 - **Breaks are chosen without regard to time.** Two short speeches can be too brief apart when they'd fit in one subtitle. No break is forced at a cut, and Checks lists each cut that's still crossed.
 - **A gap can be short though the passage has room.** Starts never move for it, so a subtitle can give only its own spare frames. One at an easy pace has about a quarter of its reading time to spare, which may be less than a wide gap.
 - **A time on a line of its own starts the next words,** even if it was meant as an end.
+- **Other punctuation after a time begins the next words,** and can be a subtitle by itself, with no caution. That's so for a dash or `。`, for a mark with a space before it (`home [96] .`), for one that runs into a word or a time (`[48]...and`), and after a time that has no word straight before it on its line. Type it before the time.
 - **Languages without capitals or spaces need help.** Their speakers need Latin names, and Chinese or Japanese needs bars or spaces to be divided.
 - **The caution on a name goes by counting.** `OK: fine` gets none if another line starts with `OK:` too, and both lose that word. A real speaker who's named just once gets one, as the sample's RADIO does.
 - **The cautions on mistyped marks go by a word's first and last characters.** `dr. voss:`, `Voss:Sit`, `[O:05]`, `Now.[1m30]`, `go// check` and a full-width colon get none. Dialogue such as `[3 gunshots]`, `Listen:` or a French colon after a space gets one, as does a word with a colon in a language without capitals.
@@ -37,6 +38,8 @@ No caution changes how anything is read, and none can be dismissed.
 | `[0:05]` | A start before words, an end straight after them, or both between them |
 | `\|`, or an empty line | A new subtitle here |
 | `// Reel 2` | A line that's a note to yourself |
+
+Closing punctuation can go after a time that's straight after a word: `home [96].` is read as `home. [96]`, and your text isn't rewritten. That's any run of `. , ; : ! ? … )` and quotation marks that touches the `]`, and has a space, a bar or the line's end after it.
 
 A time or a cut can be a frame (`300`), seconds (`12.5s`), a clock time (`0:12.5`) or a timecode (`00:00:12:12`). A comma parts two cuts, unless it can be read as a decimal mark (`0:12,500` or `48,2s`). So `1,200` is two cuts, and a list with any comma like that gets one caution. Space plays, as does Ctrl+Enter while you're typing, and Help has the other keys. The top bar sets the frame rate, the start timecode and the limits, which begin at 24 frames a second, 17 characters a second, 42 to a line, 20 frames for the shortest subtitle, 12 for the farthest snap and no gap between subtitles.
 
@@ -148,6 +151,7 @@ These are only tested:
 - If saved work can't be read, the page opens on the sample and says so. What's stored is left alone until the script is edited or replaced. Changes to the cuts or the house style aren't saved before then, and give way if another tab saves first.
 - Leaving the page asks first while the latest change has failed to save, or is waiting like that. A phone's browser may not ask.
 - New, the sample and a text file keep the house style. A saved project brings its own.
+- Punctuation after a time goes to its word even if the time is struck out. It never makes a speaker, so `ANN [0:05]: Hi` shows `ANN:`, with a caution. A no-break space still ties it to a word that follows, as in a French `[48]« Non`.
 - Words are broken only at spaces and bars. Phrases are found by English words, and otherwise by punctuation.
 - Each key retimes the whole script. With 10,000 words that took about 0.2 seconds under the profiler, or 0.3 if every passage was too fast, and 0.45 if they were all one such passage. So a feature is best typed a reel at a time.
 

@@ -143,3 +143,13 @@ test "a comma that may be inside a number is pointed out, once for all the cuts"
   expect tab.texts(css(".cut")) == ["24", "48", "96", "120", "0:12,500"]
   expect tab.is_visible("Nothing needs a look.")
 }
+
+test "punctuation after a time is shown and underlined with its word, and isn't moved in the script" {
+  script = "[0] Far too many words [24], and then I left [120]."
+  tab = open_scene(script)
+  expect tab.texts(css(".said")) == ["Far too many words,", "and then I left."]
+  expect tab.texts(css(".rushed")) == ["Far too many words", ","]
+  expect tab.texts(css(".trim")) == ["trim 2"] and tab.count(css(".after-break")) == 0
+  expect tab.texts(css(".speech.showing")) == ["and then I left", "."]
+  expect tab.texts(css(".caption p")) == ["and then I left."] and tab.value("Script") == script
+}

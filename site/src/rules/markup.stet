@@ -15,7 +15,16 @@ pub data Speech {
   label: Text? = none,
 }
 
-pub type Look = space | speech(Speech) | speaker(Int?) | time | unused_time | aside
+// `closing` is a word's punctuation, when a time comes between them.
+pub type Look =
+  | space
+  | speech(Speech)
+  | closing(Speech)
+  | speaker(Int?)
+  | time
+  | unused_time
+  | aside
+
 pub data Piece { span: Span, look: Look }
 
 // A line of the script, and the frame of its first word. Its pieces' spans count from its start.
@@ -26,7 +35,7 @@ pub fn rows(text: Str, read: Script, timed: Scene) -> List<Row> {
   word_frames = timed.subtitles.flat_map(each => each.word_frames(read.words))
   var marked = tokens.line_spans(text).map(span => Row { span, text: span.text_in(text) })
   var line = 0, word = 0
-  for token in read.tokens {
+  for index, token in read.tokens {
     while marked[line].span.to < token.span.to { line += 1 }
     if token.kind is :word {
       speech = speech_for(word, timed.subtitles, timed.rushes)
@@ -34,6 +43,11 @@ pub fn rows(text: Str, read: Script, timed: Scene) -> List<Row> {
       word += 1
     } else {
       marked[line].add(token.span, look_of_mark(token, text, read, used_times))
+    }
+
+    if read.tokens.get(index - 1) is some(earlier) and earlier.closing is some(span) {
+      speech = speech_for(word - 1, timed.subtitles, timed.rushes)
+      marked[line].add(span, :closing(Speech { ..speech, label: none }))
     }
   }
 

@@ -3,12 +3,13 @@ import ./helpers { Step, cuts_for, type_out }
 import ./style { Style }
 import ./timebase { Timebase }
 
-type Part = Int where 0 <= it < 12
+type Part = Int where 0 <= it < 13
 
 // The drawn text lies under the field that's typed in, so any difference would misplace the caret.
 test "each row's pieces spell its line" (chosen: List<Part>) {
   parts = [
     "né", "ANN:", " ", "  ", "\n", "[9]", "[40]", "[1:99]", "|", "//", "😀", "and on, and on. ",
+    "so [20]…",
   ]
   text = chosen.map(part => parts[part]).join("")
   read = Script(text, Timebase(:film))

@@ -17,6 +17,8 @@ pub data Word {
   // In characters, as a reader would count them.
   length: Length,
   span: Span,
+  // Where the rest of its text is, if a time comes between it and its punctuation.
+  closing: Span?,
   join: Join,
   // How natural it is to break just before this word.
   seam: Seam,
@@ -36,8 +38,8 @@ pub type Script {
   claim marks_each_new_speaker(@words)
 
 spec fn has_each_word(words: [Word], found: [Token]) -> Bool {
-  words.map(word => word.span)
-    == found.filter(token => token.kind is :word).map(token => token.span)
+  words.map(word => (word.span, word.closing))
+    == found.filter(token => token.kind is :word).map(token => (token.span, token.closing))
 }
 
 spec fn marks_each_new_speaker(words: [Word]) -> Bool {
@@ -55,8 +57,9 @@ pub spec fn breaks_at(words: [Word], place: Int) -> Bool {
 }
 
 spec fn Word.is_typed_in(self, text: Str) -> Bool {
-  @text == @span.text_in(text)
-    and spaces.can_be_seen(@text)
+  closing = if @closing is some(span) { span.text_in(text) } else { "" }
+  @text == @span.text_in(text) + closing
+    and spaces.can_be_seen(@span.text_in(text))
     and @length == unicode.grapheme_count(@text)
 }
 
@@ -93,7 +96,7 @@ spec fn are_where_typed(typed: [Anchor], words: [Word]) -> Bool {
 }
 
 pub fn Script.new(text: Str, timebase: Timebase) -> Script {
-  // Each word that's found is kept just as it was typed, and none is blank.
+  // Each word that's found is kept just as it was typed, with its punctuation, and none is blank.
   claim has_each_word(result.words, result.tokens)
   claim every word in result.words { word.is_typed_in(text) }
 
@@ -210,7 +213,7 @@ fn Reader.read_line(edit self, text: Str, span: Span) {
 
     typed = token.span.text_in(text)
     match token.kind {
-      :word => @add_word(typed, token.span)
+      :word => @add_word(token.word_in(text), token)
       :time => @add_time(typed, token.span, role_of(line, index))
       :speaker => @change_speaker(tokens.name_in(typed))
       :bar => @next_join = :forced
@@ -221,7 +224,7 @@ fn Reader.read_line(edit self, text: Str, span: Span) {
   }
 }
 
-fn Reader.add_word(edit self, text: Str, span: Span) {
+fn Reader.add_word(edit self, text: Str, token: Token) {
   is_new_speaker = @words.last() is some(last) and last.speaker != @speaker
   join: Join = if is_new_speaker and @next_join is not :forced { :new_speaker } else { @next_join }
   seam = match @words.last() {
@@ -230,7 +233,8 @@ fn Reader.add_word(edit self, text: Str, span: Span) {
   }
 
   length = unicode.grapheme_count(text)
-  @words.push(Word { text, length, span, join, seam, speaker: @speaker })
+  (span, closing) = (token.span, token.closing)
+  @words.push(Word { text, length, span, closing, join, seam, speaker: @speaker })
   @next_join = :space
 }
 

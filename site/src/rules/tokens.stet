@@ -6,13 +6,25 @@ import ./spaces
 pub data Span { from: Int, to: Int }
 
 pub type Kind = word | speaker | time | bar | note
-pub data Token { kind: Kind, span: Span }
+
+// A word's `closing` is any punctuation of its own that's typed after the time that follows it.
+pub data Token { kind: Kind, span: Span, closing: Span? = none }
 
 type TokenSize = Int where it >= 1
 
 const longest_name = 40
 
+// All of Unicode's quotation marks are here, since one language closes with what another opens
+// with.
+const closing_marks =
+  ".,;:!?…)\"'«»‘’‚‛“”„\u{201f}‹›⹂「」『』\u{301d}\u{301e}\u{301f}﹁﹂﹃﹄\u{ff02}＇｢｣".char_list()
+
 pub fn Span.text_in(self, text: Str) -> Str { text[@from..@to] }
+
+pub fn Token.word_in(self, text: Str) -> Text {
+  closing = @closing else return @span.text_in(text)
+  @span.text_in(text) + closing.text_in(text)
+}
 
 // Where each line of the text is, without its line break.
 pub fn line_spans(text: Str) -> List<Span> {
@@ -46,11 +58,27 @@ pub fn scan(text: Str, line: Span) -> List<Token> {
   while at < line.to {
     (kind, size) = first_token(text[at..line.to], tokens)
     span = Span { from: at, to: at + size }
-    if spaces.can_be_seen(span.text_in(text)) { tokens.push(Token { kind, span }) }
     at = skip_spaces(text[..line.to], span.to)
+    if not spaces.can_be_seen(span.text_in(text)) { continue }
+    if closes_a_word(text, span, tokens) {
+      tokens[tokens.size - 2].closing = span
+    } else {
+      tokens.push(Token { kind, span })
+    }
   }
 
   tokens
+}
+
+// Whether this is like the full stop in "home [96].". It has to be all that the span has, so the
+// dots in "[48]...and" stay with the word that they lead into.
+fn closes_a_word(text: Str, span: Span, earlier: [Token]) -> Bool {
+  [.., word, time] = earlier else return false
+  word.kind is :word
+    and time.kind is :time
+    and time.span.to == span.from
+    and span.text_in(text).char_list().all(c => closing_marks.has(c) or spaces.is_blank(c))
+    and not text[span.to..].starts_with("[")
 }
 
 fn skip_spaces(text: Str, from: Int) -> Int {

@@ -1,6 +1,13 @@
 fn pieces(text: Str) -> List<Text> {
   tokens = line_spans(text).flat_map(line => scan(text, line))
-  tokens.map(token => "{token.kind.name} {token.span.text_in(text)}")
+  tokens.map(token => "{token.kind.name} {token.word_in(text)}")
+}
+
+// All that the tokens hold, in the order that it's typed.
+fn spans_in(text: Str) -> List<Span> {
+  tokens = line_spans(text).flat_map(line => scan(text, line))
+  spans = tokens.map(token => token.span) + tokens.filter_map(token => token.closing)
+  spans.sorted_by(span => span.from)
 }
 
 expect pieces("") == []
@@ -31,8 +38,7 @@ type Piece = Int where 0 <= it < 12
 test "the tokens hold everything but the spaces, in order" (chosen: List<Piece>) {
   parts = ["a", "É", "B", ":", " ", "\n", "[", "]", "1", "|", "//", "😀"]
   text = chosen.map(piece => parts[piece]).join("")
-  tokens = line_spans(text).flat_map(line => scan(text, line))
-  kept = tokens.map(token => token.span.text_in(text)).join("")
+  kept = spans_in(text).map(span => span.text_in(text)).join("")
   expect kept.replace(" ", "") == text.replace(" ", "").replace("\n", "")
 }
 
@@ -58,9 +64,8 @@ test "the tokens hold all that can be seen in pasted text, and none is blank" (
   blanks = [" ", "\n", "\u{a0}", "\u{3000}", "\u{200b}", "\u{200e}"]
   parts = blanks[..] + ["é", "B:", "[", "]", "1", "|"]
   text = chosen.map(piece => parts[piece]).join("")
-  tokens = line_spans(text).flat_map(line => scan(text, line))
-  seen = tokens.map(token => {
-    token.span.text_in(text).char_list().map(c => "{c}").filter(c => not blanks.has(c)).join("")
+  seen = spans_in(text).map(span => {
+    span.text_in(text).char_list().map(c => "{c}").filter(c => not blanks.has(c)).join("")
   })
 
   expect not seen.has("")
@@ -94,4 +99,36 @@ test "a name is a speaker, whatever its directions say" (named: u8, asides: List
   mark = "{name}{asides.map(aside => " ({picked(inside, aside)})").join("")}:"
   expect pieces("{mark} no") == ["speaker {mark}", "word no"]
   expect name_in(mark) == name
+}
+
+test "other punctuation beside a time is a word of its own" {
+  text = each(
+    "so [9] .",
+    "so [9]-",
+    "so [9]。",
+    "so [9](",
+    "so [9]'em",
+    "so [9].[10]",
+    "so [9]«\u{a0}Non",
+    "so [9] [10].",
+    "so | [9].",
+    "ANN: [9].",
+    "so\n[9].",
+    "so [9]\n.",
+  )
+  expect pieces(text) == pieces(text.replace("]", "] "))
+}
+
+test "a word's punctuation keeps its invisible marks and no-break spaces" {
+  closing = each(".\u{200f}", "\u{200f}!", ".\u{a0}»")
+  expect pieces("so [9]{closing}\r") == ["word so{closing}", "time [9]"]
+}
+
+test "words and their punctuation come out once, in order, wherever the times are" (
+  chosen: List<Piece>,
+) {
+  parts = ["a", "é ", " ", "\n", "|", "[9]", "[9]", "[9].", ".", "”", ")", "-"]
+  text = chosen.map(piece => parts[piece]).join("")
+  words = pieces(text).filter_map(piece => piece.strip_prefix("word ").map(word => "{word}"))
+  expect words.join("") == text.replace("[9]", " ").replace("|", " ").words().list().join("")
 }
