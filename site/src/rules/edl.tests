@@ -71,6 +71,34 @@ test "bytes that aren't UTF-8 hide none either" {
   expect read(file, :film) == ["00:00:02:00", "00:00:03:00"]
 }
 
+const spaced_reels = """
+  001  TAPE 1  V   C  00:00:00:00 00:00:03:00 01:00:00:00 01:00:03:00
+  002  CAM B   AA  C  00:00:00:00 00:00:03:00 01:00:01:00 01:00:04:00
+  003  TAPE 2  V   C  00:00:00:00 00:00:02:00 01:00:03:00 01:00:05:00
+  004  AX      V   C  00:00:00:00 00:00:02:00 01:00:05:00 01:00:07:00
+  """
+
+test "a reel's name may have spaces, or be missing" {
+  file = spaced_reels.replace("TAPE 1", each("TAPE 1", ""))
+  expect read(file, :film) == [0, 3, 5, 7].map(second)
+  expect read(file.replace("01:00:03:00 01:00:05:00", "01:00:03:00"), :film) fails :bad_event(
+    3,
+    :missing_time,
+  )
+}
+
+test "the picture under a title gives cuts, and the title doesn't" {
+  file = """
+    001  A001   V  C        00:00:00:00 00:00:03:00 01:00:00:00 01:00:03:00
+    002  A002   V  K B      00:00:00:00 00:00:02:00 01:00:03:00 01:00:05:00
+    002  TITLE  V  K    000 00:00:00:00 00:00:01:00 01:00:04:00 01:00:05:00
+    003  A003   V  K B      00:00:00:00 00:00:02:00 01:00:05:00 01:00:07:00
+    003  TITLE  V  K O  000 00:00:01:00 00:00:02:00 01:00:05:00 01:00:06:00
+    004  A004   V  C        00:00:00:00 00:00:03:00 01:00:07:00 01:00:10:00
+    """
+  expect read(file, :film) == [0, 3, 5, 7, 10].map(second)
+}
+
 type Pick = Int where 0 <= it < 8
 
 data Drawn { track: Pick, transition: Pick, from: Pick, length: Pick }
