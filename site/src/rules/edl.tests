@@ -100,23 +100,45 @@ test "the picture under a title gives cuts, and the title doesn't" {
 }
 
 type Pick = Int where 0 <= it < 8
+type Transition = Int where 0 <= it < 13
+type Reel = List<u8> where it.size <= 3
 
-data Drawn { track: Pick, transition: Pick, from: Pick, length: Pick }
+data Drawn { reel: Reel, track: Pick, transition: Transition, from: Pick, length: Pick }
 
-// The first four tracks and transitions are the picture's, and of those all but the first blend in.
+// A reel's name is made of these, most of which could be taken for another field.
+const reel_words = ["TAPE", "1", "V", "B", "AA", "C", "D", "K", "KB", "W001", "REV", "10:30"]
+
+// The first four tracks are the picture's. So are the first seven transitions, of which the first
+// three blend in.
 const tracks = ["V", "B", "AA/V", "A2/V", "A", "AA", "NONE", "AB"]
-const transitions = ["C", "D 024", "W001 012", "W19 1", "K B", "K 030", "W", "CD"]
 
-fn Drawn.is_picture(self) -> Bool { @track < 4 and @transition < 4 }
+const transitions = [
+  "D 024", "W001 012", "W19 1", "C", "K B", "KB", "K B (F)", "K", "K 030", "K O 000", "KO", "W",
+  "CD",
+]
+
+fn Drawn.is_picture(self) -> Bool { @track < 4 and @transition < 7 }
+
+fn Drawn.up_to_track(self) -> Text {
+  // A transition that isn't known can't be told from the end of a name such as "V C".
+  name = if @transition >= 11 {
+    ["V"]
+  } else {
+    @reel.map(n => reel_words[Int(n) % reel_words.size])
+  }
+
+  "001 {name.join(" ")} {tracks[@track]}"
+}
+
+fn Drawn.line(self, record: Str) -> Text {
+  "{@up_to_track()} {transitions[@transition]} 09;00;00;59 08:00:00:29 {record}"
+}
 
 fn second(n: Int) -> Text { "01:00:{n.zero_pad(2)}:00" }
 
 test "the cuts are the edges of picture events, but for where one blends in" (events: List<Drawn>) {
-  lines = events.map(event => {
-    record = "{second(event.from)} {second(event.from + event.length)}"
-    "001 V {tracks[event.track]} {transitions[event.transition]} 09;00;00;59 08:00:00:29 {record}"
-  })
-
+  lines =
+    events.map(event => event.line("{second(event.from)} {second(event.from + event.length)}"))
   file = lines.join("\nM2 A 048.0 01:00:20:00\n")
   pictures = events.filter(event => event.is_picture())
   if pictures.is_empty() {
@@ -126,8 +148,27 @@ test "the cuts are the edges of picture events, but for where one blends in" (ev
 
   cuts = List.filled_by(16, n => n).filter(n => {
     pictures.any(event => event.from == n or event.from + event.length == n)
-      and not pictures.any(event => event.from == n and event.transition > 0)
+      and not pictures.any(event => event.from == n and event.transition < 3)
   })
 
   expect read(file, :pal) == cuts.map(second)
+}
+
+test "bad record times refuse the file in any picture event, and in no other" (event: Drawn) {
+  (record, flaw): (Str, Flaw) = each(
+    ("", :missing_time),
+    ("01:00:01:00", :missing_time),
+    ("01:00:01:00 01:00:00:00", :backward),
+    ("01:00:01:00 01:00:02:25", :unreadable("01:00:02:25", :malformed)),
+  )
+  expect refusal_of("1 A V C {times}\n{event.line(record)}", :pal)
+    == if event.is_picture() { some(Refusal.bad_event(2, flaw)) } else { none }
+}
+
+test "an event that stops at its track refuses the file, whatever its reel" (event: Drawn) {
+  stub = event.up_to_track()
+
+  // This is as likely to be the picture under a key, with no times.
+  if stub.ends_with("K B") { return }
+  expect read("1 A V C {times}\n{stub}", :pal) fails :bad_event(2, :stops_early)
 }
