@@ -23,7 +23,7 @@ It's written in Stet, whose pages are experimental. It has only been tried in Ch
 - **The caution on the cuts goes by digits.** `96,120` gets it even if two cuts were meant, until a space follows the comma. `1 200` gets none, and nor does `1,200s`, which is 1.2 seconds.
 - **The page can't know an EDL's true rate.** An EDL doesn't give one, so it's read at the house style's. One made at 24 is taken at 25 without a word, and a non-drop one with no `FCM:` line can be taken as drop-frame. Set the rate first.
 - **The page can't know which edits are invisible.** A join in the middle of a shot becomes a cut like any other, and a cut inside one event is missed. Mend those in Cuts.
-- **An EDL's fields go by spaces.** An event whose reel has a space in its name, or no name, isn't seen as picture, and is ignored.
+- **An EDL's damaged event can be missed.** One that's cut off between the third word of its reel's name and its track can't be told from a remark that begins with a number, and is ignored. So is one with a transition that isn't known.
 
 No caution changes how anything is read, and none can be dismissed.
 
@@ -72,8 +72,9 @@ Where they leave less than the whole gap, Checks has one caution for the pair, w
 
 Open a CMX 3600 edit list whose name ends in `.edl`, or drop it on the script or the cuts. Any other file that's dropped on the cuts is refused. It replaces the cuts and nothing else, and asks first if you have cuts of your own.
 
-- An event is a line that begins with a number. Then come a reel, a track, a transition, perhaps a length, and four timecodes, of which the last two are the record in and out. Other lines are ignored.
+- An event is a line that begins with a number. Then come a reel, a track, a transition, perhaps a length, and four timecodes, of which the last two are the record in and out. The reel's name may have spaces, or be missing. Other lines are ignored.
 - A picture event has the track `B`, or one with a `V`, and the transition `C`, `D`, or `W` with digits. Its record in and out become cuts, except any frame where a dissolve or a wipe begins. They're written into Cuts as timecodes, in order and once each.
+- The picture under a key, `K B` or `KB`, counts as `C` does. The title itself, `K`, `K O` or `KO`, gives no cuts, and nor does sound.
 - The whole file is refused if it has no picture event, or its first `FCM:` line disagrees with the rate about drop-frame. So it is if an event stops before its transition, or a picture event's record times are missing, backward or unreadable at this rate, and then the first such line is named.
 
 Checks and the timeline name each cut as it's first written in Cuts. A label that has no room on the timeline is left off. A cut on frame 0 begins Shot 1.

@@ -12,6 +12,11 @@ pub type Refusal = no_picture | wrong_frame_mode | bad_event(line: Int, flaw: Fl
 // Its times are in frames from 00:00:00:00. It blends in if it's a dissolve or a wipe.
 data Picture { record_in: Int, record_out: Int, blends_in: Bool }
 
+// The picture under a key comes in on a cut, and the key itself is a title.
+type Transition = cut | blend | title
+
+const in_tracks = ascii_set("ABV/0123456789")
+
 // DOS may end a file with Ctrl+Z, so control characters count as blanks.
 const blanks = ascii_set_where(c => c <= ' ')
 
@@ -60,17 +65,52 @@ fn pictures_in(lines: [Str], rate: Rate) -> List<Picture> {
 fn picture_on(line: Str, rate: Rate) -> Picture? {
   fields = line.split_in(blanks).filter(field => not field.is_empty())
   if not is_number(try fields.first()) { return none }
-  [_, _, track, transition, ..] = fields else fail Flaw.stops_early
-  blends_in = transition == "D" or transition.strip_prefix("W").map(is_number) == true
-  if not (track == "B" or track.has('V')) or not (transition == "C" or blends_in) { return none }
+  if stops_early(fields) { fail Flaw.stops_early }
+  (at, transition) = try find_transition(fields)
+  track = fields[at - 1]
+  if not (track == "B" or track.has('V')) or transition is :title { return none }
 
   // All four are counted, or a source time could be taken for a record time that's missing.
   [_, _, from, to] =
-    fields[4..].filter(field => field.has(':') or field.has(';')) else fail Flaw.missing_time
+    fields[at + 1..].filter(field => colons_in(field) > 0) else fail Flaw.missing_time
   (record_in, record_out) = (record_time(from, rate), record_time(to, rate))
   if record_out < record_in { fail Flaw.backward }
-  Picture { record_in, record_out, blends_in }
+  Picture { record_in, record_out, blends_in: transition is :blend }
 }
+
+// An event that's cut short has too few fields, or ends at its track. The B of "K B" isn't one.
+fn stops_early(fields: [Str]) -> Bool {
+  [_, _, .., before, last] = fields else return true
+  is_track =
+    last == "NONE" or (last[0] is 'A' | 'B' | 'V' and last.bytes.all(c => in_tracks.has(c)))
+  is_track and not (before == "K" and last == "B") and not fields.any(is_timecode)
+}
+
+// A reel's name may have any number of words, and they may look like the other fields. So the
+// transition is the last that comes before the timecodes, and the track is just before it.
+fn find_transition(fields: [Str]) -> (Int, Transition)? {
+  var found: (Int, Transition)? = none
+  for at in 2..fields.size {
+    if found is not none and is_timecode(fields[at]) { break }
+    if transition_at(fields[at..]) is some(transition) { found = (at, transition) }
+  }
+
+  found
+}
+
+fn transition_at(fields: [Str]) -> Transition? {
+  match fields {
+    ["C" | "KB", ..] | ["K", "B", ..] => :cut
+    ["K" | "KO", ..] => :title
+    ["D", ..] => :blend
+    [name, ..] if name.strip_prefix("W").map(is_number) == true => :blend
+    else => none
+  }
+}
+
+fn is_timecode(field: Str) -> Bool { colons_in(field) == 3 }
+
+fn colons_in(field: Str) -> Int { field.bytes.count(byte => byte is ':' | ';') }
 
 fn is_number(field: Str) -> Bool {
   not field.is_empty() and field.bytes.all(byte => byte.is_digit())

@@ -41,9 +41,23 @@ test "an event of any kind that stops before its transition refuses the file" {
   expect read("1 A V C {times}\n\n{stub}\n3", :film) fails :bad_event(3, :stops_early)
 }
 
+expect read("2 A V K B", :film) fails :bad_event(1, :missing_time)
+
 test "a file needs a picture event" {
-  line = each("", "TITLE: 1 A V C {times}", "1st A V C {times}", "2 V AA C {times}", "2 A V K B")
+  line = each(
+    "",
+    "TITLE: 1 A V C {times}",
+    "1st A V C {times}",
+    "2 V AA C {times}",
+    "2 A V K O",
+    "2 more reels are to follow",
+  )
   expect read(line, :film) fails :no_picture
+}
+
+test "what follows an event's timecodes isn't taken for its track or transition" {
+  expect read("1 A V C {times} {each("TAKE A", "TAKE A C")}", :film)
+    == ["00:00:02:00", "00:00:03:00"]
 }
 
 test "the first FCM line has to agree with the rate, wherever it is" {
@@ -100,10 +114,10 @@ test "the picture under a title gives cuts, and the title doesn't" {
 }
 
 type Pick = Int where 0 <= it < 8
-type Transition = Int where 0 <= it < 13
+type TransitionPick = Int where 0 <= it < 13
 type Reel = List<u8> where it.size <= 3
 
-data Drawn { reel: Reel, track: Pick, transition: Transition, from: Pick, length: Pick }
+data Drawn { reel: Reel, track: Pick, transition: TransitionPick, from: Pick, length: Pick }
 
 // A reel's name is made of these, most of which could be taken for another field.
 const reel_words = ["TAPE", "1", "V", "B", "AA", "C", "D", "K", "KB", "W001", "REV", "10:30"]
