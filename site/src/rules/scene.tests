@@ -61,3 +61,14 @@ test "closing punctuation gives the same subtitles and checks on either side of 
 
   expect outcome(after, style) == outcome(before, style)
 }
+
+test "a speaker's name isn't shown when a digit follows its colon" {
+  mark = each("BO:", "BO (quietly):")
+  expect outcome("[0] ANN: Ready?\n{mark}10 minutes.\nANN: Good.\nBO: Yes. [120]")
+    == ["0-68 - Ready? / - 10 minutes.", "68-120 - Good. / - Yes."]
+}
+
+test "a colon between two digits is dialogue" {
+  line = each("AT 10:30 we left.", "COP 2:10 minutes.")
+  expect outcome("[0] {line} [96]") == ["0-96 {line}"]
+}
