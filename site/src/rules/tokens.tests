@@ -132,3 +132,18 @@ test "words and their punctuation come out once, in order, wherever the times ar
   words = pieces(text).filter_map(piece => piece.strip_prefix("word ").map(word => "{word}"))
   expect words.join("") == text.replace("[9]", " ").replace("|", " ").words().list().join("")
 }
+
+test "a speaker needs no space after its colon, unless there's a digit on each side of that" (
+  named: u8,
+  asides: Picks,
+  is_tight: Bool,
+) {
+  spaced = "{picked(capitals, [named])}{picked(directions, asides)}"
+  name = if is_tight { spaced.trim() } else { spaced[..] }
+  said = each("0", "10 minutes.", "9:30, then.", "Ten", "né", "$5", "...", "(low)", "[9] So", "/")
+  if name.ends_with("2") and said[0].is_digit() {
+    expect pieces("{name}:{said}") == "{name}:{said}".words().list().map(word => "word {word}")
+  } else {
+    expect pieces("{name}:{said}") == ["speaker {name}:"] + pieces(said)
+  }
+}
