@@ -18,6 +18,7 @@ It's written in Stet, whose pages are experimental. It has only been tried in Ch
 - **A time on a line of its own starts the next words,** even if it was meant as an end.
 - **Other punctuation after a time begins the next words,** and can be a subtitle by itself, with no caution. That's so for a dash or `。`, for a mark with a space before it (`home [96] .`), for one that runs into a word or a time (`[48]...and`), and after a time that has no word straight before it on its line. Type it before the time.
 - **Languages without capitals or spaces need help.** Their speakers need Latin names, and Chinese or Japanese needs bars or spaces to be divided.
+- **A colon with a digit on both sides is part of a time,** as in `AT 10:30 we left.` So `COP 2:10 minutes.` stays dialogue, name and all, with no caution. Put a space after the colon. Other names need none, as in `BO:10 minutes.`
 - **The caution on a name goes by counting.** `OK: fine` gets none if another line starts with `OK:` too, and both lose that word. A real speaker who's named just once gets one, as the sample's RADIO does.
 - **The cautions on mistyped marks go by a word's first and last characters.** `dr. voss:`, `Voss:Sit`, `[O:05]`, `Now.[1m30]`, `go// check` and a full-width colon get none. Dialogue such as `[3 gunshots]`, `Listen:` or a French colon after a space gets one, as does a word with a colon in a language without capitals.
 - **The caution on the cuts goes by digits.** `96,120` gets it even if two cuts were meant, until a space follows the comma. `1 200` gets none, and nor does `1,200s`, which is 1.2 seconds.

@@ -112,8 +112,10 @@ fn can_be_in_time(c: Char) -> Bool {
 fn speaker_size(rest: Str) -> Int? {
   (name, after) = try cut_at_colon(rest)
   if name.char_count() > longest_name or not is_in_capitals(name) { return none }
-  if after.starts_with("//") or (after.get(0) is some(next) and next.is_digit()) { return none }
-  rest.size - after.size
+  colon = rest.size - after.size - 1
+  is_in_time = rest[colon - 1].is_digit() and after.get(0)?.is_digit() == true
+  if is_in_time or after.starts_with("//") { return none }
+  colon + 1
 }
 
 // A name has to be, or "Listen: I told you" would lose its first word. A letter that has no
