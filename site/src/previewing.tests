@@ -1,0 +1,62 @@
+import test_tabs { BrowserTab, css }
+import ./helpers { open_scene }
+
+with test_tabs
+
+fn open_lines(lines: [Str], longest: Int) -> BrowserTab {
+  tab = open_scene("[0] {lines.join(" ")} [240]")
+  tab.click("House style")
+  tab.type("Longest line", "{longest}")
+  tab.press("escape")
+  tab
+}
+
+// How many rows of full-sized type each line is as tall as, in percent.
+fn heights(tab: BrowserTab, longest: Int) -> List<Int> {
+  font = tab.bounding_box(css(".picture")).width * min(0.05, 1.72 / F64(longest))
+  tab.bounding_boxes(css(".caption p")).map(line => {
+    (100.0 * line.height / (1.3 * font)).round().to_int() else panic("the frame has a width")
+  })
+}
+
+fn is_inside_frame(tab: BrowserTab) -> Bool {
+  frame = tab.bounding_box(css(".picture"))
+  not tab.overflows_horizontally(css(".caption p"))
+    and tab.bounding_boxes(css(".caption p")).all(line => {
+      frame.x <= line.x
+        and line.x + line.width <= frame.x + frame.width
+        and frame.y <= line.y
+        and line.y + line.height <= frame.y + frame.height
+    })
+}
+
+fn expect_whole(tab: BrowserTab, lines: [Str], longest: Int) {
+  expect tab.texts(css(".caption p")).join("\n") == lines.join("\n")
+  expect heights(tab, longest).all(height => height <= 101)
+  expect is_inside_frame(tab)
+}
+
+fn all_w(length: Int) -> Text { "{"W".repeat(length / 2)} {"W".repeat(length / 2 - 1)}" }
+
+test "two lines of capitals are previewed as two" {
+  (top, bottom, longest): (Text, Text, Int) = each(
+    ("WE WERE DOWN BY THE HARBOR WHEN THE WHOLE", "WAREHOUSE WENT UP AND NOBODY CAME HOME.", 42),
+    (all_w(42), all_w(42), 42),
+    (all_w(60), all_w(60), 60),
+  )
+  tab = open_lines([top, bottom], longest)
+  for width in [390, 1280, 1920] {
+    tab.resize(width, 900)
+    expect_whole(tab, [top, bottom], longest)
+  }
+}
+
+test "ordinary dialogue is previewed at full size" {
+  lines = ["All these years, with no ships coming", "and nobody paying you for any of the oil."]
+  tab = open_lines(lines, 42)
+  for width in [390, 1280, 1920] {
+    tab.resize(width, 900)
+    expect_whole(tab, lines, 42)
+    expect heights(tab, 42) == [100, 100]
+  }
+}
