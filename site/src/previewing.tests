@@ -1,5 +1,6 @@
 import test_tabs { BrowserTab, css }
 import ./helpers { open_scene }
+import ./rules/style { LineLength }
 
 with test_tabs
 
@@ -59,4 +60,37 @@ test "ordinary dialogue is previewed at full size" {
     expect_whole(tab, lines, 42)
     expect heights(tab, 42) == [100, 100]
   }
+}
+
+// Each is one character to a reader, and most are far wider than usual.
+const characters = ["W", "m", "i", "Щ", "暴", "—", "😀", "ش", "e\u{301}", "‱"]
+
+test "lines that keep to the longest are whole, whatever their letters and the window" (
+  picks: [u8; 2],
+  longest: LineLength,
+  window: (u8, u8),
+) {
+  set_time_limit(120s)
+  letters = picks.map(pick => characters[Int(pick) % characters.size])
+  lines = letters.map(letter => "{letter.repeat(longest - 8)} {letter.repeat(7)}")
+  tab = open_lines(lines, longest)
+  expect_whole(tab, lines, longest)
+  tab.resize(320 + 9 * Int(window.0), 400 + 4 * Int(window.1))
+  expect_whole(tab, lines, longest)
+}
+
+test "the type is smaller only while a subtitle needs it" {
+  wide = ["- {all_w(40)}", "- No."]
+  tab = open_scene("[0] So it goes.\n\nA: {all_w(40)}\nB: No. | So it goes. [240]")
+  for _ in 0..2 {
+    expect heights(tab, 42) == [100]
+    tab.click("Go to subtitle 2")
+    expect_whole(tab, wide, 42)
+    tab.click("Go to subtitle 1")
+  }
+}
+
+test "a word that's too long for a line is wrapped, at full size" {
+  tab = open_scene("W".repeat(43))
+  expect heights(tab, 42) == [200] and is_inside_frame(tab)
 }
