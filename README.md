@@ -90,7 +90,7 @@ Words and lines:
 
 - **Every word appears once, in order, as it was typed,** in the list and in each export. None is blank. The only changes are the speakers' dashes, and WebVTT's escapes for `&`, `<` and `>` (script.stet, scene.stet, listing.stet, formats.stet).
 - **A subtitle has one or two lines** (cards.stet).
-- **Lines keep to the longest line, a bar or an empty line starts a subtitle, and two speakers never share a line** (track.stet, script.stet). There are two exceptions. A subtitle of one word may be too long. And all three rules may give way in a subtitle that has fewer frames than words, which is always too fast (subtitles.stet). Lines are measured in characters, so the preview may still wrap a wide one.
+- **Lines keep to the longest line, a bar or an empty line starts a subtitle, and two speakers never share a line** (track.stet, script.stet). There are two exceptions. A subtitle of one word may be too long. And all three rules may give way in a subtitle that has fewer frames than words, which is always too fast (subtitles.stet). Lines are measured in characters, and not by how wide they're drawn.
 
 Times:
 
@@ -148,6 +148,7 @@ These are only tested:
 - Seconds and clock times are real time, and are read as the nearest frame, or the later one in a tie. Saved projects are read that way too. The labels in the margin and on the timeline are real time, as SRT and WebVTT are. At 23.976 and plain 29.97 a timecode falls 3.6 seconds an hour behind the clock. Reading speed and lingering are counted in timecode's seconds.
 - No time is read that's 100 hours or more after frame 0, whatever the start.
 - An EDL's record times before the start don't refuse it. They're written into Cuts and counted, and Checks lists each, so setting the start afterward mends them. Its name may end in `.edl` in any case of letters, its lines may be indented or end in a lone CR, and an `FCM:` line that says neither `DROP` nor `NON` is ignored.
+- The preview shows the export's lines, whole and inside the frame, if they keep to the longest line. A subtitle whose letters are too wide for that is drawn smaller, both lines alike, and no other is. One with a line that's too long is wrapped at the usual size.
 - Timeline labels get their room from left to right. A cut whose label would run into the last one shown, or off the edge, keeps just its line.
 - Any kind of space or control character is a space, in the script and in the cuts. One that's no-break or has no width ties the text on both sides into one word, which is never broken. Invisible marks stay with their word, and alone they're nothing. U+2028 and U+2029 in the script become line feeds. So that it can be undone, a paste that has them is entered a line at a time, which took 5 seconds for 800 lines. Dragging such text in loses the undo history.
 - If saved work can't be read, the page opens on the sample and says so. What's stored is left alone until the script is edited or replaced. Changes to the cuts or the house style aren't saved before then, and give way if another tab saves first.

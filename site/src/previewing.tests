@@ -1,6 +1,5 @@
 import test_tabs { BrowserTab, css }
 import ./helpers { open_scene }
-import ./rules/style { LineLength }
 
 with test_tabs
 
@@ -22,7 +21,7 @@ fn heights(tab: BrowserTab, longest: Int) -> List<Int> {
 
 fn is_inside_frame(tab: BrowserTab) -> Bool {
   frame = tab.bounding_box(css(".picture"))
-  not tab.overflows_horizontally(css(".caption p"))
+  not tab.overflows_horizontally(css(".picture, .caption, .caption p"))
     and tab.bounding_boxes(css(".caption p")).all(line => {
       frame.x <= line.x
         and line.x + line.width <= frame.x + frame.width
@@ -65,18 +64,23 @@ test "ordinary dialogue is previewed at full size" {
 // Each is one character to a reader, and most are far wider than usual.
 const characters = ["W", "m", "i", "Щ", "暴", "—", "😀", "ش", "e\u{301}", "‱"]
 
-test "lines that keep to the longest are whole, whatever their letters and the window" (
-  picks: [u8; 2],
-  longest: LineLength,
-  window: (u8, u8),
-) {
+const windows = [(320, 400), (2560, 1400), (700, 900), (900, 500), (1280, 720)]
+
+test "lines that keep to the longest are whole, whatever their letters and the window" {
   set_time_limit(120s)
-  letters = picks.map(pick => characters[Int(pick) % characters.size])
-  lines = letters.map(letter => "{letter.repeat(longest - 8)} {letter.repeat(7)}")
-  tab = open_lines(lines, longest)
-  expect_whole(tab, lines, longest)
-  tab.resize(320 + 9 * Int(window.0), 400 + 4 * Int(window.1))
-  expect_whole(tab, lines, longest)
+  longest = each(16, 17, 35, 42, 60)
+  tab = open_lines([], longest)
+  for i, top in characters {
+    letters = [top, characters[(i + longest + 1) % characters.size]]
+    lines = letters.map(letter => "{letter.repeat(longest - 8)} {letter.repeat(7)}")
+    tab.type("Script", "")
+    tab.paste("Script", lines.join(" "))
+    expect_whole(tab, lines, longest)
+
+    (width, height) = windows[(i + longest) % windows.size]
+    tab.resize(width, height)
+    expect_whole(tab, lines, longest)
+  }
 }
 
 test "the type is smaller only while a subtitle needs it" {

@@ -37,6 +37,8 @@
 .caption {
   position: absolute;
   inset: auto 2% 9%;
+  display: flex;
+  justify-content: center;
   color: white;
   font-size: min(5cqw, 172cqw / var(--line-length));
   line-height: 1.3;
@@ -44,6 +46,8 @@
   text-shadow: 0 1px 3px black;
 }
 
+.lines { flex: none; width: 100%; transform-origin: bottom; }
+.lines.whole { width: max-content; }
 .caption p { margin: 0; overflow-wrap: anywhere; }
 
 .transport {

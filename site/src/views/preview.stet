@@ -1,5 +1,7 @@
 // The blank frame that the subtitles play over, and its controls.
+import browser
 import icons { Icon }
+import unicode
 import ../state/playback
 import ../state/project
 
@@ -21,12 +23,33 @@ view Picture() {
     style.--line-length={project.house_style.line_length}
   >
     <span class="shot">"Shot {@shot}"</span>
-    <div class="caption">
-      if playback.showing is some(index) {
-        for row, line in project.entries[index].lines key row {
-          <p dir="auto">{line.text}</p>
-        }
-      }
+    <Caption/>
+  </div>
+}
+
+// Lines that keep to the longest line are never wrapped. If their letters are wide, they're drawn
+// smaller. Scaling leaves their layout as it is, so it doesn't change what's measured.
+view Caption() {
+  var scale = 1.0
+
+  live lines = if playback.showing is some(index) { project.entries[index].lines } else { [] }
+  live are_whole =
+    @lines.all(line => unicode.grapheme_count(line.text) <= project.house_style.line_length)
+
+  fn fit(text: HTMLElement) {
+    caption = text.parent_element else panic("it's drawn in the caption")
+    observer = ResizeObserver(_ => {
+      (room, width) = (caption.client_width, text.client_width)
+      @scale = if width > room { F64(room) / F64(width) } else { 1.0 }
+    })
+
+    observer.observe(caption)
+    observer.observe(text)
+  }
+
+  <div class="caption">
+    <div class="lines" class.whole={@are_whole} style.scale={@scale} on.mount={fit(element)}>
+      for row, line in @lines key row { <p dir="auto">{line.text}</p> }
     </div>
   </div>
 }
