@@ -6,6 +6,7 @@ It's written in Stet, whose pages are experimental. It has only been tried in Ch
 
     stet run --watch    # serves it, and prints its address
     stet test           # needs Node 22.15 or later, and Chromium
+    stet test --scripts # also times the built page
     stet prove
     stet release        # writes the site to site/dist
 
@@ -88,7 +89,7 @@ A *passage* is the words between two typed times, or before the first or after t
 
 Words and lines:
 
-- **Every word appears once, in order, as it was typed,** in the list and in each export. None is blank. The only changes are the speakers' dashes, and WebVTT's escapes for `&`, `<` and `>` (script.stet, scene.stet, listing.stet, formats.stet).
+- **Every word appears once, in order, as it was typed,** in the list and in each export. None is blank. Any closing punctuation that's found for it after a time is joined to it. The only other changes are the speakers' dashes, and WebVTT's escapes for `&`, `<` and `>` (script.stet, scene.stet, listing.stet, formats.stet).
 - **A subtitle has one or two lines** (cards.stet).
 - **Lines keep to the longest line, a bar or an empty line starts a subtitle, and two speakers never share a line** (track.stet, script.stet). There are two exceptions. A subtitle of one word may be too long. And all three rules may give way in a subtitle that has fewer frames than words, which is always too fast (subtitles.stet). Lines are measured in characters, and not by how wide they're drawn.
 
@@ -121,14 +122,15 @@ Timecodes and cuts:
 
 These are only tested:
 
-- Reading the script and the cuts: finding the words, speakers, times, bars and empty lines, which characters are blank, and who says each word. Also the digits of a time, a cut or the start, where a semicolon is read, which timecodes drop-frame skips, and whether a time starts or ends its words.
-- Reading an EDL: finding its events and `FCM:` line, which events are picture or bad, the other refusals, that the cuts reach the Cuts field, and that nothing else changes.
+- Reading the script and the cuts: finding the words, speakers, times, bars and empty lines, which punctuation after a time closes which word, which characters are blank, and who says each word. Also the digits of a time, a cut or the start, where a semicolon is read, which timecodes drop-frame skips, and whether a time starts or ends its words.
+- Reading an EDL: finding its events, their tracks and transitions and its `FCM:` line, which events are picture or bad, the other refusals, that the cuts reach the Cuts field, and that nothing else changes.
 - Dividing and timing: which breaks are chosen, how lines are balanced, and which of several near cuts a boundary takes. Also that no more times are struck out than have to be, that cuts never make a readable script too fast, that the words after the last time have all the room they need, and that the gap has no part in any of this.
 - Moving the start: that moving it and every timecode together leaves a whole script's subtitles as they were.
 - The number to trim: that it isn't too high, that it's enough when a break moves, and when "too brief" is said in its place.
 - Checks: that a time that's set aside is listed there, and every other check. For a short gap, what the caution says and where it goes, that there's just one, and that no other pair gets one.
 - Exports: writing each subtitle's number and times.
-- The page: passing your text and house style to the rules, and all that's drawn, including the preview, the underline, the cuts' names and the shots' numbers.
+- The page: passing your text and house style to the rules, and all that's drawn, including the preview and how its lines are fitted, the underline, the cuts' names and the shots' numbers.
+- Speed: that however early an end is, opening, reloading and typing take at most three times as long as with the right one. That's timed on four long scripts.
 - Saving, and asking before unsaved work is left.
 
 ## Where the brief was silent
@@ -156,11 +158,11 @@ These are only tested:
 - New, the sample and a text file keep the house style. A saved project brings its own.
 - Punctuation after a time goes to its word even if the time is struck out. It never makes a speaker, so `ANN [0:05]: Hi` shows `ANN:`, with a caution. A no-break space still ties it to a word that follows, as in a French `[48]« Non`.
 - Words are broken only at spaces and bars. Phrases are found by English words, and otherwise by punctuation.
-- Each key retimes the whole script. With 10,000 words that took about 0.2 seconds under the profiler, or 0.3 if every passage was too fast, and 0.45 if they were all one such passage. So a feature is best typed a reel at a time.
+- Each key retimes the whole script. With 10,000 words that took about 0.2 seconds under the profiler, or 0.3 if every passage was too fast, and 0.45 if they were all one such passage. So a feature is best typed a reel at a time. A time that's far too early costs little more.
 
 ## The code
 
-site/src/rules has the plain functions and their claims, site/src/state has the vars, and site/src/views draws them. The page tests are directly in site/src.
+site/src/rules has the plain functions and their claims, site/src/state has the vars, and site/src/views draws them. The page tests are directly in site/src, and test/ has the script that times the built page.
 
 It uses Stet's look, data table, panes, tabs, menus, dialogs, toasts, tooltips, shortcuts, file button and icons. These were left:
 
