@@ -1,5 +1,5 @@
 import test_tabs { css, open_tab }
-import ./helpers { choose_rate }
+import ./helpers { choose }
 
 with test_tabs
 
@@ -14,7 +14,7 @@ test "the page fits a phone, a tablet and a small laptop" {
 
 test "it still fits with the longest rate's name in the top bar" {
   tab = open_tab("/")
-  choose_rate(tab, "29.97 drop-frame")
+  choose(tab, "Frames a second", "29.97 drop-frame")
   for width in [340, 700, 780, 900, 1090] {
     tab.resize(width, 800)
     expect not tab.overflows_horizontally(css("html"))

@@ -1,6 +1,6 @@
 import json
 import test_tabs { css, open_tab }
-import ./helpers { open_scene }
+import ./helpers { drop_file, listed, open_scene }
 
 with test_tabs
 
@@ -66,7 +66,7 @@ test "each field keeps its focus, caret and undo through any change of layout" {
 test "a pasted line or paragraph separator ends a note" {
   separator = each("\u{2028}", "\u{2029}")
   tab = open_scene("[24] ANN: Wait. [72]\n// note{separator}[96] ANN: Come in. [144]")
-  expect tab.texts(css("#subtitles tr:has(.edge)"))
+  expect listed(tab)
     == ["1 00:00:01:00 00:00:03:00 Wait. 2.5", "2 00:00:04:00 00:00:06:00 Come in. 4.0"]
   expect tab.is_visible("Checks 0")
 }
@@ -87,14 +87,8 @@ test "however a script arrives, each way to end its lines gives the page that li
   tab.click("New")
   match each("paste", "text file", "project file", "storage") {
     "paste" => tab.paste("Script", script)
-    "text file" => {
-      tab.add_file("reel.txt", "text/plain", script.bytes)
-      tab.drop_files("Script", ["reel.txt"])
-    }
-    "project file" => {
-      tab.add_file("reel.json", "application/json", saved.bytes)
-      tab.drop_files("Script", ["reel.json"])
-    }
+    "text file" => drop_file(tab, "reel.txt", script)
+    "project file" => drop_file(tab, "reel.json", saved)
     else => tab.store(:unsent, "project", saved)
   }
 

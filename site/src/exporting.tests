@@ -1,5 +1,5 @@
 import test_tabs
-import ./helpers { choose_rate, open_scene }
+import ./helpers { choose, exported, open_scene }
 
 with test_tabs
 
@@ -24,10 +24,9 @@ test "the list is copied as SRT" {
 
 test "the list is copied with timecodes, and a warning if it has problems" {
   tab = open_scene(scene, cuts: "oops")
-  tab.click("More ways to export")
-  tab.click("Copy as timecode list")
+  copied = exported(tab, "timecode list")
   expect tab.is_visible("Copied 2 subtitles as timecode list, with 1 problem still in Checks.")
-  expect tab.copied() == """
+  expect copied == """
     1  00:00:01:01  00:00:03:00  ANN / BO
     - Tea & <cake>?
     - No.
@@ -69,7 +68,7 @@ test "at 23.976 a clock time is exported as it was typed, and a timecode still c
     ("[01:00:00:00] ANN: Hello. [01:00:02:00]", 86_400, "01:00:03,600 --> 01:00:05,602"),
   )
   tab = open_scene(script)
-  choose_rate(tab, "23.976")
+  choose(tab, "Frames a second", "23.976")
   tab.click("Copy SRT")
   expect tab.copied() == "1\n{times}\nHello.\n"
   tab.click("Go to subtitle 1")

@@ -1,5 +1,5 @@
 import test_tabs { BrowserTab, css, open_tab }
-import ./helpers { choose_gap, choose_rate, choose_start, open_scene }
+import ./helpers { choose, drop_file, load_sample, open_scene }
 
 with test_tabs
 
@@ -20,15 +20,13 @@ test "New asks before it clears anyone's own work" {
 fn save_and_open_elsewhere(tab: BrowserTab) -> BrowserTab {
   tab.click("Save")
   other = open_tab("/", browser: "other")
-  other.add_file("reel.json", "application/json", tab.downloads()[0].body)
-  other.drop_files("Script", ["reel.json"])
+  drop_file(other, "reel.json", tab.downloads()[0].body)
   other
 }
 
 test "a saved project opens in another browser" {
   tab = open_scene("ANN: Hello.", cuts: "48")
-  tab.click("House style")
-  tab.type("Frames a second", "25")
+  choose(tab, "Frames a second", "25")
   other = save_and_open_elsewhere(tab)
   expect other.value("Script") == "ANN: Hello." and other.value("Cuts") == "48"
   expect other.is_visible("25 fps · 17 chars/s")
@@ -36,8 +34,7 @@ test "a saved project opens in another browser" {
 
 test "a text file from Windows opens as the script" {
   tab = open_tab("/")
-  tab.add_file("reel.txt", "text/plain", "\u{feff}[1s] ANN: One.\r\n\r\nTwo.".bytes)
-  tab.drop_files("Script", ["reel.txt"])
+  drop_file(tab, "reel.txt", "\u{feff}[1s] ANN: One.\r\n\r\nTwo.")
   expect tab.texts(css(".said")) == ["One.", "Two."]
   tab.click("Next subtitle")
   tab.press_in("Script", "x")
@@ -46,27 +43,22 @@ test "a text file from Windows opens as the script" {
 
 test "any other file is refused, and changes nothing" {
   tab = open_scene("Mine.")
-  tab.add_file("other.json", "application/json", `{"name": "something else"}`.bytes)
-  tab.drop_files("Script", ["other.json"])
+  drop_file(tab, "other.json", `{"name": "something else"}`)
   expect tab.is_visible("other.json isn't a saved project or a script in UTF-8 text.")
   expect tab.value("Script") == "Mine."
 }
 
 test "the sample can be brought back from Help" {
   tab = open_scene("")
-  tab.click("Help")
-  tab.click("Load the sample scene")
+  load_sample(tab)
   expect tab.texts(css(".caption p")) == ["You kept the light on."]
   expect tab.texts(css(".trim")) == ["trim 9"] and tab.is_visible("Checks 2")
 }
 
 test "a look at the sample leaves the frame rate as it was" {
   tab = open_tab("/")
-  tab.click("House style")
-  tab.type("Frames a second", "25")
-  tab.press("escape")
-  tab.click("Help")
-  tab.click("Load the sample scene")
+  choose(tab, "Frames a second", "25")
+  load_sample(tab)
   expect tab.is_visible("25 fps · 17 chars/s")
 }
 
@@ -80,9 +72,7 @@ const settings = [
 ]
 
 fn choose_style(tab: BrowserTab) {
-  tab.click("House style")
-  for (field, typed) in settings { tab.type(field, typed) }
-  tab.press("escape")
+  for (field, typed) in settings { choose(tab, field, typed) }
 }
 
 fn style_of(tab: BrowserTab) -> List<Text> {
@@ -99,14 +89,8 @@ test "every way to start another script keeps the whole house style" {
   chosen = style_of(tab)
   match each("new", "text file", "sample") {
     "new" => tab.click("New")
-    "text file" => {
-      tab.add_file("reel.txt", "text/plain", "Hello.".bytes)
-      tab.drop_files("Script", ["reel.txt"])
-    }
-    else => {
-      tab.click("Help")
-      tab.click("Load the sample scene")
-    }
+    "text file" => drop_file(tab, "reel.txt", "Hello.")
+    else => load_sample(tab)
   }
 
   expect style_of(tab) == chosen
@@ -121,17 +105,14 @@ test "a house style that's saved before any dialogue can be opened" {
 test "the start, drop-frame and the gap outlast a reload, a saved file, New and a text file" {
   set_time_limit(120s)
   var tab = open_scene("")
-  choose_rate(tab, "29.97 drop-frame")
-  choose_start(tab, "10:00:00;00")
-  choose_gap(tab, "2")
+  choose(tab, "Frames a second", "29.97 drop-frame")
+  choose(tab, "Start timecode", "10:00:00;00")
+  choose(tab, "Gap between subtitles", "2")
   match each("reload", "saved file", "new", "text file") {
     "reload" => tab.reload()
     "saved file" => tab = save_and_open_elsewhere(tab)
     "new" => tab.click("New")
-    else => {
-      tab.add_file("reel.txt", "text/plain", "Hello.".bytes)
-      tab.drop_files("Script", ["reel.txt"])
-    }
+    else => drop_file(tab, "reel.txt", "Hello.")
   }
 
   expect tab.is_visible("29.97 drop-frame fps · 17 chars/s")
@@ -141,10 +122,9 @@ test "the start, drop-frame and the gap outlast a reload, a saved file, New and 
 
 test "a project from before there was a start opens with none, and is exported as it was" {
   tab = open_scene("")
-  choose_start(tab, "01:00:00:00")
+  choose(tab, "Start timecode", "01:00:00:00")
   older = `{"script":"[01:00:10:00] ANN: Hello. [01:00:12:00]","cuts":"","style":{"rate":"ntsc_film","line_length":42,"reading_speed":17,"shortest":20,"reach":12}}`
-  tab.add_file("old.json", "application/json", older.bytes)
-  tab.drop_files("Script", ["old.json"])
+  drop_file(tab, "old.json", older)
   tab.click("Copy SRT")
   expect tab.copied() == "1\n01:00:13,610 --> 01:00:15,612\nHello.\n"
   tab.click("House style")
@@ -153,10 +133,9 @@ test "a project from before there was a start opens with none, and is exported a
 
 test "a project from before there was a gap opens with none, and is exported as it was" {
   tab = open_scene("")
-  choose_gap(tab, "2")
+  choose(tab, "Gap between subtitles", "2")
   older = `{"script":"[0] Where were you? | I was at home. [96]","cuts":"","style":{"rate":"film","start":"","line_length":42,"reading_speed":17,"shortest":20,"reach":12}}`
-  tab.add_file("old.json", "application/json", older.bytes)
-  tab.drop_files("Script", ["old.json"])
+  drop_file(tab, "old.json", older)
   tab.click("Copy SRT")
   expect tab.copied()
     == "1\n00:00:00,000 --> 00:00:02,083\nWhere were you?\n\n2\n00:00:02,083 --> 00:00:04,000\nI was at home.\n"

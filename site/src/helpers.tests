@@ -10,23 +10,32 @@ pub fn open_scene(script: Str, cuts: Str = "") -> BrowserTab {
   tab
 }
 
-pub fn choose_rate(tab: BrowserTab, label: Str) {
+// Sets one field of the house style, by its label.
+pub fn choose(tab: BrowserTab, field: Str, typed: Str) {
   tab.click("House style")
-  tab.type("Frames a second", label)
+  tab.type(field, typed)
   tab.press("escape")
 }
 
-pub fn choose_start(tab: BrowserTab, timecode: Str) {
-  tab.click("House style")
-  tab.type("Start timecode", timecode)
-  tab.press("escape")
+// Drops a file, with the media type that a browser would give it.
+pub fn drop_file(tab: BrowserTab, name: Str, contents: [u8], on: Str = "Script") {
+  media_type = match name.cut_last('.').1 {
+    some("txt") => "text/plain"
+    some("json") => "application/json"
+    else => ""
+  }
+
+  tab.add_file(name, media_type, contents)
+  tab.drop_files(on, [name])
 }
 
-pub fn choose_gap(tab: BrowserTab, frames: Str) {
-  tab.click("House style")
-  tab.type("Gap between subtitles", frames)
-  tab.press("escape")
+pub fn load_sample(tab: BrowserTab) {
+  tab.click("Help")
+  tab.click("Load the sample scene")
 }
+
+// The text of each row in the list of subtitles.
+pub fn listed(tab: BrowserTab) -> List<Text> { tab.texts(css("#subtitles tr:has(.edge)")) }
 
 pub fn exported(tab: BrowserTab, format: Str) -> Text {
   tab.click("More ways to export")

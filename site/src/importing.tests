@@ -1,6 +1,6 @@
 import json
 import test_tabs { BrowserTab, css, open_tab }
-import ./helpers { are_labels_readable, choose_rate, choose_start, open_scene }
+import ./helpers { are_labels_readable, choose, drop_file, open_scene }
 import ./rules/helpers as rule_helpers { reel_edl }
 import ./rules/timecodes
 
@@ -13,13 +13,8 @@ const reel_cuts = "01:00:00:00, 01:00:03:00, 01:00:10:00, 01:00:11:00, 01:00:13:
 
 fn open_reel(cuts: Str = "") -> BrowserTab {
   tab = open_scene(scene, cuts: cuts)
-  choose_start(tab, "01:00:00:00")
+  choose(tab, "Start timecode", "01:00:00:00")
   tab
-}
-
-fn drop(tab: BrowserTab, file: [u8], name: Str = "REEL1.EDL", on: Str = "Script") {
-  tab.add_file(name, "", file)
-  tab.drop_files(on, [name])
 }
 
 fn saved(tab: BrowserTab) -> Text {
@@ -35,7 +30,7 @@ test "an EDL replaces the cuts and nothing else, however it arrives" {
     tab.add_file(name, "", reel_edl())
     tab.type(css("input[type=file][accept*='.edl']"), name)
   } else {
-    drop(tab, reel_edl(), name: name, on: way)
+    drop_file(tab, name, reel_edl(), on: way)
   }
 
   expect tab.is_visible("Found 5 cuts in {name}.") and tab.value("Cuts") == reel_cuts
@@ -45,25 +40,25 @@ test "an EDL replaces the cuts and nothing else, however it arrives" {
 
 test "it asks before it replaces anyone's own cuts" {
   tab = open_reel(cuts: "48")
-  drop(tab, reel_edl())
+  drop_file(tab, "REEL1.EDL", reel_edl())
   expect tab.is_visible("Replace your cuts?") and tab.value("Cuts") == "48"
   tab.click("Cancel")
   expect tab.value("Cuts") == "48" and not tab.is_visible("Found 5 cuts in REEL1.EDL.")
 
-  drop(tab, reel_edl())
+  drop_file(tab, "REEL1.EDL", reel_edl())
   tab.click("Replace")
   expect tab.value("Cuts") == reel_cuts and tab.is_visible("Found 5 cuts in REEL1.EDL.")
 }
 
 test "the sample's cuts are replaced with no question" {
   tab = open_tab("/")
-  drop(tab, reel_edl())
+  drop_file(tab, "REEL1.EDL", reel_edl())
   expect tab.value("Cuts") == reel_cuts
 }
 
 test "what another tab types while the question is open is kept" {
   (first, second) = (open_reel(cuts: "48"), open_tab("/"))
-  drop(first, reel_edl())
+  drop_file(first, "REEL1.EDL", reel_edl())
   second.type("Script", "So.")
   first.click("Replace")
   expect second.value("Script") == "So." and second.value("Cuts") == reel_cuts
@@ -102,9 +97,9 @@ test "an EDL that's refused gives its reason, asks nothing and changes nothing" 
 
   tab = open_reel(cuts: "48")
   for index, (rate, file, reason) in cases {
-    choose_rate(tab, rate)
+    choose(tab, "Frames a second", rate)
     before = saved(tab)
-    drop(tab, file, name: "{index}.edl")
+    drop_file(tab, "{index}.edl", file)
     expect tab.is_visible("{index}.edl wasn't used. {reason}.")
     expect not tab.is_visible("Replace your cuts?") and saved(tab) == before
   }
@@ -113,31 +108,31 @@ test "an EDL that's refused gives its reason, asks nothing and changes nothing" 
 test "an EDL with semicolons throughout is read in drop-frame, and refused at plain 29.97" {
   event = "001 AX V C 00;00;00;00 00;00;02;00 01;00;00;00 01;00;02;00"
   tab = open_scene("")
-  choose_rate(tab, "29.97")
-  drop(tab, event, name: "a.edl")
+  choose(tab, "Frames a second", "29.97")
+  drop_file(tab, "a.edl", event)
   expect tab.value("Cuts") == ""
   expect tab.is_visible(
     "a.edl wasn't used. On line 1, “01;00;00;00” can't be read, since a semicolon is read only at the rate 29.97 drop-frame."
   )
 
-  choose_rate(tab, "29.97 drop-frame")
-  drop(tab, event, name: "b.edl")
+  choose(tab, "Frames a second", "29.97 drop-frame")
+  drop_file(tab, "b.edl", event)
   expect tab.value("Cuts") == "01:00:00;00, 01:00:02;00"
 }
 
 test "an EDL's cuts before the start are kept, and listed until the start is moved" {
   tab = open_scene("")
-  choose_start(tab, "01:00:05:00")
-  drop(tab, reel_edl())
+  choose(tab, "Start timecode", "01:00:05:00")
+  drop_file(tab, "REEL1.EDL", reel_edl())
   expect tab.value("Cuts") == reel_cuts and tab.is_visible("Checks 2")
-  choose_start(tab, "01:00:00:00")
+  choose(tab, "Start timecode", "01:00:00:00")
   expect tab.is_visible("Checks 0")
 }
 
 test "any other file that's dropped on the cuts changes nothing" {
   tab = open_reel()
   before = saved(tab)
-  drop(tab, "48 96", name: "cuts.txt", on: "Cuts")
+  drop_file(tab, "cuts.txt", "48 96", on: "Cuts")
   expect tab.is_visible("cuts.txt isn't an EDL, whose name would end in .edl.")
     and saved(tab) == before
 }
@@ -150,7 +145,7 @@ test "a long EDL gives every cut, and the labels that are shown can be read" {
   })
 
   tab = open_reel()
-  drop(tab, events.join(""))
+  drop_file(tab, "REEL1.EDL", events.join(""))
   expect tab.is_visible("Found 1,501 cuts in REEL1.EDL.")
   expect tab.value("Cuts") == edges.join(", ") and edges[1500] == "01:20:50:00"
   for position in ["0", "30000"] {

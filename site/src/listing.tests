@@ -1,5 +1,5 @@
 import test_tabs { css }
-import ./helpers { open_scene }
+import ./helpers { listed, open_scene }
 
 with test_tabs
 
@@ -12,7 +12,7 @@ const scene = """
 
 test "the list has each subtitle's times, text and speed" {
   tab = open_scene(scene, cuts: "60")
-  expect tab.texts(css("#subtitles tr:has(.edge)")) == [
+  expect listed(tab) == [
     "1 00:00:01:00 00:00:02:12 Seventeen letters 11.3",
     "2 00:00:02:12 00:00:05:00 These are thirty-four <characters> 13.6",
     "3 00:00:06:00 00:00:07:00 And twenty more here 20.0",
@@ -34,7 +34,7 @@ test "a long list scrolls to the subtitle that's showing" {
 
 test "a pasted no-break space isn't listed as a subtitle" {
   tab = open_scene("[0:01] ANN: Hello there. [0:03]\u{a0}\n[0:05] BO: Hi. [0:07]")
-  expect tab.texts(css("#subtitles tr:has(.edge)"))
+  expect listed(tab)
     == ["1 00:00:01:00 00:00:03:00 Hello there. 6.0", "2 00:00:05:00 00:00:07:00 Hi. 1.5"]
 }
 

@@ -1,5 +1,5 @@
 import test_tabs { BrowserTab, css, wait }
-import ./helpers { open_scene }
+import ./helpers { choose, open_scene }
 
 with test_tabs
 
@@ -105,9 +105,7 @@ test "a shot begins on the very frame of its cut" {
 
 test "the preview keeps real time at another frame rate" {
   tab = open_scene(scene)
-  tab.click("House style")
-  tab.type("Frames a second", "30")
-  tab.press("escape")
+  choose(tab, "Frames a second", "30")
   tab.type("Position", "0")
   tab.click("Play")
   wait(3300ms)

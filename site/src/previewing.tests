@@ -1,13 +1,11 @@
 import test_tabs { BrowserTab, css }
-import ./helpers { open_scene }
+import ./helpers { choose, open_scene }
 
 with test_tabs
 
 fn open_lines(lines: [Str], longest: Int) -> BrowserTab {
   tab = open_scene("[0] {lines.join(" ")} [240]")
-  tab.click("House style")
-  tab.type("Longest line", "{longest}")
-  tab.press("escape")
+  choose(tab, "Longest line", "{longest}")
   tab
 }
 

@@ -1,5 +1,5 @@
 import test_tabs { BrowserTab, css }
-import ./helpers { are_labels_readable, choose_rate, open_scene }
+import ./helpers { are_labels_readable, choose, open_scene }
 
 with test_tabs
 
@@ -62,7 +62,7 @@ test "the ruler, the anchors and the overview are drawn from the same times" {
 
 test "at 29.97 the margin, the ruler and the cuts all keep real time" {
   tab = open_scene("[20:00] ANN: Hello. [1202s]", cuts: "20:00")
-  choose_rate(tab, "29.97")
+  choose(tab, "Frames a second", "29.97")
   tab.click("Go to subtitle 1")
   expect tab.is_visible("frame 35964") and tab.texts(css(".cut")) == ["20:00"]
   expect tab.bounding_box(css(".cut")).x == tab.bounding_box(css(".block")).x

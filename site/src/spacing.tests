@@ -1,18 +1,16 @@
 import test_tabs { BrowserTab, css }
-import ./helpers { choose_gap, choose_rate, choose_start, exported, open_scene }
+import ./helpers { choose, exported, listed, open_scene }
 
 with test_tabs
 
 const scene = "[0] Where were you? | I was at home. [96]"
 
-fn rows(tab: BrowserTab) -> List<Text> { tab.texts(css("#subtitles tr:has(.edge)")) }
-
 test "the list and all three exports have the gap" {
   tab = open_scene(scene)
-  expect rows(tab)[0] == "1 00:00:00:00 00:00:02:02 Where were you? 7.2"
-  choose_gap(tab, "2")
+  expect listed(tab)[0] == "1 00:00:00:00 00:00:02:02 Where were you? 7.2"
+  choose(tab, "Gap between subtitles", "2")
   expect tab.is_visible("Checks 0")
-  expect rows(tab) == [
+  expect listed(tab) == [
     "1 00:00:00:00 00:00:02:00 Where were you? 7.5",
     "2 00:00:02:02 00:00:04:00 I was at home. 7.3",
   ]
@@ -26,7 +24,7 @@ test "the list and all three exports have the gap" {
 
 test "the preview has no text in a gap, and the timeline has no block there" {
   tab = open_scene(scene)
-  choose_gap(tab, "2")
+  choose(tab, "Gap between subtitles", "2")
   for (frame, text) in [
     ("47", "Where were you?"), ("48", ""), ("49", ""), ("50", "I was at home."),
   ] {
@@ -42,9 +40,9 @@ test "the preview has no text in a gap, and the timeline has no block there" {
 
 test "the gap is in frames at drop-frame too" {
   tab = open_scene("[10;00;58;15] Where were you?\n[10:01:00;02] I was at home.")
-  choose_rate(tab, "29.97 drop-frame")
-  choose_start(tab, "10;00;00;00")
-  choose_gap(tab, "2")
+  choose(tab, "Frames a second", "29.97 drop-frame")
+  choose(tab, "Start timecode", "10;00;00;00")
+  choose(tab, "Gap between subtitles", "2")
   expect tab.is_visible("Checks 0")
   expect exported(tab, "timecode list")
     == "1  10:00:58;15  10:00:59;28\nWhere were you?\n\n2  10:01:00;02  10:01:01;03\nI was at home.\n"
@@ -53,7 +51,7 @@ test "the gap is in frames at drop-frame too" {
 
 test "pressing a short gap's caution selects the earlier subtitle's words" {
   tab = open_scene("[0] Well? | Where were you? [72] I was at home. [120]")
-  choose_gap(tab, "2")
+  choose(tab, "Gap between subtitles", "2")
   tab.click("Checks 1")
   expect tab.texts(css(".check.caution")) == [
     "This subtitle has 0 frames between it and the next, not 2, since its end is typed. Where were you?",

@@ -1,5 +1,5 @@
 import test_tabs { BrowserTab, css, open_tab, role }
-import ./helpers { choose_rate }
+import ./helpers { choose, drop_file, load_sample }
 
 with test_tabs
 
@@ -47,7 +47,7 @@ test "none is reported when the work can be read" {
 // Uses all that the page has, apart from the script and the ways to replace it.
 fn use_the_rest(tab: BrowserTab) {
   tab.type("Cuts", "7")
-  choose_rate(tab, "30")
+  choose(tab, "Frames a second", "30")
   for control in ["Play", "Pause", "Next subtitle", "Zoom in", "Copy SRT", "Save"] {
     tab.click(control)
   }
@@ -77,14 +77,10 @@ test "every way to replace the script replaces damaged work too" {
       script = ""
     }
     "file" => {
-      tab.add_file("reel.json", "application/json", whole.bytes)
-      tab.drop_files("Script", ["reel.json"])
+      drop_file(tab, "reel.json", whole)
       script = "ANN: Mine."
     }
-    else => {
-      tab.click("Help")
-      tab.click("Load the sample scene")
-    }
+    else => load_sample(tab)
   }
 
   expect not says_unreadable(tab)
@@ -131,10 +127,9 @@ fn make(tab: BrowserTab, change: Change, turn: Int) {
   match change {
     :script => tab.paste("Script", "{turn}")
     :cuts => tab.paste("Cuts", "{turn}")
-    :style => choose_rate(tab, ["23.976", "30"][turn])
+    :style => choose(tab, "Frames a second", ["23.976", "30"][turn])
     :replace => {
-      tab.add_file("{turn}.txt", "text/plain", "Reel {turn}.".bytes)
-      tab.drop_files("Script", ["{turn}.txt"])
+      drop_file(tab, "{turn}.txt", "Reel {turn}.")
       if tab.is_visible("Replace") { tab.click("Replace") }
     }
   }

@@ -1,10 +1,12 @@
 import test_tabs { css }
-import ./helpers { open_scene }
+import ./helpers { choose, open_scene }
 
 with test_tabs
 
 test "the reading speed is applied and saved" {
   tab = open_scene("[0] Twenty letters, yes. [1s]")
+
+  // The slider isn't left, since the subtitles have to follow it as it moves.
   tab.click("House style")
   tab.type("Reading speed", "12")
   expect tab.texts(css(".trim")) == ["trim 8"]
@@ -21,9 +23,7 @@ test "each of the other limits changes the subtitles" {
     ("Frames a second", "25", "00:00:01:15 00:00:03:21 Seventeen letters"),
   )
   tab = open_scene("[0] Oh. | Seventeen letters [96]", cuts: "40")
-  tab.click("House style")
-  tab.type(field, typed)
-  tab.press("tab")
+  choose(tab, field, typed)
   (times, lines) = (tab.texts(css(".edge")), tab.texts(css(".said")))
   expect "{times[2..].join(" ")} {lines[1..].join(" / ")}" == second_row
 }

@@ -1,5 +1,5 @@
 import test_tabs { BrowserTab, css }
-import ./helpers { choose_rate, choose_start, exported, open_scene }
+import ./helpers { choose, exported, open_scene }
 
 with test_tabs
 
@@ -10,7 +10,7 @@ fn problems(tab: BrowserTab) -> List<Text> {
 
 test "drop-frame timecode is read with either mark, and shown with a semicolon" {
   tab = open_scene("[00:00:59;00] Hello. [00:01:00:02]")
-  choose_rate(tab, "29.97 drop-frame")
+  choose(tab, "Frames a second", "29.97 drop-frame")
   expect tab.texts(css(".edge")) == ["00:00:59;00", "00:01:00;02"]
   tab.type("Position", "1800")
   expect tab.texts(css(".timecode")) == ["00:01:00;02"]
@@ -18,13 +18,13 @@ test "drop-frame timecode is read with either mark, and shown with a semicolon" 
 
 test "semicolons throughout are read in the start, the script and the cuts" {
   tab = open_scene("[10;00;58;15] Hello. [10;01:00;02]", cuts: "10;00;58;15,10;01;00:02")
-  choose_rate(tab, "29.97 drop-frame")
-  choose_start(tab, "10;00;00;00")
+  choose(tab, "Frames a second", "29.97 drop-frame")
+  choose(tab, "Start timecode", "10;00;00;00")
   expect tab.texts(css(".edge")) == ["10:00:58;15", "10:01:00;02"] and tab.is_visible("Checks 0")
   tab.click("Go to subtitle 1")
   expect tab.is_visible("frame 1755") and tab.is_visible("Shot 2")
 
-  choose_rate(tab, "29.97")
+  choose(tab, "Frames a second", "29.97")
   expect problems(tab).count(problem => problem.contains("a semicolon is read only at")) == 5
 }
 
@@ -38,7 +38,7 @@ test "Checks says why a skipped label or a semicolon can't be read" {
     ("29.97", "00:01:00;02", "a semicolon is read only at the rate 29.97 drop-frame"),
   )
   tab = open_scene("[{time}] Hello.", cuts: time)
-  choose_rate(tab, rate)
+  choose(tab, "Frames a second", rate)
   expect tab.texts(css(".unused-time")) == ["[{time}]"]
   expect problems(tab) == [
     "This time isn't used, since {reason}. [{time}]",
@@ -49,7 +49,7 @@ test "Checks says why a skipped label or a semicolon can't be read" {
 test "timecodes are the reel's, and all else counts from frame 0" {
   set_time_limit(120s)
   tab = open_scene("ANN: Is anyone there?\n[01:00:10:00] ANN: Over here. [0:12]")
-  choose_start(tab, "01:00:00:00")
+  choose(tab, "Start timecode", "01:00:00:00")
   expect tab.texts(css(".edge")) == ["01:00:00:00", "01:00:01:04", "01:00:10:00", "01:00:12:00"]
   expect tab.texts(css(".clock")) == ["0:00", "0:10"]
   expect exported(tab, "SRT").contains("2\n00:00:10,000 --> 00:00:12,000\n")
@@ -74,7 +74,7 @@ test "the start moves the SRT, and leaves the script and the timecode list alone
   set_time_limit(120s)
   script = "[01:00:10:00] ANN: Hello. [01:00:12:00]"
   tab = open_scene(script)
-  choose_rate(tab, "23.976")
+  choose(tab, "Frames a second", "23.976")
   from_zero = "01:00:13,610 --> 01:00:15,612"
   (start, times, is_refused) = each(
     ("01:00:00:00", "00:00:10,010 --> 00:00:12,012", false),
@@ -84,7 +84,7 @@ test "the start moves the SRT, and leaves the script and the timecode list alone
     ("24:00:00:00", from_zero, true),
     ("1:00:00", from_zero, true),
   )
-  choose_start(tab, start)
+  choose(tab, "Start timecode", start)
   expect exported(tab, "SRT") == "1\n{times}\nHello.\n" and tab.value("Script") == script
   expect exported(tab, "timecode list") == "1  01:00:10:00  01:00:12:00  ANN\nHello.\n"
   expect problems(tab).join("")
@@ -97,7 +97,7 @@ test "the start moves the SRT, and leaves the script and the timecode list alone
 
 test "pressing the start's problem goes to its field, which is as it was typed" {
   tab = open_scene("Hello.")
-  choose_start(tab, "10:00:00;00")
+  choose(tab, "Start timecode", "10:00:00;00")
   expect problems(tab) == [
     "The start timecode “10:00:00;00” is taken as zero, since a semicolon is read only at the rate 29.97 drop-frame.",
   ]
@@ -112,7 +112,7 @@ test "pressing the start's problem goes to its field, which is as it was typed" 
 
 test "a timecode before the start isn't used, and its problem gives the start" {
   tab = open_scene("[00:59:59:23] ANN: Hello. [01:00:02:00]", cuts: "00:59:58:00 01:00:00:00")
-  choose_start(tab, "01:00:00:00")
+  choose(tab, "Start timecode", "01:00:00:00")
   expect tab.texts(css(".edge")) == ["01:00:00:23", "01:00:02:00"]
   expect tab.texts(css(".unused-time")) == ["[00:59:59:23]"] and tab.is_visible("Shot 1")
   expect problems(tab) == [
@@ -123,7 +123,7 @@ test "a timecode before the start isn't used, and its problem gives the start" {
 
 test "the timecodes that Checks gives are the reel's" {
   tab = open_scene("[2s] Hello there. [1s] [0:75]")
-  choose_start(tab, "10:00:00:00")
+  choose(tab, "Start timecode", "10:00:00:00")
   expect problems(tab) == [
     "This time isn't used, since it conflicts with the one at 10:00:02:00. [1s]",
     "This time can't be read. Write one like [1:05], [1:05.5] or [10:01:05:23]. [0:75]",
@@ -132,8 +132,8 @@ test "the timecodes that Checks gives are the reel's" {
 
 test "drop-frame counts from its own start" {
   tab = open_scene("[10:00:59;00] ANN: Hello. [10:01:01:00]")
-  choose_rate(tab, "29.97 drop-frame")
-  choose_start(tab, "10:00:00;00")
+  choose(tab, "Frames a second", "29.97 drop-frame")
+  choose(tab, "Start timecode", "10:00:00;00")
   tab.click("Go to subtitle 1")
   expect tab.is_visible("frame 1770") and tab.attribute(css(".overview .voice-1"), "width") == "58"
   expect exported(tab, "timecode list") == "1  10:00:59;00  10:01:01;00  ANN\nHello.\n"
