@@ -1,16 +1,9 @@
-import ./helpers { Step, cuts_for, type_out }
-import ./scene { Scene }
-
-fn checks_of(text: Str, cuts_text: Str = "", style: Style = Style {}) -> List<Check> {
-  (read, cut_list) =
-    (Script(text, Timebase(style.rate)), cuts.read(cuts_text, Timebase(style.rate)))
-  timed = Scene(read, cut_list, style)
-  find(text, read, cut_list, timed.subtitles, timed.rushes, style)
-}
+import ./helpers { Outcome, Step, cuts_for, type_out, written }
 
 // Each caution that says this, and the text that pressing it selects.
 fn cautioned(text: Str, saying: Str) -> List<Text> {
-  checks_of(text)
+  Outcome(text)
+    .checks()
     .filter(check => check.severity is :caution and check.message.contains(saying))
     .filter_map(check => if check.place is :script(span) {
       some("{span.text_in(text)}")
@@ -73,7 +66,7 @@ test "a list gets one caution if any comma between its cuts could group digits" 
   gaps = picks.map(((_, gap)) => [",", ", ", " ,", ",,", "\n"][gap])
   text = List.filled_by(3, i => "{gaps[i]}{chosen[i].0}").join("")
   is_doubtful = [1, 2].any(i => chosen[i - 1].1 and gaps[i] == "," and chosen[i].2)
-  found = checks_of("", cuts_text: text).map(check => check.severity.name).join(" ")
+  found = Outcome("", cuts: text).checks().map(check => check.severity.name).join(" ")
   expect found == if is_doubtful { "caution" } else { "" }
 }
 
@@ -84,7 +77,7 @@ test "the cuts that a subtitle crosses are named as they're written" {
     ("30f 30", "the cut at 30f"),
     ("40 00:00:01:06", "the cuts at 00:00:01:06, 40"),
   )
-  expect checks_of("[24] Hello. [48]", cuts_text: listed).map(check => check.message)
+  expect Outcome("[24] Hello. [48]", cuts: listed).messages()
     == ["This subtitle stays up across {named}."]
 }
 
@@ -99,7 +92,7 @@ test "a gap that's whole needs no look" {
     ("[0] Where were you? [48]\n[50] I was at home.", "", 2),
     ("[0] Where were you? [48] I was at home.", "", 0),
   )
-  expect checks_of(text, cuts_text: listed, style: Style { gap }).is_empty()
+  expect Outcome(text, cuts: listed, style: Style { gap }).checks().is_empty()
 }
 
 test "a short gap's caution gives its frames, and the reason" {
@@ -109,7 +102,7 @@ test "a short gap's caution gives its frames, and the reason" {
     ("\n[23]", "1 frame", "it needs all its time to be read"),
     ("\n[2]", "1 frame", "it lasts only a frame"),
   )
-  found = checks_of("[0] Where were you? {times} I was at home.", style: Style { gap: 3 })
+  found = Outcome("[0] Where were you? {times} I was at home.", style: Style { gap: 3 }).checks()
   expect found.filter(check => check.severity is :caution).map(check => check.message)
     == ["This subtitle has {frames} between it and the next, not 3, since {reason}."]
 }
@@ -119,19 +112,17 @@ test "each pair in the list that's closer than the gap gets one caution, and no 
   shots: List<u8>,
   style: Style,
 ) {
-  (text, listed) = (type_out(steps).text, cuts_for(shots).map(cut => "{cut}").join(" "))
-  timebase = Timebase(style.rate)
-  read = Script(text, timebase)
-  timed = Scene(read, cuts.read(listed, timebase), style)
+  outcome = Outcome(type_out(steps).text, cuts: written(cuts_for(shots)), style)
+  (script, scene) = (outcome.script, outcome.scene)
   var close = List<(Int?, Place)>()
-  for i in 1..timed.entries.size {
+  for i in 1..scene.entries.size {
     (between, card) =
-      (timed.entries[i].start - timed.entries[i - 1].end, timed.subtitles[i - 1].card)
-    words = Span { from: read.words[card.from].span.from, to: read.words[card.to - 1].span.to }
+      (scene.entries[i].start - scene.entries[i - 1].end, scene.subtitles[i - 1].card)
+    words = Span { from: script.words[card.from].span.from, to: script.words[card.to - 1].span.to }
     if between < style.gap { close.push((between, :script(words))) }
   }
 
-  found = checks_of(text, cuts_text: listed, style)
+  found = outcome.checks()
     .filter(check => check.severity is :caution and check.message.contains("and the next"))
   expect found.map(check => (check.message.words().list()[3].to_int(), check.place)) == close
 }

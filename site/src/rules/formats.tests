@@ -1,7 +1,4 @@
-import ./helpers { Step, cuts_for, type_out }
-import ./script { Script }
-import ./style { Style }
-import ./track
+import ./helpers { Outcome, Step, cuts_for, type_out, written }
 
 test "each format reads back as the typed words, on their subtitles' frames" (
   steps: List<Step>,
@@ -9,13 +6,11 @@ test "each format reads back as the typed words, on their subtitles' frames" (
   format: Format,
 ) {
   typed = type_out([Step.say(0)][..] + steps)
-  read = Script(typed.text, Timebase(:film))
-  cuts = cuts_for(shots)
-  timed = track.subtitle(read, cuts, Style {})
-  written = format.write(listing.entries(timed, read, cuts, Style {}), Timebase(:film))
+  scene = Outcome(typed.text, cuts: written(cuts_for(shots))).scene
+  exported = format.write(scene.entries, Timebase(:film))
 
-  blocks = written.trim_prefix("WEBVTT\n\n").split_text("\n\n").list()
-  expect blocks.size == timed.size
+  blocks = exported.trim_prefix("WEBVTT\n\n").split_text("\n\n").list()
+  expect blocks.size == scene.subtitles.size
   var shown = List<Text>()
   for index, block in blocks {
     rows = block.lines()
@@ -23,8 +18,8 @@ test "each format reads back as the typed words, on their subtitles' frames" (
     heading = rows[..heading_rows].join(" ").replace("-->", "")
     fields = heading.words().list()
     expect fields[0] == "{index + 1}"
-    expect Timebase(:film).read(fields[1]) == timed[index].start
-    expect Timebase(:film).read(fields[2]) == timed[index].end
+    expect Timebase(:film).read(fields[1]) == scene.subtitles[index].start
+    expect Timebase(:film).read(fields[2]) == scene.subtitles[index].end
     for row in rows[heading_rows..] { shown.push(row.trim_prefix("- ")) }
   }
 

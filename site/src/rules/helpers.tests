@@ -1,4 +1,40 @@
-// Draws scripts and cuts for the tests.
+// Draws scripts and cuts for the tests, and takes them through the steps that the page does.
+import ./checks { Check }
+import ./cuts as cut_lists { Cuts }
+import ./scene { Scene }
+import ./script { Script }
+import ./style { Style }
+import ./timebase { Timebase }
+
+// What the page works out from a script's text, the text of its cuts and a house style.
+pub data Outcome { text: Text, script: Script, cuts: Cuts, style: Style, scene: Scene }
+
+pub fn Outcome.new(text: Str, cuts: Str = "", style: Style = Style {}) -> Outcome {
+  timebase = Timebase(style.rate, start: style.start)
+  (script, cut_list) = (Script(text, timebase), cut_lists.read(cuts, timebase))
+  Outcome { text, script, cuts: cut_list, style, scene: Scene(script, cut_list, style) }
+}
+
+// Each subtitle's start and end.
+pub fn Outcome.spans(self) -> List<(Int, Int)> {
+  @scene.subtitles.map(each => (each.start, each.end))
+}
+
+// Each subtitle's frames and lines, as in "0-48 Top line / bottom line".
+pub fn Outcome.listed(self) -> List<Text> {
+  @scene.entries.map(entry => {
+    "{entry.start}-{entry.end} {entry.lines.map(line => line.text).join(" / ")}"
+  })
+}
+
+pub fn Outcome.checks(self) -> List<Check> {
+  checks.find(@text, @script, @cuts, @scene.subtitles, @scene.rushes, @style)
+}
+
+pub fn Outcome.messages(self) -> List<Text> { @checks().map(check => check.message) }
+
+// The subtitles, and then what Checks says.
+pub fn Outcome.shown(self) -> List<Text> { @listed() + @messages() }
 
 pub type Step = say(u8) | speaker(Bool) | start(u8) | end(u8) | bar | empty_line(u8) | blank(u8)
 
@@ -67,10 +103,13 @@ fn Typed.force_break(edit self, mark: Str) {
   @breaks.push(@words.size)
 }
 
-// The cuts between shots of about these lengths.
+// The frames of the cuts between shots of about these lengths.
 pub fn cuts_for(shots: [u8]) -> List<Int> {
   List.filled_by(shots.size, i => shots[..i + 1].sum(shot => Int(shot) + 1))
 }
+
+// Cuts as they'd be typed.
+pub fn written(frames: [Int]) -> Text { frames.map(frame => "{frame}").join(" ") }
 
 const reel_lines = [
   "TITLE: REEL 1",

@@ -1,7 +1,5 @@
-import ./cuts
-import ./helpers { Step, cuts_for, type_out }
+import ./helpers { Outcome, Step, cuts_for, type_out, written }
 import ./style { Style }
-import ./timebase { Timebase }
 
 type Part = Int where 0 <= it < 13
 
@@ -12,8 +10,8 @@ test "each row's pieces spell its line" (chosen: List<Part>) {
     "so [20]…",
   ]
   text = chosen.map(part => parts[part]).join("")
-  read = Script(text, Timebase(:film))
-  marked = rows(text, read, Scene(read, cuts.read("", Timebase(:film)), Style {}))
+  Outcome { script, scene, .. } = Outcome(text)
+  marked = rows(text, script, scene)
   drawn = marked.map(row => row.pieces.map(piece => piece.span.text_in(row.text)).join(""))
   expect drawn == text.split('\n').list().map(line => "{line}")
 }
@@ -24,15 +22,13 @@ test "the underlined words are those between two times that hold a subtitle that
   style: Style,
 ) {
   typed = type_out(steps)
-  read = Script(typed.text, Timebase(style.rate))
-  cut_list = cuts.read(cuts_for(shots).map(cut => "{cut}").join(" "), Timebase(style.rate))
-  timed = Scene(read, cut_list, style)
+  Outcome { script, scene, .. } = Outcome(typed.text, cuts: written(cuts_for(shots)), style)
 
   // A passage is known by the number of times that are typed before it.
   gaps = (typed.starts + typed.ends).map(((gap, _)) => gap)
   passages = List.filled_by(typed.words.size, word => gaps.count(gap => gap <= word))
   var too_fast = Set<Int>()
-  for each in timed.subtitles {
+  for each in scene.subtitles {
     length = typed.words[each.card.from..each.card.to].join(" ").char_count()
     frames = each.end - each.start
     if frames < style.shortest or length * style.rate.per_second > frames * style.reading_speed {
@@ -41,12 +37,12 @@ test "the underlined words are those between two times that hold a subtitle that
   }
 
   var underlined = List<Bool>(), labels = 0
-  for row in rows(typed.text, read, timed) {
+  for row in rows(typed.text, script, scene) {
     for piece in row.pieces {
       :speech(speech) = piece.look else continue
       (from, to) = (row.span.from + piece.span.from, row.span.from + piece.span.to)
       underlined.grow_by(
-        read.words.count(word => from <= word.span.from and word.span.to <= to),
+        script.words.count(word => from <= word.span.from and word.span.to <= to),
         speech.is_rushed,
       )
       if speech.label is not none { labels += 1 }
@@ -62,12 +58,10 @@ test "a feature whose end is mistyped is one subtitle that's too brief, with no 
   (lines, end, frames) = each((1000, "0:40", 960), (2000, "1:20", 1920))
   talk = "\nANN: Where were you on the night of the storm?\nBO: I was at home with my mother and the dog."
   text = "[0] {talk.repeat(lines / 2).trim()} [{end}]"
-  listed = List.filled_by(lines * 4 / 5, i => "{72 * (i + 1)}").join(" ")
-  read = Script(text, Timebase(:film))
-  timed = Scene(read, cuts.read(listed, Timebase(:film)), Style {})
-  expect timed.subtitles.map(each => (each.start, each.end)) == [(0, frames)]
-  expect timed.rushes.map(rush => rush.label()) == ["too brief"]
+  outcome = Outcome(text, cuts: written(List.filled_by(lines * 4 / 5, i => 72 * (i + 1))))
+  expect outcome.spans() == [(0, frames)]
+  expect outcome.scene.rushes.map(rush => rush.label()) == ["too brief"]
 
-  marked = rows(text, read, timed)
+  marked = rows(text, outcome.script, outcome.scene)
   expect marked.size == lines and marked[lines / 2].start == frames / 2
 }

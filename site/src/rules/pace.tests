@@ -1,12 +1,6 @@
-import ./timebase { Timebase }
-import ./track
+import ./helpers { Outcome }
 
-fn rushes_of(text: Str, style: Style = Style {}) -> List<Rush> {
-  read = script.Script(text, Timebase(style.rate))
-  rushes(track.subtitle(read, [], style), read, style)
-}
-
-fn advice_for(text: Str) -> List<Text> { rushes_of(text).map(rush => rush.advice()) }
+fn advice_for(text: Str) -> List<Text> { Outcome(text).scene.rushes.map(rush => rush.advice()) }
 
 // Two seconds hold 34 characters.
 expect advice_for("[0] {"x".repeat(34)} [48]") == []
@@ -22,17 +16,22 @@ expect advice_for("[0] No. | Yes. [39]") == ["Too brief to read. Give it 1 more 
 expect advice_for("[0] {"x".repeat(34)} [10]") == ["Too brief to read. Give it 38 more frames."]
 
 test "spare time on the far side of an anchor doesn't hide a rush" {
-  found = rushes_of("[0] slow\n[200] much too quick to be read [224] slow again [500]")
+  found = Outcome("[0] slow\n[200] much too quick to be read [224] slow again [500]").scene.rushes
   expect found == [Rush { from: 1, to: 7, start: 200, end: 224, frames_short: 12, trim: 8 }]
+}
+
+// The rushes in a word of this size that's given this many frames.
+fn rushes_for(size: Int, frames: Int, style: Style) -> List<Rush> {
+  Outcome("[0] {"x".repeat(size)} [{frames}]", style: style).scene.rushes
 }
 
 test "the advice is just enough" (style: Style, length: u8, frames: u8) {
   (size, end) = (Int(length) + 1, Int(frames) + 1)
-  rush = rushes_of("[0] {"x".repeat(size)} [{end}]", style).first() else return
-  expect rushes_of("[0] {"x".repeat(size)} [{end + rush.frames_short}]", style).is_empty()
-  expect rushes_of("[0] {"x".repeat(size)} [{end + rush.frames_short - 1}]", style).size == 1
+  rush = rushes_for(size, end, style).first() else return
+  expect rushes_for(size, end + rush.frames_short, style).is_empty()
+  expect rushes_for(size, end + rush.frames_short - 1, style).size == 1
 
   trim = rush.trim else return
-  expect rushes_of("[0] {"x".repeat(size - trim)} [{end}]", style).is_empty()
-  expect rushes_of("[0] {"x".repeat(size - trim + 1)} [{end}]", style).size == 1
+  expect rushes_for(size - trim, end, style).is_empty()
+  expect rushes_for(size - trim + 1, end, style).size == 1
 }

@@ -1,30 +1,17 @@
-import ./checks
-import ./timebase { Timebase }
-
-// Each subtitle's frames and lines, and then what Checks says.
-fn outcome(text: Str, style: Style = Style {}) -> List<Text> {
-  (read, no_cuts) = (Script(text, Timebase(style.rate)), cuts.read("", Timebase(style.rate)))
-  timed = Scene(read, no_cuts, style)
-  found = checks.find(text, read, no_cuts, timed.subtitles, timed.rushes, style)
-  listed = timed.entries.map(entry => {
-    "{entry.start}-{entry.end} {entry.lines.map(line => line.text).join(" / ")}"
-  })
-
-  listed + found.map(check => check.message)
-}
+import ./helpers { Outcome }
 
 test "closing punctuation after a time stays with its word" {
-  expect outcome("[0] I was at home [96].") == ["0-96 I was at home."]
-  expect outcome("[0] \"I was at home [96].\"\n[120] Really?", style: Style { gap: 2 })
+  expect Outcome("[0] I was at home [96].").shown() == ["0-96 I was at home."]
+  expect Outcome("[0] \"I was at home [96].\"\n[120] Really?", style: Style { gap: 2 }).shown()
     == ["0-96 \"I was at home.\"", "120-145 Really?"]
-  expect outcome("[0] I was at home [48], and then I left. [120]")
+  expect Outcome("[0] I was at home [48], and then I left. [120]").shown()
     == ["0-48 I was at home,", "48-120 and then I left."]
 }
 
 test "punctuation that leads into a word, or has none before it on its line, isn't moved" {
-  expect outcome("[0] Well. [48]...and then I left. [120]")
+  expect Outcome("[0] Well. [48]...and then I left. [120]").shown()
     == ["0-48 Well.", "48-120 ...and then I left."]
-  expect outcome("[0] Well.\n[48]... [120]") == ["0-25 Well.", "48-120 ..."]
+  expect Outcome("[0] Well.\n[48]... [120]").shown() == ["0-25 Well.", "48-120 ..."]
 }
 
 type Run = List<u8> where 1 <= it.size <= 3
@@ -59,16 +46,16 @@ test "closing punctuation gives the same subtitles and checks on either side of 
     before.add(ending.typed(frame, false))
   }
 
-  expect outcome(after, style) == outcome(before, style)
+  expect Outcome(after, style: style).shown() == Outcome(before, style: style).shown()
 }
 
 test "a speaker's name isn't shown when a digit follows its colon" {
   mark = each("BO:", "BO (quietly):")
-  expect outcome("[0] ANN: Ready?\n{mark}10 minutes.\nANN: Good.\nBO: Yes. [120]")
+  expect Outcome("[0] ANN: Ready?\n{mark}10 minutes.\nANN: Good.\nBO: Yes. [120]").shown()
     == ["0-68 - Ready? / - 10 minutes.", "68-120 - Good. / - Yes."]
 }
 
 test "a colon between two digits is dialogue" {
   line = each("AT 10:30 we left.", "COP 2:10 minutes.")
-  expect outcome("[0] {line} [96]") == ["0-96 {line}"]
+  expect Outcome("[0] {line} [96]").shown() == ["0-96 {line}"]
 }

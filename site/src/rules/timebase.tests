@@ -1,8 +1,6 @@
-import ./cuts
 import ./formats { Format }
-import ./helpers { Step, cuts_for, type_out }
+import ./helpers { Outcome, Step, cuts_for, type_out }
 import ./scene { Scene }
-import ./script { Script }
 import ./style { Style }
 
 const reel_one = Timebase(:film, start: "01:00:00:00")
@@ -70,8 +68,9 @@ fn exported(steps: [Step], shots: [u8], style: Style, start: Start) -> (Scene, L
     if cut % 2 == 0 { "{cut}" } else { timecodes.write(start + cut, style.rate) }
   })
 
+  from_start = Style { ..style, start: timecodes.write(start, style.rate) }
+  scene = Outcome(text, cuts: listed.join(","), style: from_start).scene
   timebase = starting(style.rate, start)
-  scene = Scene(Script(text, timebase), cuts.read(listed.join(","), timebase), style)
   (scene, [Format.srt, :vtt].map(format => format.write(scene.entries, timebase)))
 }
 

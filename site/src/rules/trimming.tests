@@ -1,11 +1,10 @@
 import random
+import ./helpers { Outcome, written }
 import ./pace { Rush }
-import ./timebase { Timebase }
-import ./track
 
-fn rush_in(speech: Str, frames: Int, cuts: [Int] = [], style: Style = Style {}) -> Rush? {
-  read = script.Script("[0] {speech} [{frames}]", Timebase(style.rate))
-  pace.rushes(track.subtitle(read, cuts, style), read, style).first()
+// The rush in a speech that's given this many frames, if it's too fast.
+fn rush_in(speech: Str, frames: Int, cuts: Str = "", style: Style = Style {}) -> Rush? {
+  Outcome("[0] {speech} [{frames}]", cuts, style).scene.rushes.first()
 }
 
 fn label_for(speech: Str, frames: Int) -> Text? { (try rush_in(speech, frames)).label() }
@@ -99,7 +98,7 @@ test "taking the count off the longest words clears the mark" (
 ) {
   text = masked(speech)
   frames = 1 + text.size * style.rate.per_second * percent / (100 * style.reading_speed)
-  shots = cuts.map(cut => Int(cut)).sorted()
+  shots = written(cuts.map(cut => Int(cut)))
   trim = rush_in(text, frames, cuts: shots, style)?.trim else return
   expect trim >= 1
 
