@@ -1,5 +1,6 @@
 import test_tabs { BrowserTab, css }
 import ./helpers { choose, open_scene }
+import ./rules/helpers as rule_helpers { pick }
 
 with test_tabs
 
@@ -69,13 +70,13 @@ test "lines that keep to the longest are whole, whatever their letters and the w
   longest = each(16, 17, 35, 42, 60)
   tab = open_lines([], longest)
   for i, top in characters {
-    letters = [top, characters[(i + longest + 1) % characters.size]]
+    letters = [top, pick(characters, i + longest + 1)]
     lines = letters.map(letter => "{letter.repeat(longest - 8)} {letter.repeat(7)}")
     tab.type("Script", "")
     tab.paste("Script", lines.join(" "))
     expect_whole(tab, lines, longest)
 
-    (width, height) = windows[(i + longest) % windows.size]
+    (width, height) = pick(windows, i + longest)
     tab.resize(width, height)
     expect_whole(tab, lines, longest)
   }

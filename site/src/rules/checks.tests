@@ -1,4 +1,4 @@
-import ./helpers { Outcome, Step, cuts_for, type_out, written }
+import ./helpers { Outcome, Step, cuts_for, pick, type_out, written }
 
 // Each caution that says this, and the text that pressing it selects.
 fn cautioned(text: Str, saying: Str) -> List<Text> {
@@ -42,7 +42,7 @@ test "each shown word that's like a mark gets one caution, wherever it is" (
   picks: List<(u8, Pick)>,
 ) {
   places = [" ", "\nso ", "\nANN: ", "\nANN: so | ", "\n// Note: [1m30]\nso "]
-  chosen = picks.map(((word, _)) => near_misses[Int(word) % near_misses.size])
+  chosen = picks.map(((word, _)) => pick(near_misses, word))
   text = "so" + List.filled_by(picks.size, i => "{places[picks[i].1]}{chosen[i].0}").join("")
   for kind in ["time", "note", "speaker"] {
     expect cautioned(text, "This is shown as dialogue. A {kind} goes")
@@ -62,7 +62,7 @@ const written_cuts = [
 test "a list gets one caution if any comma between its cuts could group digits" (
   picks: [(u8, Pick); 3],
 ) {
-  chosen = picks.map(((cut, _)) => written_cuts[Int(cut) % written_cuts.size])
+  chosen = picks.map(((cut, _)) => pick(written_cuts, cut))
   gaps = picks.map(((_, gap)) => [",", ", ", " ,", ",,", "\n"][gap])
   text = List.filled_by(3, i => "{gaps[i]}{chosen[i].0}").join("")
   is_doubtful = [1, 2].any(i => chosen[i - 1].1 and gaps[i] == "," and chosen[i].2)

@@ -1,4 +1,4 @@
-import ./helpers { reel_edl }
+import ./helpers { pick, reel_edl }
 
 const reel_cuts: List<Text> = [
   "01:00:00:00", "01:00:03:00", "01:00:10:00", "01:00:11:00", "01:00:13:00",
@@ -135,11 +135,7 @@ fn Drawn.is_picture(self) -> Bool { @track < 4 and @transition < 7 }
 
 fn Drawn.up_to_track(self) -> Text {
   // A transition that isn't known can't be told from the end of a name such as "V C".
-  name = if @transition >= 11 {
-    ["V"]
-  } else {
-    @reel.map(n => reel_words[Int(n) % reel_words.size])
-  }
+  name = if @transition >= 11 { ["V"] } else { @reel.map(n => pick(reel_words, n)) }
 
   "001 {name.join(" ")} {tracks[@track]}"
 }

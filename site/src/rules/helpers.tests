@@ -36,6 +36,9 @@ pub fn Outcome.messages(self) -> List<Text> { @checks().map(check => check.messa
 // The subtitles, and then what Checks says.
 pub fn Outcome.shown(self) -> List<Text> { @listed() + @messages() }
 
+// The choice that a number stands for, counting round the list as often as it takes.
+pub fn pick<T: Copy>(choices: [T], number: Int) -> T { choices[number % choices.size] }
+
 pub type Step = say(u8) | speaker(Bool) | start(u8) | end(u8) | bar | empty_line(u8) | blank(u8)
 
 // A script as someone would type it, with the words and times that they meant.
@@ -63,14 +66,14 @@ pub fn type_out(steps: [Step]) -> Typed {
   for step in steps {
     if step is :start(later) | :end(later) { frame += Int(later) + 20 }
     match step {
-      :say(n) => typed.say(phrases[Int(n) % phrases.size])
+      :say(n) => typed.say(pick(phrases, n))
       :speaker(is_ann) => {
         typed.voice = if is_ann { "ANN" } else { "BO" }
         typed.text.add("\n{typed.voice}:")
       }
       :bar => typed.force_break("|")
-      :empty_line(n) => typed.force_break("\n{blanks[Int(n) % blanks.size]}\n")
-      :blank(n) => typed.text.add(blanks[Int(n) % blanks.size])
+      :empty_line(n) => typed.force_break("\n{pick(blanks, n)}\n")
+      :blank(n) => typed.text.add(pick(blanks, n))
       :start(_) => {
         typed.starts.push((typed.words.size, frame))
         typed.text.add("\n[{frame}]")

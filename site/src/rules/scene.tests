@@ -1,4 +1,4 @@
-import ./helpers { Outcome }
+import ./helpers { Outcome, pick }
 
 test "closing punctuation after a time stays with its word" {
   expect Outcome("[0] I was at home [96].").shown() == ["0-96 I was at home."]
@@ -19,19 +19,17 @@ type Run = List<u8> where 1 <= it.size <= 3
 // Some words, their time and their closing punctuation, and what comes next.
 data Ending { words: u8, time: u8, marks: Run, then: u8 }
 
-fn one_of(choices: [Str], pick: u8) -> Text { choices[Int(pick) % choices.size] }
-
 fn Ending.typed(self, frame: Int, is_time_first: Bool) -> Text {
-  words = one_of(
+  words = pick(
     ["No", "né à Zürich", "and on we rowed to the far side of the bay with Dr", "so, OK", "Oh!"],
     @words,
   )
 
   // The last two are struck out, so the words on each side of them can share a subtitle.
-  time = one_of([" [{frame}]", "[{frame}]", "\u{a0}[ {frame} ]", " [0]", " [1:75]"], @time)
+  time = pick([" [{frame}]", "[{frame}]", "\u{a0}[ {frame} ]", " [0]", " [1:75]"], @time)
   closers = ".,;:!?…)\"'“”‘’«»‹›」』".char_list()
-  marks = @marks.map(pick => "{closers[Int(pick) % closers.size]}").join("")
-  then = one_of([" ", "\t", "|", "\n", "\u{a0}\n", "\nBO: ", " [{frame + 5}] "], @then)
+  marks = @marks.map(n => "{pick(closers, n)}").join("")
+  then = pick([" ", "\t", "|", "\n", "\u{a0}\n", "\nBO: ", " [{frame + 5}] "], @then)
   if is_time_first { words + time + marks + then } else { words + marks + time + then }
 }
 

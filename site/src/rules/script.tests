@@ -1,3 +1,5 @@
+import ./helpers { pick }
+
 fn times(text: Str) -> List<Text> {
   Script(text, Timebase(:pal)).anchors
     .map(anchor => "{anchor.role.name} {anchor.frame} at {anchor.gap}")
@@ -52,7 +54,7 @@ fn most_usable(typed: [Anchor], last: Anchor?, word_count: Int) -> Int {
 
 test "no more times are struck out than have to be, of starts and ends alike" (picks: [u8; 14]) {
   parts = ["so", "so", "so", "\n", "|", "[0]", "[1]", "[2]", "[3]", "[4]"]
-  script = Script(picks.map(pick => parts[Int(pick) % parts.size]).join(" "), Timebase(:pal))
+  script = Script(picks.map(n => pick(parts, n)).join(" "), Timebase(:pal))
   typed = (script.anchors + script.set_aside).sorted_by(anchor => anchor.span.from)
   expect script.anchors.size == most_usable(typed, none, script.words.size)
 }

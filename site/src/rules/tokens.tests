@@ -1,3 +1,5 @@
+import ./helpers { pick }
+
 fn pieces(text: Str) -> List<Text> {
   tokens = line_spans(text).flat_map(line => scan(text, line))
   tokens.map(token => "{token.kind.name} {token.word_in(text)}")
@@ -79,9 +81,8 @@ const speech = ["said it", "Né", "да", "אמרתי", "他说", "قال", "말
 
 type Picks = List<u8> where it.size <= 2
 
-fn picked(parts: [Str], picks: [u8]) -> Text {
-  picks.map(pick => "{parts[Int(pick) % parts.size]} ").join("")
-}
+// These words, each with a space after it.
+fn phrase(words: [Str], picks: [u8]) -> Text { picks.map(n => "{pick(words, n)} ").join("") }
 
 test "speech is never hidden in a speaker's mark, whatever is around it" (
   before: Picks,
@@ -89,14 +90,14 @@ test "speech is never hidden in a speaker's mark, whatever is around it" (
   after: Picks,
 ) {
   around = capitals[..] + directions
-  text = "{picked(around, before)}{picked(speech, [said])}{picked(around, after)}: no"
+  text = "{phrase(around, before)}{pick(speech, said)} {phrase(around, after)}: no"
   expect pieces(text) == text.words().list().map(word => "word {word}")
 }
 
 test "a name is a speaker, whatever its directions say" (named: u8, asides: List<List<u8>>) {
-  name = capitals[Int(named) % capitals.size]
+  name = pick(capitals, named)
   inside = capitals[..] + directions + speech + ["at 3:00", "aside:"]
-  mark = "{name}{asides.map(aside => " ({picked(inside, aside)})").join("")}:"
+  mark = "{name}{asides.map(aside => " ({phrase(inside, aside)})").join("")}:"
   expect pieces("{mark} no") == ["speaker {mark}", "word no"]
   expect name_in(mark) == name
 }
@@ -138,7 +139,7 @@ test "a speaker needs no space after its colon, unless there's a digit on each s
   asides: Picks,
   is_tight: Bool,
 ) {
-  spaced = "{picked(capitals, [named])}{picked(directions, asides)}"
+  spaced = "{pick(capitals, named)} {phrase(directions, asides)}"
   name = if is_tight { spaced.trim() } else { spaced[..] }
   said = each("0", "10 minutes.", "9:30, then.", "Ten", "né", "$5", "...", "(low)", "[9] So", "/")
   if name.ends_with("2") and said[0].is_digit() {
