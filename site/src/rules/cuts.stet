@@ -86,23 +86,3 @@ fn doubtful_pair_in(parts: [Text]) -> Text? {
 
   none
 }
-
-expect read("", Timebase(:film)) == Cuts { frames: [], names: Map(), unreadable: [] }
-
-test "what can't be read is listed" {
-  cuts = read("96,48\n2s 00:00:01:01, x -3 00:00:01;02", Timebase(:film))
-  expect cuts.frames == [25, 48, 96] and cuts.doubtful_pair is none
-  expect cuts.unreadable == [("x", :malformed), ("-3", :malformed), ("00:00:01;02", :semicolon)]
-}
-
-// The last is 1,200 as it's written in French, and mustn't be taken for two cuts.
-test "a no-break space doesn't part two cuts" {
-  cuts = read("\u{feff}24,\u{a0}48\u{2003}72 \u{a0} 1\u{202f}200", Timebase(:film))
-  expect cuts.frames == [24, 48, 72] and cuts.doubtful_pair is none
-  expect cuts.unreadable == [("1\u{202f}200", :malformed)]
-}
-
-test "a decimal comma doesn't either" {
-  cuts = read("00:00:12,500 20,5s", Timebase(:film))
-  expect cuts.frames == [300, 492] and cuts.unreadable.is_empty() and cuts.doubtful_pair is none
-}

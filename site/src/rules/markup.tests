@@ -52,16 +52,3 @@ test "the underlined words are those between two times that hold a subtitle that
   expect underlined == passages.map(passage => too_fast.has(passage))
   expect labels == too_fast.size
 }
-
-// This has no time limit of its own, so the usual limit on a test's steps is what holds it.
-test "a feature whose end is mistyped is one subtitle that's too brief, with no long wait" {
-  (lines, end, frames) = each((1000, "0:40", 960), (2000, "1:20", 1920))
-  talk = "\nANN: Where were you on the night of the storm?\nBO: I was at home with my mother and the dog."
-  text = "[0] {talk.repeat(lines / 2).trim()} [{end}]"
-  outcome = Outcome(text, cuts: written(List.filled_by(lines * 4 / 5, i => 72 * (i + 1))))
-  expect outcome.spans() == [(0, frames)]
-  expect outcome.scene.rushes.map(rush => rush.label()) == ["too brief"]
-
-  marked = rows(text, outcome.script, outcome.scene)
-  expect marked.size == lines and marked[lines / 2].start == frames / 2
-}

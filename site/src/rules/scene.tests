@@ -1,4 +1,5 @@
-import ./helpers { Outcome, pick }
+import ./helpers { Outcome, pick, written }
+import ./markup
 
 test "closing punctuation after a time stays with its word" {
   expect Outcome("[0] I was at home [96].").shown() == ["0-96 I was at home."]
@@ -56,4 +57,17 @@ test "a speaker's name isn't shown when a digit follows its colon" {
 test "a colon between two digits is dialogue" {
   line = each("AT 10:30 we left.", "COP 2:10 minutes.")
   expect Outcome("[0] {line} [96]").shown() == ["0-96 {line}"]
+}
+
+// This has no time limit of its own, so the usual limit on a test's steps is what holds it.
+test "a feature whose end is mistyped is one subtitle that's too brief, with no long wait" {
+  (lines, end, frames) = each((1000, "0:40", 960), (2000, "1:20", 1920))
+  talk = "\nANN: Where were you on the night of the storm?\nBO: I was at home with my mother and the dog."
+  text = "[0] {talk.repeat(lines / 2).trim()} [{end}]"
+  outcome = Outcome(text, cuts: written(List.filled_by(lines * 4 / 5, i => 72 * (i + 1))))
+  expect outcome.spans() == [(0, frames)]
+  expect outcome.scene.rushes.map(rush => rush.label()) == ["too brief"]
+
+  marked = markup.rows(text, outcome.script, outcome.scene)
+  expect marked.size == lines and marked[lines / 2].start == frames / 2
 }
