@@ -153,3 +153,13 @@ test "punctuation after a time is shown and underlined with its word, and isn't 
   expect tab.texts(css(".speech.showing")) == ["and then I left", "."]
   expect tab.texts(css(".caption p")) == ["and then I left."] and tab.value("Script") == script
 }
+
+test "a check selects a word without the punctuation that follows its time" {
+  tab = open_scene("[0] Far too many words [24], and then I left [120].")
+  tab.click("Checks 1")
+  expect tab.texts(css(".message"))
+    == ["Too fast to read. Trim 2 characters, or give it 3 more frames."]
+  tab.click(css(".check"))
+  tab.press("x")
+  expect tab.value("Script") == "[0] x [24], and then I left [120]."
+}

@@ -27,3 +27,29 @@ test "each of the other limits changes the subtitles" {
   (times, lines) = (tab.texts(css(".edge")), tab.texts(css(".said")))
   expect "{times[2..].join(" ")} {lines[1..].join(" / ")}" == second_row
 }
+
+const sliders = [
+  "Reading speed",
+  "Longest line",
+  "Shortest subtitle",
+  "Farthest snap to a cut",
+  "Gap between subtitles",
+]
+
+test "each slider goes to both ends of its range, and a reload keeps it there" {
+  set_time_limit(120s)
+  (key, shown): (Str, List<Text>) = each(
+    ("home", ["5 characters a second", "16 characters", "1 frame", "0 frames", "0 frames"]),
+    ("end", ["30 characters a second", "60 characters", "60 frames", "30 frames", "12 frames"]),
+  )
+  amounts = css(".limit:has([type=range]) small")
+  tab = open_scene("Hello.")
+  tab.click("House style")
+  for slider in sliders { tab.press_in(slider, key) }
+  expect tab.texts(amounts) == shown
+
+  tab.reload()
+  tab.click("House style")
+  expect tab.texts(amounts) == shown
+  for index, slider in sliders { expect tab.value(slider) == shown[index].cut(' ').0 }
+}

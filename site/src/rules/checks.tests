@@ -126,3 +126,10 @@ test "each pair in the list that's closer than the gap gets one caution, and no 
     .filter(check => check.severity is :caution and check.message.contains("and the next"))
   expect found.map(check => (check.message.words().list()[3].to_int(), check.place)) == close
 }
+
+test "a subtitle lingers from the first frame past seven seconds" {
+  expect Outcome("[0] Fine. [168]").checks().is_empty()
+  expect Outcome("[0] Fine. [169]").checks().map(check => (check.severity, check.message)) == [
+    (:caution, "This subtitle lingers for 7 seconds. If there's a silence here, type its times."),
+  ]
+}

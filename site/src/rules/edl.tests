@@ -43,6 +43,23 @@ test "an event of any kind that stops before its transition refuses the file" {
 
 expect read("2 A V K B", :film) fails :bad_event(1, :missing_time)
 
+const lone_event = "001 AX V C 00:00:00:00 00:00:02:00 00:00:01:00 00:00:04:18"
+
+test "an unknown frame mode, a comment and a line that doesn't end at a track are ignored" {
+  file = each("_", "FCM: PAL\n_", "_\n* 2 shots from camera B", "_\n002 TAPE NO 2")
+  expect read(file.replace("_", lone_event), :film) == ["00:00:01:00", "00:00:04:18"]
+}
+
+test "an event that's cut off inside its last timecode is read as it stands" {
+  expect read(lone_event.trim_suffix("8"), :film) == ["00:00:01:00", "00:00:04:01"]
+}
+
+test "a remark that looks like an event that's cut short refuses the file" {
+  remark = each("2 shots from camera B", "002 TAPE 2")
+  expect refusal_of("{lone_event}\n{remark}", :film)?.reason(Timebase(:film))
+    == "On line 2, the event stops before its transition"
+}
+
 test "a file needs a picture event" {
   line = each(
     "",

@@ -1,5 +1,6 @@
 import ./helpers { Outcome, pick, written }
 import ./markup
+import ./tokens { Span }
 
 test "closing punctuation after a time stays with its word" {
   expect Outcome("[0] I was at home [96].").shown() == ["0-96 I was at home."]
@@ -70,4 +71,26 @@ test "a feature whose end is mistyped is one subtitle that's too brief, with no 
 
   marked = markup.rows(text, outcome.script, outcome.scene)
   expect marked.size == lines and marked[lines / 2].start == frames / 2
+}
+
+test "directions before a name make another speaker, but count as the same name in Checks" {
+  outcome = Outcome("[0] ANN: Where were you?\n(O.S.) ANN: Hello? [96]")
+  expect outcome.shown() == ["0-96 - Where were you? / - Hello?"]
+  expect outcome.scene.entries.map(entry => entry.speakers) == ["ANN / (O.S.) ANN"]
+}
+
+test "a colon after a time joins its word, and makes no speaker" {
+  outcome = Outcome("[0] ANN [0:05]: Hi")
+  expect outcome.listed() == ["0-120 ANN:", "120-145 Hi"] and outcome.script.speakers.is_empty()
+  expect outcome.checks().map(check => (check.severity, check.place))
+    == [(:caution, :script(Span { from: 4, to: 7 }))]
+  expect outcome.messages()[0].starts_with("This is shown as dialogue. A speaker goes")
+}
+
+test "the frames to add are counted for the breaks that there's time for" {
+  expect Outcome("[0] Yes. | No. | Yes. [2]").shown()
+    == ["0-2 Yes. No. / Yes.", "Too brief to read. Give it 18 more frames."]
+  expect Outcome("[0] Yes. | No. | Yes. [20]").shown()
+    == ["0-7 Yes.", "7-14 No.", "14-20 Yes.", "Too brief to read. Give it 40 more frames."]
+  expect Outcome("[0] Yes. | No. | Yes. [60]").shown() == ["0-20 Yes.", "20-40 No.", "40-60 Yes."]
 }
