@@ -9,22 +9,23 @@ pub table Role | starts: Bool | ends: Bool {
   both         | true         | true
 }
 
-// `gap` is the number of words that come before it.
-pub data Anchor { gap: Int, role: Role, frame: Int, span: Span = Span { from: 0, to: 0 } }
+pub data Anchor { words_before: Int, role: Role, frame: Int, span: Span = Span { from: 0, to: 0 } }
 
 // Words take at least a frame. Two anchors with none between them mark a silence.
 pub fn Anchor.can_precede(self, later: Anchor) -> Bool {
-  if @gap == later.gap {
+  if @words_before == later.words_before {
     return @role is :end and later.role is :start and @frame <= later.frame
   }
 
-  @gap < later.gap and @frame < later.frame
+  @words_before < later.words_before and @frame < later.frame
 }
 
 // It has the words that it starts or ends, and leaves a frame for any that come before it.
 pub fn Anchor.fits(self, word_count: Int) -> Bool {
-  has_time_before = if @gap == 0 { @frame >= 0 and not @role.ends } else { @frame > 0 }
-  0 <= @gap <= word_count and has_time_before and (@gap < word_count or not @role.starts)
+  has_time_before = if @words_before == 0 { @frame >= 0 and not @role.ends } else { @frame > 0 }
+  0 <= @words_before <= word_count
+    and has_time_before
+    and (@words_before < word_count or not @role.starts)
 }
 
 pub spec fn are_consistent(anchors: [Anchor], word_count: Int) -> Bool {

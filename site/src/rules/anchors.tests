@@ -1,6 +1,7 @@
 // One word follows each of the times.
 fn kept_starts(frames: [Int]) -> List<Int> {
-  typed = List.filled_by(frames.size, i => Anchor { gap: i, role: :start, frame: frames[i] })
+  typed =
+    List.filled_by(frames.size, i => Anchor { words_before: i, role: :start, frame: frames[i] })
   consistent(typed, frames.size).map(anchor => anchor.frame)
 }
 
@@ -12,16 +13,16 @@ expect kept_starts([20, 10]) == [20]
 expect kept_starts([20, 20, 30]) == [20, 30]
 
 test "a silence may be empty, but can't run backward" {
-  end = Anchor { gap: 1, role: :end, frame: 50 }
-  expect consistent([end, Anchor { gap: 1, role: :start, frame: 50 }], 2).size == 2
-  expect consistent([end, Anchor { gap: 1, role: :start, frame: 49 }], 2) == [end]
+  end = Anchor { words_before: 1, role: :end, frame: 50 }
+  expect consistent([end, Anchor { words_before: 1, role: :start, frame: 50 }], 2).size == 2
+  expect consistent([end, Anchor { words_before: 1, role: :start, frame: 49 }], 2) == [end]
 }
 
 test "an anchor needs its word, and time for the words before it" {
   anchor = each(
-    Anchor { gap: 0, role: :end, frame: 9 },
-    Anchor { gap: 2, role: :start, frame: 9 },
-    Anchor { gap: 1, role: :start, frame: 0 },
+    Anchor { words_before: 0, role: :end, frame: 9 },
+    Anchor { words_before: 2, role: :start, frame: 9 },
+    Anchor { words_before: 1, role: :start, frame: 0 },
   )
   expect consistent([anchor], 2).is_empty()
 }

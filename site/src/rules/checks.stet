@@ -23,7 +23,7 @@ pub data Check { severity: Severity, message: Text, place: Place }
 // The problems come first, and each kind is in the script's order.
 pub fn find(
   text: Str,
-  read: Script,
+  script: Script,
   cuts: Cuts,
   track: [Subtitle],
   rushes: [Rush],
@@ -32,14 +32,14 @@ pub fn find(
   // Two subtitles are closer than the gap only where this says so.
   claim every i in 1..track.size {
     track[i].start - track[i - 1].end >= style.gap
-      or result.has(short_gap(track[i - 1], track[i], read.words, style))
+      or result.has(short_gap(track[i - 1], track[i], script.words, style))
   }
 
-  words = read.words
+  words = script.words
   timebase = Timebase(style.rate, start: style.start)
   all = [timebase.start_fault].filter_map(fault => unusable_start(try fault, style, timebase))
-    + read.unreadable_times.map(((span, fault)) => unreadable_time(span, fault, timebase))
-    + read.set_aside.map(anchor => set_aside(anchor, read, timebase))
+    + script.unreadable_times.map(((span, fault)) => unreadable_time(span, fault, timebase))
+    + script.set_aside.map(anchor => set_aside(anchor, script, timebase))
     + cuts.unreadable.map(((entry, fault)) => unreadable_cut(entry, fault, timebase))
     + rushes.map(rush => problem(rush.advice(), place_of(words[rush.from..rush.to])))
     + short_gaps(track, words, style)
@@ -47,7 +47,7 @@ pub fn find(
     + track.filter_map(each => lingering(each, words, style))
     + words.filter_map(word => long_word(word, style))
     + words.filter_map(missed_mark)
-    + lone_names(text, read)
+    + lone_names(text, script)
     + [cuts.doubtful_pair].filter_map(pair => pair.map(doubtful_comma))
   all.sorted_by(
     check => (Int(check.severity), if check.place is :script(span) { span.from } else { 0 })
@@ -79,19 +79,19 @@ fn unreadable_cut(entry: Str, fault: Fault, timebase: Timebase) -> Check {
   problem("“{entry}” in the cuts isn't a frame or a timecode, so it's left out.", :cuts)
 }
 
-fn set_aside(anchor: Anchor, read: Script, timebase: Timebase) -> Check {
+fn set_aside(anchor: Anchor, script: Script, timebase: Timebase) -> Check {
   problem(
-    "This time isn't used, since {why_set_aside(anchor, read, timebase)}.",
+    "This time isn't used, since {why_set_aside(anchor, script, timebase)}.",
     :script(anchor.span),
   )
 }
 
-fn why_set_aside(anchor: Anchor, read: Script, timebase: Timebase) -> Text {
-  if anchor.role.starts and anchor.gap == read.words.size {
+fn why_set_aside(anchor: Anchor, script: Script, timebase: Timebase) -> Text {
+  if anchor.role.starts and anchor.words_before == script.words.size {
     return "no words follow it. An end time goes straight after a word"
   }
 
-  rival = read.anchors.first_where(
+  rival = script.anchors.first_where(
     other => not other.can_precede(anchor) and not anchor.can_precede(other)
   ) else return "it leaves no time for the words before it"
   "it conflicts with the one at {timebase.timecode(rival.frame)}"
@@ -191,9 +191,9 @@ fn starts_with_a(text: Str, is_wanted: fn(Char) -> Bool) -> Bool {
 }
 
 // Any capitals before a colon are read as a name, but a real one seldom speaks just once.
-fn lone_names(text: Str, read: Script) -> List<Check> {
+fn lone_names(text: Str, script: Script) -> List<Check> {
   var marks = Map<Text, List<Span>>()
-  for token in read.tokens {
+  for token in script.tokens {
     if token.kind is not :speaker { continue }
     name = without_parentheses(tokens.name_in(token.span.text_in(text)))
     marks.get_or_insert(name, []).push(token.span)

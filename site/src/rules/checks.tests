@@ -63,9 +63,9 @@ test "a list gets one caution if any comma between its cuts could group digits" 
   picks: [(u8, Pick); 3],
 ) {
   chosen = picks.map(((cut, _)) => pick(written_cuts, cut))
-  gaps = picks.map(((_, gap)) => [",", ", ", " ,", ",,", "\n"][gap])
-  text = List.filled_by(3, i => "{gaps[i]}{chosen[i].0}").join("")
-  is_doubtful = [1, 2].any(i => chosen[i - 1].1 and gaps[i] == "," and chosen[i].2)
+  separators = picks.map(((_, n)) => [",", ", ", " ,", ",,", "\n"][n])
+  text = List.filled_by(3, i => "{separators[i]}{chosen[i].0}").join("")
+  is_doubtful = [1, 2].any(i => chosen[i - 1].1 and separators[i] == "," and chosen[i].2)
   found = Outcome("", cuts: text).checks().map(check => check.severity.name).join(" ")
   expect found == if is_doubtful { "caution" } else { "" }
 }

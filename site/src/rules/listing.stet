@@ -25,39 +25,45 @@ pub Entry is fields.Fields
 
 pub spec fn read_out(list: [Entry]) -> [u8] { list.flat_map(entry => cards.read_out(entry.lines)) }
 
-pub fn entries(track: [Subtitle], read: Script, cuts: [Int], style: Style) -> List<Entry> {
+pub fn entries(track: [Subtitle], script: Script, cuts: [Int], style: Style) -> List<Entry> {
   claim result.size == track.size
   claim every i in 0..track.size {
     result[i].start == track[i].start and result[i].end == track[i].end
   }
 
-  claim every i in 0..track.size { track[i].card.is_shown_by(result[i].lines, read.words) }
+  claim every i in 0..track.size { track[i].card.is_shown_by(result[i].lines, script.words) }
   claim every i in 0..track.size {
-    result[i].is_hurried == not track[i].can_be_read(read.words, style)
+    result[i].is_hurried == not track[i].can_be_read(script.words, style)
   }
 
   // The list's text is every word once, in order.
-  claim if subtitles.cover(track, 0, read.words.size) {
-    read_out(result) == cards.spelled(read.words)
+  claim if subtitles.cover(track, 0, script.words.size) {
+    read_out(result) == cards.spelled(script.words)
   }
 
   cut_set = Set.of(cuts)
   var list = List<Entry>()
   for index, subtitle in track {
-    invariant if subtitles.cover(track, 0, read.words.size) {
+    invariant if subtitles.cover(track, 0, script.words.size) {
       read_out(list)
-        == cards.spelled(read.words[..if index == 0 { 0 } else { track[index - 1].card.to }])
+        == cards.spelled(script.words[..if index == 0 { 0 } else { track[index - 1].card.to }])
     }
 
-    list.push(entry_for(subtitle, index + 1, read, cut_set, style))
+    list.push(entry_for(subtitle, index + 1, script, cut_set, style))
   }
 
   list
 }
 
-fn entry_for(subtitle: Subtitle, number: Int, read: Script, cuts: Set<Int>, style: Style) -> Entry {
-  lines = subtitle.card.lines(read.words)
-  length = subtitle.card.length(read.words)
+fn entry_for(
+  subtitle: Subtitle,
+  number: Int,
+  script: Script,
+  cuts: Set<Int>,
+  style: Style,
+) -> Entry {
+  lines = subtitle.card.lines(script.words)
+  length = subtitle.card.length(script.words)
   speakers = Set.of(lines.filter_map(line => line.speaker)).keys()
   Entry {
     number,
@@ -66,7 +72,7 @@ fn entry_for(subtitle: Subtitle, number: Int, read: Script, cuts: Set<Int>, styl
     start_hold: hold(subtitle.is_start_typed, cuts.has(subtitle.start)),
     end_hold: hold(subtitle.is_end_typed, cuts.has(subtitle.end)),
     lines,
-    speakers: speakers.map(speaker => read.speakers[speaker]).join(" / "),
+    speakers: speakers.map(speaker => script.speakers[speaker]).join(" / "),
     speed: F64(length * style.rate.per_second) / F64(subtitle.frames()),
     is_hurried: subtitle.frames() < style.frames_to_read(length),
   }

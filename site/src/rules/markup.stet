@@ -30,23 +30,23 @@ pub data Piece { span: Span, look: Look }
 // A line of the script, and the frame of its first word. Its pieces' spans count from its start.
 pub data Row { span: Span, text: Text, pieces: List<Piece> = [], start: Int? = none }
 
-pub fn rows(text: Str, read: Script, timed: Scene) -> List<Row> {
-  used_times = Set.of(read.anchors.map(anchor => anchor.span))
-  word_frames = timed.subtitles.flat_map(each => each.word_frames(read.words))
+pub fn rows(text: Str, script: Script, scene: Scene) -> List<Row> {
+  used_times = Set.of(script.anchors.map(anchor => anchor.span))
+  word_frames = scene.subtitles.flat_map(each => each.word_frames(script.words))
   var marked = tokens.line_spans(text).map(span => Row { span, text: span.text_in(text) })
   var line = 0, word = 0
-  for index, token in read.tokens {
+  for index, token in script.tokens {
     while marked[line].span.to < token.span.to { line += 1 }
     if token.kind is :word {
-      speech = speech_for(word, timed.subtitles, timed.rushes)
+      speech = speech_for(word, scene.subtitles, scene.rushes)
       marked[line].add_word(token.span, speech, word_frames[word])
       word += 1
     } else {
-      marked[line].add(token.span, look_of_mark(token, text, read, used_times))
+      marked[line].add(token.span, look_of_mark(token, text, script, used_times))
     }
 
-    if read.tokens.get(index - 1) is some(earlier) and earlier.closing is some(span) {
-      speech = speech_for(word - 1, timed.subtitles, timed.rushes)
+    if script.tokens.get(index - 1) is some(earlier) and earlier.closing is some(span) {
+      speech = speech_for(word - 1, scene.subtitles, scene.rushes)
       marked[line].add(span, :closing(Speech { ..speech, label: none }))
     }
   }
@@ -70,9 +70,9 @@ fn speech_for(word: Int, track: [Subtitle], rushes: [Rush]) -> Speech {
   Speech { subtitle }
 }
 
-fn look_of_mark(token: Token, text: Str, read: Script, used_times: Set<Span>) -> Look {
+fn look_of_mark(token: Token, text: Str, script: Script, used_times: Set<Span>) -> Look {
   match token.kind {
-    :speaker => :speaker(read.speakers.find(tokens.name_in(token.span.text_in(text))))
+    :speaker => :speaker(script.speakers.find(tokens.name_in(token.span.text_in(text))))
     :time => if used_times.has(token.span) { :time } else { :unused_time }
     else => :aside
   }

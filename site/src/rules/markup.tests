@@ -25,8 +25,8 @@ test "the underlined words are those between two times that hold a subtitle that
   Outcome { script, scene, .. } = Outcome(typed.text, cuts: written(cuts_for(shots)), style)
 
   // A passage is known by the number of times that are typed before it.
-  gaps = (typed.starts + typed.ends).map(((gap, _)) => gap)
-  passages = List.filled_by(typed.words.size, word => gaps.count(gap => gap <= word))
+  times = (typed.starts + typed.ends).map(((words_before, _)) => words_before)
+  passages = List.filled_by(typed.words.size, word => times.count(at => at <= word))
   var too_fast = Set<Int>()
   for each in scene.subtitles {
     length = typed.words[each.card.from..each.card.to].join(" ").char_count()

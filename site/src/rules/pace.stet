@@ -21,56 +21,57 @@ pub spec fn are_in_order(found: [Rush]) -> Bool {
   }
 }
 
-spec fn is_too_fast(timed: [Subtitle], words: [Word], style: Style) -> Bool {
+spec fn is_too_fast(part: [Subtitle], words: [Word], style: Style) -> Bool {
   opaque
 
-  any each in timed { not each.can_be_read(words, style) }
+  any each in part { not each.can_be_read(words, style) }
 }
 
 // With its breaks where they are, either the frames or the trim would make time for the passage.
-spec fn Rush.mends(self, passage: Passage, timed: [Subtitle], words: [Word], style: Style) -> Bool {
+spec fn Rush.mends(self, passage: Passage, part: [Subtitle], words: [Word], style: Style) -> Bool {
   opaque
 
   frames = passage.latest - passage.earliest
-  lengths = timed.map(each => each.characters(words))
-  frames + @frames_short == needs_of(timed, words, style).sum()
+  lengths = part.map(each => each.characters(words))
+  frames + @frames_short == needs_of(part, words, style).sum()
     and if @trim is some(trim) { trimming.is_enough(trim, lengths, frames, style) }
 }
 
-pub fn rushes(track: [Subtitle], read: Script, style: Style) -> List<Rush> {
-  proved require cover(track, 0, read.words.size) and gives_time_to_read(track, read, style)
+pub fn rushes(track: [Subtitle], script: Script, style: Style) -> List<Rush> {
+  proved require cover(track, 0, script.words.size) and gives_time_to_read(track, script, style)
   claim are_in_order(result)
 
   // A passage is underlined, all of it, exactly when one of its subtitles is too fast to read.
-  claim every index in 0..=read.anchors.size {
-    if passage_before(read, index) is some(passage) {
+  claim every index in 0..=script.anchors.size {
+    if passage_before(script, index) is some(passage) {
       every word in passage.from..passage.to {
-        is_underlined(word, result) == is_too_fast(part_of(track, passage), read.words, style)
+        is_underlined(word, result) == is_too_fast(part_of(track, passage), script.words, style)
       }
     }
   }
 
-  claim every index in 0..=read.anchors.size {
-    if passage_before(read, index) is some(passage) {
+  claim every index in 0..=script.anchors.size {
+    if passage_before(script, index) is some(passage) {
       every rush in result {
-        rush.from != passage.from or rush.mends(passage, part_of(track, passage), read.words, style)
+        rush.from != passage.from
+          or rush.mends(passage, part_of(track, passage), script.words, style)
       }
     }
   }
 
   var found = List<Rush>()
-  for index in 0..read.anchors.size + 1 {
-    invariant are_in_order(found) and every rush in found { rush.to <= words_done(read, index) }
+  for index in 0..script.anchors.size + 1 {
+    invariant are_in_order(found) and every rush in found { rush.to <= words_done(script, index) }
     invariant every done in 0..index {
-      if passage_before(read, done) is some(earlier) {
+      if passage_before(script, done) is some(earlier) {
         every word in earlier.from..earlier.to {
-          is_underlined(word, found) == is_too_fast(part_of(track, earlier), read.words, style)
+          is_underlined(word, found) == is_too_fast(part_of(track, earlier), script.words, style)
         }
       }
     }
 
-    passage = passage_before(read, index) else continue
-    if rush_in(passage, subtitles_of(passage, track, read), read.words, style) is some(rush) {
+    passage = passage_before(script, index) else continue
+    if rush_in(passage, subtitles_of(passage, track, script), script.words, style) is some(rush) {
       found.push(rush)
     }
   }
@@ -78,11 +79,11 @@ pub fn rushes(track: [Subtitle], read: Script, style: Style) -> List<Rush> {
   found
 }
 
-fn subtitles_of(passage: Passage, track: [Subtitle], read: Script) -> [Subtitle] {
-  proved require cover(track, 0, read.words.size)
+fn subtitles_of(passage: Passage, track: [Subtitle], script: Script) -> [Subtitle] {
+  proved require cover(track, 0, script.words.size)
   claim result == part_of(track, passage)
 
-  proof cards_rise(track, read.words.size)
+  proof cards_rise(track, script.words.size)
   first = track.partition_point(each => each.card.from < passage.from)
   end = track.partition_point(each => each.card.from < passage.to)
   prove part_of(track[..first], passage).is_empty() and part_of(track[end..], passage).is_empty()
@@ -98,19 +99,19 @@ proof fn cards_rise(track: [Subtitle], word_count: Int) {
 }
 
 // A passage's subtitles share its time, so trimming any of them helps them all.
-fn rush_in(passage: Passage, timed: [Subtitle], words: [Word], style: Style) -> Rush? {
-  proved require passage.to <= words.size and passage.is_filled_by(timed)
-  proved require timing.meets_needs(passage, timed, words, style)
-  claim (result is not none) == is_too_fast(timed, words, style)
+fn rush_in(passage: Passage, part: [Subtitle], words: [Word], style: Style) -> Rush? {
+  proved require passage.to <= words.size and passage.is_filled_by(part)
+  proved require timing.meets_needs(passage, part, words, style)
+  claim (result is not none) == is_too_fast(part, words, style)
   claim if result is some(rush) {
-    rush.from == passage.from and rush.to == passage.to and rush.mends(passage, timed, words, style)
+    rush.from == passage.from and rush.to == passage.to and rush.mends(passage, part, words, style)
   }
 
-  lengths = timed.map(each => each.card.length(words))
+  lengths = part.map(each => each.card.length(words))
   needs = lengths.map(length => style.frames_to_read(length))
-  prove lengths == timed.map(each => each.characters(words))
-  prove needs == needs_of(timed, words, style)
-  proof reading_takes_time(timed, words, style)
+  prove lengths == part.map(each => each.characters(words))
+  prove needs == needs_of(part, words, style)
+  proof reading_takes_time(part, words, style)
 
   frames = passage.latest - passage.earliest
   frames_short = needs.sum() - frames
@@ -126,13 +127,13 @@ fn rush_in(passage: Passage, timed: [Subtitle], words: [Word], style: Style) -> 
   }
 }
 
-proof fn reading_takes_time(timed: [Subtitle], words: [Word], style: Style) {
-  require timed.size > 0 and never_overlap(timed)
-  claim if every each in timed { each.can_be_read(words, style) } {
-    needs_of(timed, words, style).sum() <= timed[timed.size - 1].end - timed[0].start
+proof fn reading_takes_time(part: [Subtitle], words: [Word], style: Style) {
+  require part.size > 0 and never_overlap(part)
+  claim if every each in part { each.can_be_read(words, style) } {
+    needs_of(part, words, style).sum() <= part[part.size - 1].end - part[0].start
   }
 
-  if timed.size > 1 { reading_takes_time(timed[..timed.size - 1], words, style) }
+  if part.size > 1 { reading_takes_time(part[..part.size - 1], words, style) }
 }
 
 pub fn Rush.label(self) -> Text {

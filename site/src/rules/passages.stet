@@ -20,8 +20,8 @@ pub data Passage {
   is_end_typed: Bool,
 } where 0 <= from < to and 0 <= earliest < latest
 
-pub spec fn Passage.is_filled_by(self, timed: [Subtitle]) -> Bool {
-  cover(timed, @from, @to) and never_overlap(timed) and every each in timed {
+pub spec fn Passage.is_filled_by(self, part: [Subtitle]) -> Bool {
+  cover(part, @from, @to) and never_overlap(part) and every each in part {
     @earliest <= each.start
       and each.end <= @latest
       and (not @is_start_typed or each.card.from != @from or each.start == @earliest)
@@ -68,12 +68,12 @@ fn breaks_near_cuts(subtitle: Subtitle, words: [Word], cuts: [Int], reach: Int) 
   })
 }
 
-fn count_crossings(timed: [Subtitle], cuts: [Int]) -> Int {
-  timed.sum(each => each.cuts_crossed(cuts).size)
+fn count_crossings(part: [Subtitle], cuts: [Int]) -> Int {
+  part.sum(each => each.cuts_crossed(cuts).size)
 }
 
-fn count_hurried(timed: [Subtitle], words: [Word], style: Style) -> Int {
-  timed.count(each => each.frames() < style.frames_to_read(each.card.length(words)))
+fn count_hurried(part: [Subtitle], words: [Word], style: Style) -> Int {
+  part.count(each => each.frames() < style.frames_to_read(each.card.length(words)))
 }
 
 fn Passage.attempt(
@@ -100,7 +100,7 @@ fn Passage.attempt(
   }
 
   edges = @place_edges(needs, near, style.reach)
-  timed = List.filled_by(chosen.size, i => Subtitle {
+  part = List.filled_by(chosen.size, i => Subtitle {
     card: chosen[i],
     start: edges[i],
     end: edges[i + 1],
@@ -108,15 +108,15 @@ fn Passage.attempt(
     is_end_typed: @is_end_typed and i == chosen.size - 1,
   })
 
-  prove timing.needs_of(timed, words, style) == needs
-  prove every i in 0..=timed.size {
+  prove timing.needs_of(part, words, style) == needs
+  prove every i in 0..=part.size {
     every cut in cuts {
-      timing.may_go_to(cut, self, timed, i, words, style) == @allows(edges, needs, i, cut)
+      timing.may_go_to(cut, self, part, i, words, style) == @allows(edges, needs, i, cut)
     }
   }
 
-  prove every i in 0..=timed.size { timing.is_placed_well(self, timed, i, words, cuts, style) }
-  timed
+  prove every i in 0..=part.size { timing.is_placed_well(self, part, i, words, cuts, style) }
+  part
 }
 
 fn Passage.cuts_within(self, cuts: [Int]) -> List<Int> {

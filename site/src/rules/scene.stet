@@ -16,16 +16,16 @@ pub type Scene {
 }
   claim pace.are_in_order(@rushes)
 
-pub fn Scene.new(read: Script, cuts: Cuts, style: Style) -> Scene {
-  claim result.subtitles == track.subtitle(read, cuts.frames, style)
-  claim identical(result.entries, listing.entries(result.subtitles, read, cuts.frames, style))
-  claim result.rushes == pace.rushes(result.subtitles, read, style)
+pub fn Scene.new(script: Script, cuts: Cuts, style: Style) -> Scene {
+  claim result.subtitles == track.subtitle(script, cuts.frames, style)
+  claim identical(result.entries, listing.entries(result.subtitles, script, cuts.frames, style))
+  claim result.rushes == pace.rushes(result.subtitles, script, style)
 
   // The text that's shown and copied out has every word once, in order.
-  claim listing.read_out(result.entries) == cards.spelled(read.words)
+  claim listing.read_out(result.entries) == cards.spelled(script.words)
 
-  timed = track.subtitle(read, cuts.frames, style)
-  entries = listing.entries(timed, read, cuts.frames, style)
-  rushes = pace.rushes(timed, read, style)
-  Scene { subtitles: timed, entries, rushes }
+  subtitles = track.subtitle(script, cuts.frames, style)
+  entries = listing.entries(subtitles, script, cuts.frames, style)
+  rushes = pace.rushes(subtitles, script, style)
+  Scene { subtitles, entries, rushes }
 }

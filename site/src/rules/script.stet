@@ -90,8 +90,9 @@ spec fn has_each_time(
 // Each anchor is between the same words as in the text.
 spec fn are_where_typed(typed: [Anchor], words: [Word]) -> Bool {
   every anchor in typed {
-    anchor.gap <= words.size
-      and every i, word in words { (i < anchor.gap) == (word.span.from < anchor.span.from) }
+    anchor.words_before <= words.size and every i, word in words {
+      (i < anchor.words_before) == (word.span.from < anchor.span.from)
+    }
   }
 }
 
@@ -243,7 +244,7 @@ fn Reader.add_time(edit self, typed: Str, span: Span, role: Role) {
     return @unreadable_times.push((span, fault))
   }
 
-  @anchors.push(Anchor { gap: @words.size, role, frame, span })
+  @anchors.push(Anchor { words_before: @words.size, role, frame, span })
 }
 
 fn Reader.change_speaker(edit self, name: Str) {

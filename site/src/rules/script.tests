@@ -2,7 +2,7 @@ import ./helpers { pick }
 
 fn times(text: Str) -> List<Text> {
   Script(text, Timebase(:pal)).anchors
-    .map(anchor => "{anchor.role.name} {anchor.frame} at {anchor.gap}")
+    .map(anchor => "{anchor.role.name} {anchor.frame} at {anchor.words_before}")
 }
 
 expect times("[10] A: one [20] two [30] [40] three [50]")

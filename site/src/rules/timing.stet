@@ -6,21 +6,21 @@ import ./sharing
 import ./style { Style, is_readable }
 import ./subtitles { Subtitle }
 
-// The subtitles that have the passage's words.
+// A track is all of a script's subtitles, and a passage's part is those that have its words.
 pub spec fn part_of(track: [Subtitle], passage: Passage) -> [Subtitle] {
   track.filter(each => passage.from <= each.card.from < passage.to)
 }
 
-pub spec fn needs_of(timed: [Subtitle], words: [Word], style: Style) -> [Int] {
-  timed.map(each => style.need(each.characters(words)))
+pub spec fn needs_of(part: [Subtitle], words: [Word], style: Style) -> [Int] {
+  part.map(each => style.need(each.characters(words)))
 }
 
 // No subtitle is too fast to read while the passage has time for them all.
-pub spec fn meets_needs(passage: Passage, timed: [Subtitle], words: [Word], style: Style) -> Bool {
+pub spec fn meets_needs(passage: Passage, part: [Subtitle], words: [Word], style: Style) -> Bool {
   opaque
 
-  if needs_of(timed, words, style).sum() <= passage.latest - passage.earliest {
-    every each in timed { each.can_be_read(words, style) }
+  if needs_of(part, words, style).sum() <= passage.latest - passage.earliest {
+    every each in part { each.can_be_read(words, style) }
   }
 }
 
@@ -28,35 +28,35 @@ pub spec fn meets_needs(passage: Passage, timed: [Subtitle], words: [Word], styl
 // unless it has gone to a near cut that it may go to. None is left off a cut if it could be on one.
 pub spec fn keeps_snap_rule(
   passage: Passage,
-  timed: [Subtitle],
+  part: [Subtitle],
   words: [Word],
   cuts: [Int],
   style: Style,
 ) -> Bool {
   opaque
 
-  timed.size > 0
-    and (every i in 1..timed.size { timed[i - 1].end == timed[i].start })
-    and every i in 0..=timed.size { is_placed_well(passage, timed, i, words, cuts, style) }
+  part.size > 0
+    and (every i in 1..part.size { part[i - 1].end == part[i].start })
+    and every i in 0..=part.size { is_placed_well(passage, part, i, words, cuts, style) }
 }
 
 pub spec fn is_placed_well(
   passage: Passage,
-  timed: [Subtitle],
+  part: [Subtitle],
   i: Int,
   words: [Word],
   cuts: [Int],
   style: Style,
 ) -> Bool {
-  require timed.size > 0 and 0 <= i <= timed.size
+  require part.size > 0 and 0 <= i <= part.size
 
-  frame = if i < timed.size { timed[i].start } else { timed[i - 1].end }
-  shared = unsnapped(passage, needs_of(timed, words, style), i)
+  frame = if i < part.size { part[i].start } else { part[i - 1].end }
+  shared = unsnapped(passage, needs_of(part, words, style), i)
   has_snapped = cuts.has(frame)
     and (frame - shared).abs() <= style.reach
-    and may_go_to(frame, passage, timed, i, words, style)
+    and may_go_to(frame, passage, part, i, words, style)
   is_settled = cuts.has(frame) or every cut in cuts {
-    (cut - frame).abs() > style.reach or not may_go_to(cut, passage, timed, i, words, style)
+    (cut - frame).abs() > style.reach or not may_go_to(cut, passage, part, i, words, style)
   }
 
   (frame == shared or has_snapped) and is_settled
@@ -66,17 +66,17 @@ pub spec fn is_placed_well(
 pub spec fn may_go_to(
   frame: Int,
   passage: Passage,
-  timed: [Subtitle],
+  part: [Subtitle],
   i: Int,
   words: [Word],
   style: Style,
 ) -> Bool {
-  require 0 <= i <= timed.size
+  require 0 <= i <= part.size
 
-  is_free(passage, timed.size, i)
+  is_free(passage, part.size, i)
     and passage.earliest <= frame <= passage.latest
-    and (i == 0 or is_readable(style, timed[i - 1].characters(words), frame - timed[i - 1].start))
-    and (i == timed.size or is_readable(style, timed[i].characters(words), timed[i].end - frame))
+    and (i == 0 or is_readable(style, part[i - 1].characters(words), frame - part[i - 1].start))
+    and (i == part.size or is_readable(style, part[i].characters(words), part[i].end - frame))
 }
 
 // Nobody typed boundary i of these `count` subtitles. A neighbor's time doesn't hold it.

@@ -13,22 +13,24 @@ const open_end = 1_000_000_000
 
 // No subtitle runs through the anchor, and those that it starts or ends do so on its very frame.
 spec fn keeps(subtitle: Subtitle, anchor: Anchor) -> Bool {
-  not subtitle.card.from < anchor.gap < subtitle.card.to
+  not subtitle.card.from < anchor.words_before < subtitle.card.to
     and (not anchor.role.starts
-      or subtitle.card.from != anchor.gap
+      or subtitle.card.from != anchor.words_before
       or subtitle.start == anchor.frame)
-    and (not anchor.role.ends or subtitle.card.to != anchor.gap or subtitle.end == anchor.frame)
+    and (not anchor.role.ends
+      or subtitle.card.to != anchor.words_before
+      or subtitle.end == anchor.frame)
 }
 
 spec fn is_ended_by_hand(subtitle: Subtitle, script: Script) -> Bool {
-  any anchor in script.anchors { anchor.role.ends and anchor.gap == subtitle.card.to }
+  any anchor in script.anchors { anchor.role.ends and anchor.words_before == subtitle.card.to }
 }
 
 pub spec fn gives_time_to_read(track: [Subtitle], script: Script, style: Style) -> Bool {
   every index in 0..=script.anchors.size {
     if passage_before(script, index) is some(passage) {
-      timed = part_of(track, passage)
-      passage.is_filled_by(timed) and meets_needs(passage, timed, script.words, style)
+      part = part_of(track, passage)
+      passage.is_filled_by(part) and meets_needs(passage, part, script.words, style)
     }
   }
 }
@@ -115,16 +117,16 @@ proof fn parts_are_unharmed(
 
 proof fn needs_stay_met(
   spaced: [Subtitle],
-  timed: [Subtitle],
+  part: [Subtitle],
   passage: Passage,
   words: [Word],
   style: Style,
 ) {
-  require gaps.does_no_harm(spaced, timed, words, style)
-  require passage.is_filled_by(timed) and meets_needs(passage, timed, words, style)
+  require gaps.does_no_harm(spaced, part, words, style)
+  require passage.is_filled_by(part) and meets_needs(passage, part, words, style)
   claim passage.is_filled_by(spaced) and meets_needs(passage, spaced, words, style)
 
-  prove timing.needs_of(spaced, words, style) == timing.needs_of(timed, words, style)
+  prove timing.needs_of(spaced, words, style) == timing.needs_of(part, words, style)
 }
 
 // The subtitles as they're divided, timed and snapped, before the gap comes off any of them.
@@ -174,24 +176,28 @@ pub fn without_gaps(script: Script, cuts: [Int], style: Style) -> List<Subtitle>
     }
 
     passage = passage_before(script, index) else continue
-    timed = passage.subtitle(script.words, cuts, style)
-    proof parts_stay_apart(track, timed, passage)
-    track.extend(timed)
+    part = passage.subtitle(script.words, cuts, style)
+    proof parts_stay_apart(track, part, passage)
+    track.extend(part)
   }
 
   track
 }
 
-proof fn parts_stay_apart(track: [Subtitle], timed: [Subtitle], passage: Passage) {
-  require cover(track, 0, passage.from) and cover(timed, passage.from, passage.to)
-  claim part_of(track + timed, passage) == timed
+proof fn parts_stay_apart(track: [Subtitle], part: [Subtitle], passage: Passage) {
+  require cover(track, 0, passage.from) and cover(part, passage.from, passage.to)
+  claim part_of(track + part, passage) == part
   claim every earlier: Passage {
-    if earlier.to <= passage.from { part_of(track + timed, earlier) == part_of(track, earlier) }
+    if earlier.to <= passage.from { part_of(track + part, earlier) == part_of(track, earlier) }
   }
 }
 
 pub spec fn words_done(script: Script, index: Int) -> Int {
-  if index == 0 { 0 } else { script.anchors.get(index - 1)?.gap else script.words.size }
+  if index == 0 {
+    0
+  } else {
+    script.anchors.get(index - 1)?.words_before else script.words.size
+  }
 }
 
 // The words between an anchor and the one before it, if there are any. An index past the last
@@ -215,16 +221,16 @@ pub fn passage_before(script: Script, index: Int) -> Passage? {
       and passage.is_end_typed == (index < script.anchors.size and script.anchors[index].role.ends)
   }
 
-  (opening, closing) = (script.anchors.get(index - 1), script.anchors.get(index))
-  (from, to) = (opening?.gap else 0, closing?.gap else script.words.size)
+  (previous, next) = (script.anchors.get(index - 1), script.anchors.get(index))
+  (from, to) = (previous?.words_before else 0, next?.words_before else script.words.size)
   if from == to { return none }
-  earliest = opening?.frame else 0
+  earliest = previous?.frame else 0
   Passage {
     from,
     to,
     earliest,
-    latest: closing?.frame else (earliest + open_end),
-    is_start_typed: opening?.role.starts else false,
-    is_end_typed: closing?.role.ends else false,
+    latest: next?.frame else (earliest + open_end),
+    is_start_typed: previous?.role.starts else false,
+    is_end_typed: next?.role.ends else false,
   }
 }

@@ -3,7 +3,7 @@ import ../rules/reel
 import ./project
 
 // A hidden tab gets no frames, and shouldn't leap ahead when it's shown again.
-const longest_gap_ms = 500.0
+const longest_wait_ms = 500.0
 
 pub var is_playing = false
 
@@ -21,7 +21,7 @@ pub live frame =
 pub live showing = reel.showing_at(project.subtitles, @frame)
 
 pub live spoken = @showing.map(index => {
-  words = project.dialogue.words
+  words = project.script.words
   words[reel.word_at(project.subtitles[index], words, @frame)].span
 })
 
@@ -32,10 +32,10 @@ task advance {
   var frames_owed = 0.0
   while @frame < @whole.last {
     now = await Window.next_frame()
-    frames_owed += min(now - last_time, longest_gap_ms) * F64(project.rate.per_second)
+    frames_owed += min(now - last_time, longest_wait_ms) * F64(project.rate.per_second)
       / F64(project.rate.second_ms)
     last_time = now
-    frames = frames_owed.floor().to_int() else panic("the gap between frames is finite")
+    frames = frames_owed.floor().to_int() else panic("the wait between frames is finite")
     frames_owed -= F64(frames)
     @sought = @frame + frames
   }
@@ -66,8 +66,7 @@ pub fn reset() { (@is_playing, @leads_caret, @sought) = (false, true, none) }
 
 pub fn follow_caret(caret: Int) {
   let_go()
-  @sought =
-    reel.frame_at_caret(project.subtitles, project.dialogue.words, project.script_text, caret)
+  @sought = reel.frame_at_caret(project.subtitles, project.script.words, project.script_text, caret)
 }
 
 pub fn to_previous() {

@@ -11,6 +11,7 @@ import ../rules/style { Style }
 import ../rules/timebase { Timebase }
 import ./sample
 
+// This is how work is saved, so its `script` and `cuts` are the text that was typed.
 pub data Project { script: Text = "", cuts: Text = "", style: Style = Style {} }
 Project is Json
 
@@ -40,15 +41,14 @@ pub live has_own_cuts = not (@cuts_text.is_blank() or @cuts_text == sample.cuts)
 pub live has_own_work =
   not (@script_text.is_blank() or @script_text == sample.script) or @has_own_cuts
 
-pub live dialogue = Script(@script_text, @timebase)
+pub live script = Script(@script_text, @timebase)
 pub live cut_list = cuts.read(@cuts_text, @timebase)
-pub live timed = Scene(@dialogue, @cut_list, @house_style)
-pub live subtitles = @timed.subtitles
-pub live entries = @timed.entries
-pub live rushes = @timed.rushes
+pub live scene = Scene(@script, @cut_list, @house_style)
+pub live subtitles = @scene.subtitles
+pub live entries = @scene.entries
+pub live rushes = @scene.rushes
 
-pub live findings =
-  checks.find(@script_text, @dialogue, @cut_list, @subtitles, @rushes, @house_style)
+pub live findings = checks.find(@script_text, @script, @cut_list, @subtitles, @rushes, @house_style)
 
 pub live problem_count = @findings.count(check => check.severity is :problem)
 

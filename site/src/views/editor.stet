@@ -11,7 +11,7 @@ import ./voices { voice }
 const example = "[0:01] ANNA: Type the dialogue here.\nBEN: And a time, now and then. [0:06]"
 
 pub view Editor() {
-  live rows = markup.rows(project.script_text, project.dialogue, project.timed)
+  live rows = markup.rows(project.script_text, project.script, project.scene)
 
   task follow_playhead {
     run while playback.leads_caret
