@@ -4,7 +4,7 @@ import ./cuts { are_in_order }
 import ./division
 import ./script { Word }
 import ./sharing
-import ./snapping { Bounds }
+import ./snapping
 import ./style { Style }
 import ./subtitles { Subtitle, cover, never_overlap }
 import ./timing
@@ -181,14 +181,7 @@ fn Passage.place_edges(self, needs: [Int], cuts: Set<Int>, reach: Int) -> List<I
   }
 
   (start, end) = @extent(needs.sum())
-  bounds = Bounds {
-    earliest: @earliest,
-    latest: @latest,
-    is_start_fixed: @is_start_typed,
-    is_end_fixed: @is_end_typed,
-  }
-
-  snapping.snap(sharing.share(start, end, needs), needs, bounds, cuts, reach)
+  snapping.snap(sharing.share(start, end, needs), needs, self, cuts, reach)
 }
 
 // The words fill their room, unless an end is open and they'd need under half of it. Then they go

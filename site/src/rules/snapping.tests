@@ -1,4 +1,11 @@
-const held = Bounds { earliest: 0, latest: 100, is_start_fixed: true, is_end_fixed: true }
+const held = Passage {
+  from: 0,
+  to: 3,
+  earliest: 0,
+  latest: 100,
+  is_start_typed: true,
+  is_end_typed: true,
+}
 
 fn middle(needs: [Int], cuts: [Int]) -> Int { snap([0, 50, 100], needs, held, Set.of(cuts), 12)[1] }
 
@@ -17,9 +24,9 @@ test "it stays unless both neighbors would be long enough to read" {
   expect middle([20, 49], [42, 53]) == 42
 }
 
-test "a fixed edge stays, and a free one keeps within its bounds" {
+test "a typed edge stays, and a free one keeps within its passage's time" {
   expect snap([0, 100], [20], held, Set.of([2, 98]), 12) == [0, 100]
-  free = Bounds { earliest: 8, latest: 105, is_start_fixed: false, is_end_fixed: false }
+  free = Passage { ..held, earliest: 8, latest: 105, is_start_typed: false, is_end_typed: false }
   expect snap([10, 100], [20], free, Set.of([8, 105]), 12) == [8, 105]
   expect snap([10, 100], [20], free, Set.of([7, 106]), 12) == [10, 100]
 }
