@@ -118,7 +118,7 @@ Timecodes and cuts:
 - **At every rate and start, a frame's timecode reads back as that frame,** for the 100 hours that can be typed (timebase.stet). No two timecodes name the same frame, a later one names a later frame, and a typed one is shown with the same four numbers (timecodes.stet).
 - **The start timecode is never added to the times in SRT or WebVTT** (formats.stet). Changing it still moves them if you've typed timecodes, since those then name other frames.
 - **An EDL's cuts are the record ins and outs of the events that are taken for picture,** in order and once each, except where a dissolve or a wipe begins. If a line is found to be bad, the first such line is named and there are no cuts (edl.stet).
-- **The cuts' labels fit the timeline and don't overlap,** going by their widths in characters. One is left off only if it has no room (reel.stet).
+- **The cuts' labels fit the timeline and don't overlap,** going by their widths in characters. One is left off only if it has no room (stretch.stet).
 
 These are only tested:
 

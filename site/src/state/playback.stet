@@ -1,5 +1,6 @@
 // Where the playhead is, and whether it's moving.
-import ../rules/reel
+import ../rules/playhead
+import ../rules/stretch
 import ./project
 
 // A hidden tab gets no frames, and shouldn't leap ahead when it's shown again.
@@ -13,16 +14,16 @@ pub var leads_caret = false
 // Until someone moves it, the playhead rests on the first subtitle.
 var sought: Int? = none
 
-pub live whole = reel.whole(project.subtitles, project.cut_list.frames, project.rate)
+pub live whole = stretch.whole(project.subtitles, project.cut_list.frames, project.rate)
 
 pub live frame =
   (@sought else project.subtitles.first()?.start else 0).clamp(@whole.first, @whole.last)
 
-pub live showing = reel.showing_at(project.subtitles, @frame)
+pub live showing = playhead.showing_at(project.subtitles, @frame)
 
 pub live spoken = @showing.map(index => {
   words = project.script.words
-  words[reel.word_at(project.subtitles[index], words, @frame)].span
+  words[playhead.word_at(project.subtitles[index], words, @frame)].span
 })
 
 task advance {
@@ -66,7 +67,7 @@ pub fn reset() { (@is_playing, @leads_caret, @sought) = (false, true, none) }
 
 pub fn follow_caret(caret: Int) {
   let_go()
-  @sought = reel.frame_at_caret(project.subtitles, project.script.words, project.script_text, caret)
+  @sought = playhead.frame_at_caret(project.subtitles, project.script.words, project.script_text, caret)
 }
 
 pub fn to_previous() {

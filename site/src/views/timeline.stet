@@ -2,7 +2,7 @@
 import browser
 import icons { Icon }
 import ../rules/listing { Entry }
-import ../rules/reel { Label, Stretch }
+import ../rules/stretch { Label, Stretch }
 import ../state/playback
 import ../state/project
 import ./voices { voice }
@@ -56,7 +56,7 @@ fn start_near_playhead(tick: Int) {
   @first_frame = max(playback.frame - tick / 2, playback.whole.first)
 }
 
-// The whole reel, under a slider.
+// All that can be played, under a slider.
 view Overview(shown: Stretch) {
   whole = playback.whole
 

@@ -1,8 +1,6 @@
 import ./helpers { Outcome }
 
-const text = "[10] A: one two [90]\n[100] B: six [150]\n"
-const words = Outcome(text).script.words
-const track = Outcome(text).scene.subtitles
+const track = Outcome("[10] A: one two [90]\n[100] B: six [150]").scene.subtitles
 
 expect whole([], [], :film) == Stretch { first: 0, last: 24 }
 expect whole(track, [], :film) == Stretch { first: 0, last: 174 }
@@ -10,18 +8,6 @@ expect whole([], [86_400, 86_500], :film) == Stretch { first: 86_376, last: 86_5
 
 expect Stretch { first: 50, last: 144 }.marks(2, :film) == [48, 96, 144]
 expect Stretch { first: 35_964, last: 36_083 }.marks(2, :ntsc) == [35_964, 36_024]
-
-expect [9, 10, 89, 90, 100, 150].map(frame => showing_at(track, frame) else -1)
-  == [-1, 0, 0, -1, 1, -1]
-
-expect [10, 49, 50, 89].map(frame => word_at(track[0], words, frame)) == [0, 0, 1, 1]
-
-test "the caret finds a word on its own line" {
-  (caret, frame) = each((0, 10), (11, 10), (12, 50), (20, 50), (21, 100), (text.size, 100))
-  expect frame_at_caret(track, words, text, caret) == frame
-}
-
-expect frame_at_caret([], [], "A:", 1) is none
 
 test "a label is left off if it would run into the last one drawn, or off the edge" {
   // Each character takes two frames.
