@@ -9,11 +9,31 @@ pub type Flaw = stops_early | missing_time | backward | unreadable(time: Text, f
 // Lines are numbered from 1.
 pub type Refusal = no_picture | wrong_frame_mode | bad_event(line: Int, flaw: Flaw)
 
-// Its times are in frames from 00:00:00:00. It blends in if it's a dissolve or a wipe.
+// An event is a line that has these fields, with blanks between them:
+//
+//   number  reel    track  transition  length  source in and out        record in and out
+//   004     TAPE 2  V      D           024     16:00:00:00 16:00:03:00  01:00:07:00 01:00:10:00
+//
+// The length may be missing. The reel's name may have any number of words, or none, and they may
+// look like the other fields. So the transition is the last that comes before the timecodes, the
+// track is the field before it, and the times come after it.
+data Event { track: Track, effect: Effect, times: List<Str> }
+
+// Any field that's before a transition is a track, however it's spelled. Without a transition, only
+// a standard spelling shows that a field is one.
+data Track { has_picture: Bool, is_standard: Bool }
+
+// It takes up the fields from..to of its line.
+data Transition { effect: Effect, from: Int, to: Int }
+
+// A dissolve or a wipe blends. The picture under a key comes in on a cut, and the key is a title.
+type Effect = cut | blend | title
+
+// Its times are in frames from 00:00:00:00.
 data Picture { record_in: Int, record_out: Int, blends_in: Bool }
 
-// The picture under a key comes in on a cut, and the key itself is a title.
-type Transition = cut | blend | title
+// A number, a track and a transition are no event without a reel or a time.
+const fewest_fields = 4
 
 const in_tracks = ascii_set("ABV/0123456789")
 
@@ -24,12 +44,17 @@ const blanks = ascii_set_where(c => c <= ' ')
 pub fn read(file: [u8], rate: Rate) -> List<Text> {
   text = file.utf8_lossy().replace("\r\n", "\n").replace("\r", "\n")
   lines = text.lines()
-  if says_drop_frame(lines) == not rate.is_drop_frame { fail Refusal.wrong_frame_mode }
+
+  // A list that doesn't give its frame mode is taken to have the rate's.
+  is_drop_frame = says_drop_frame(lines) else rate.is_drop_frame
+  if is_drop_frame != rate.is_drop_frame { fail Refusal.wrong_frame_mode }
+
   pictures = pictures_in(lines, rate)
   if pictures.is_empty() { fail Refusal.no_picture }
   cuts_of(pictures).map(cut => timecodes.write(cut, rate))
 }
 
+// It's none if there's no FCM: line, or if the first says neither.
 fn says_drop_frame(lines: [Str]) -> Bool? {
   mode = try lines.filter_map(line => line.trim_start().strip_prefix("FCM:")).first()
   words = mode.upper_ascii()
@@ -63,52 +88,71 @@ fn pictures_in(lines: [Str], rate: Rate) -> List<Picture> {
 }
 
 fn picture_on(line: Str, rate: Rate) -> Picture? {
-  fields = line.split_in(blanks).filter(field => not field.is_empty())
-  if not is_number(try fields.first()) { return none }
-  if stops_early(fields) { fail Flaw.stops_early }
-  (at, transition) = try find_transition(fields)
-  track = fields[at - 1]
-  if not (track == "B" or track.has('V')) or transition is :title { return none }
+  event = try event_on(line)
+  if not event.track.has_picture or event.effect is :title { return none }
 
   // All four are counted, or a source time could be taken for a record time that's missing.
-  [_, _, from, to] =
-    fields[at + 1..].filter(field => colons_in(field) > 0) else fail Flaw.missing_time
+  [_, _, from, to] = event.times else fail Flaw.missing_time
   (record_in, record_out) = (record_time(from, rate), record_time(to, rate))
   if record_out < record_in { fail Flaw.backward }
-  Picture { record_in, record_out, blends_in: transition is :blend }
+  Picture { record_in, record_out, blends_in: event.effect is :blend }
 }
 
-// An event that's cut short has too few fields, or ends at its track. The B of "K B" isn't one.
-fn stops_early(fields: [Str]) -> Bool {
-  [_, _, .., before, last] = fields else return true
-  is_track =
-    last == "NONE" or (last[0] is 'A' | 'B' | 'V' and last.bytes.all(c => in_tracks.has(c)))
-  is_track and not (before == "K" and last == "B") and not fields.any(is_timecode)
+// It's none for any other line, including one that begins with a number but has no transition.
+fn event_on(line: Str) -> Event? {
+  fields = line.split_in(blanks).filter(field => not field.is_empty())
+  if not is_number(try fields.first()) { return none }
+  transition = find_transition(fields)
+  if stops_early(fields, transition) { fail Flaw.stops_early }
+
+  Transition { effect, from, to } = try transition
+  Event { track: Track(fields[from - 1]), effect, times: fields[to..].filter(is_meant_as_time) }
 }
 
-// A reel's name may have any number of words, and they may look like the other fields. So the
-// transition is the last that comes before the timecodes, and the track is just before it.
-fn find_transition(fields: [Str]) -> (Int, Transition)? {
-  var found: (Int, Transition)? = none
-  for at in 2..fields.size {
-    if found is not none and is_timecode(fields[at]) { break }
-    if transition_at(fields[at..]) is some(transition) { found = (at, transition) }
+// An event that's cut short has too few fields, or ends at its track. Any transition that's been
+// found before that is part of its reel's name.
+fn stops_early(fields: [Str], transition: Transition?) -> Bool {
+  if fields.size < fewest_fields { return true }
+  last = fields[transition?.to else 0..].last() else return false
+  Track(last).is_standard and not fields.any(is_timecode)
+}
+
+fn Track.new(field: Str) -> Track {
+  Track {
+    has_picture: field == "B" or field.has('V'),
+    is_standard: field == "NONE"
+      or (field[0] is 'A' | 'B' | 'V' and field.bytes.all(c => in_tracks.has(c))),
+  }
+}
+
+fn find_transition(fields: [Str]) -> Transition? {
+  var found: Transition? = none
+  for from in 2..fields.size {
+    if found is not none and is_timecode(fields[from]) { break }
+    (effect, size) = first_transition(fields[from..]) else continue
+    found = Transition { effect, from, to: from + size }
   }
 
   found
 }
 
-fn transition_at(fields: [Str]) -> Transition? {
+// The transition that these fields begin with, and how many of them it takes up.
+fn first_transition(fields: [Str]) -> (Effect, Int)? {
   match fields {
-    ["C" | "KB", ..] | ["K", "B", ..] => :cut
-    ["K" | "KO", ..] => :title
-    ["D", ..] => :blend
-    [name, ..] if name.strip_prefix("W").map(is_number) == true => :blend
+    ["K", "B", ..] => (:cut, 2)
+    ["C" | "KB", ..] => (:cut, 1)
+    ["K" | "KO", ..] => (:title, 1)
+    ["D", ..] => (:blend, 1)
+    [name, ..] if name.strip_prefix("W").map(is_number) == true => (:blend, 1)
     else => none
   }
 }
 
+// Only a whole timecode shows where the times begin, since a reel may be named "10:30".
 fn is_timecode(field: Str) -> Bool { colons_in(field) == 3 }
+
+// After the transition, a damaged one such as "1:00:13" counts too, so that it can be reported.
+fn is_meant_as_time(field: Str) -> Bool { colons_in(field) > 0 }
 
 fn colons_in(field: Str) -> Int { field.bytes.count(byte => byte is ':' | ';') }
 
