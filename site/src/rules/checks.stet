@@ -22,7 +22,6 @@ pub data Check { severity: Severity, message: Text, place: Place }
 
 // The problems come first, and each kind is in the script's order.
 pub fn find(
-  text: Str,
   script: Script,
   cuts: Cuts,
   track: [Subtitle],
@@ -47,7 +46,7 @@ pub fn find(
     + track.filter_map(each => lingering(each, words, style))
     + words.filter_map(word => long_word(word, style))
     + words.filter_map(missed_mark)
-    + lone_names(text, script)
+    + lone_names(script)
     + [cuts.doubtful_pair].filter_map(pair => pair.map(doubtful_comma))
   all.sorted_by(
     check => (Int(check.severity), if check.place is :script(span) { span.from } else { 0 })
@@ -191,12 +190,10 @@ fn starts_with_a(text: Str, is_wanted: fn(Char) -> Bool) -> Bool {
 }
 
 // Any capitals before a colon are read as a name, but a real one seldom speaks just once.
-fn lone_names(text: Str, script: Script) -> List<Check> {
+fn lone_names(script: Script) -> List<Check> {
   var marks = Map<Text, List<Span>>()
   for token in script.tokens {
-    if token.kind is not :speaker { continue }
-    name = without_parentheses(tokens.name_in(token.span.text_in(text)))
-    marks.get_or_insert(name, []).push(token.span)
+    if token.kind is :speaker(name) { marks.get_or_insert(name.bare, []).push(token.span) }
   }
 
   marks.values()
@@ -207,20 +204,6 @@ fn lone_names(text: Str, script: Script) -> List<Check> {
         :script(spans[0]),
       )
     )
-}
-
-// A name still has any directions that come before its end, as in "(O.S.) MARA".
-fn without_parentheses(name: Str) -> Text {
-  var outside = "", depth = 0
-  for c in name.chars {
-    match c {
-      '(' => depth += 1
-      ')' if depth > 0 => depth -= 1
-      else => if depth == 0 { outside.push_char(c) }
-    }
-  }
-
-  unicode.words(outside).join(" ")
 }
 
 fn doubtful_comma(pair: Str) -> Check {

@@ -7,12 +7,12 @@ import ./style { Style }
 import ./timebase { Timebase }
 
 // What the page works out from a script's text, the text of its cuts and a house style.
-pub data Outcome { text: Text, script: Script, cuts: Cuts, style: Style, scene: Scene }
+pub data Outcome { script: Script, cuts: Cuts, style: Style, scene: Scene }
 
 pub fn Outcome.new(text: Str, cuts: Str = "", style: Style = Style {}) -> Outcome {
   timebase = Timebase(style.rate, start: style.start)
   (script, cut_list) = (Script(text, timebase), cut_lists.read(cuts, timebase))
-  Outcome { text, script, cuts: cut_list, style, scene: Scene(script, cut_list, style) }
+  Outcome { script, cuts: cut_list, style, scene: Scene(script, cut_list, style) }
 }
 
 // Each subtitle's start and end.
@@ -28,7 +28,7 @@ pub fn Outcome.listed(self) -> List<Text> {
 }
 
 pub fn Outcome.checks(self) -> List<Check> {
-  checks.find(@text, @script, @cuts, @scene.subtitles, @scene.rushes, @style)
+  checks.find(@script, @cuts, @scene.subtitles, @scene.rushes, @style)
 }
 
 pub fn Outcome.messages(self) -> List<Text> { @checks().map(check => check.message) }

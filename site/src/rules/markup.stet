@@ -42,7 +42,7 @@ pub fn rows(text: Str, script: Script, scene: Scene) -> List<Row> {
       marked[line].add_word(token.span, speech, word_frames[word])
       word += 1
     } else {
-      marked[line].add(token.span, look_of_mark(token, text, script, used_times))
+      marked[line].add(token.span, look_of_mark(token, script, used_times))
     }
 
     if script.tokens.get(index - 1) is some(earlier) and earlier.closing is some(span) {
@@ -70,9 +70,9 @@ fn speech_for(word: Int, track: [Subtitle], rushes: [Rush]) -> Speech {
   Speech { subtitle }
 }
 
-fn look_of_mark(token: Token, text: Str, script: Script, used_times: Set<Span>) -> Look {
+fn look_of_mark(token: Token, script: Script, used_times: Set<Span>) -> Look {
   match token.kind {
-    :speaker => :speaker(script.speakers.find(tokens.name_in(token.span.text_in(text))))
+    :speaker(name) => :speaker(script.speakers.find(name.full))
     :time => if used_times.has(token.span) { :time } else { :unused_time }
     else => :aside
   }

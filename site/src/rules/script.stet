@@ -212,11 +212,10 @@ fn Reader.read_line(edit self, text: Str, span: Span) {
 
     invariant if line.is_empty() { @breaks_at(span.from) }
 
-    typed = token.span.text_in(text)
     match token.kind {
       :word => @add_word(token.word_in(text), token)
-      :time => @add_time(typed, token.span, role_of(line, index))
-      :speaker => @change_speaker(tokens.name_in(typed))
+      :time => @add_time(token.span.text_in(text), token.span, role_of(line, index))
+      :speaker(name) => @change_speaker(name.full)
       :bar => @next_join = :forced
       :note => {}
     }

@@ -5,10 +5,27 @@ import ./spaces
 // A stretch of text, in bytes. `to` is just past its end.
 pub data Span { from: Int, to: Int }
 
-pub type Kind = word | speaker | time | bar | note
+// A speaker's name, with single spaces. Directions that come after it are no part of it.
+pub data Name {
+  // It has any directions that come before its end, as in "(O.S.) MARA".
+  full: Text,
+  // It has none, as in "MARA".
+  bare: Text,
+}
+
+pub type Kind = word | speaker(Name) | time | bar | note
 
 // A word's `closing` is any punctuation of its own that's typed after the time that follows it.
 pub data Token { kind: Kind, span: Span, closing: Span? = none }
+
+// What comes before a colon, if it's short enough to be a speaker's mark.
+data Heading {
+  // All of it, up to the last character that can be seen outside parentheses.
+  name: Str,
+  // The same, less whatever is in parentheses.
+  outside: Text,
+  colon: Int,
+}
 
 type TokenSize = Int where it >= 1
 
@@ -89,8 +106,8 @@ fn first_token(rest: Str, earlier: [Token]) -> (Kind, TokenSize) {
   if earlier.is_empty() and spaces.trim(rest).starts_with("//") { return (:note, rest.size) }
   if rest.starts_with("|") { return (:bar, 1) }
   if time_size(rest) is some(size) { return (:time, size) }
-  if earlier.all(token => token.kind is :time | :bar) and speaker_size(rest) is some(size) {
-    return (:speaker, size)
+  if earlier.all(token => token.kind is :time | :bar) and speaker_mark(rest) is some((name, size)) {
+    return (:speaker(name), size)
   }
 
   (:word, word_size(rest))
@@ -108,14 +125,19 @@ fn can_be_in_time(c: Char) -> Bool {
   c is '0'..='9' | ':' | ';' | '.' | ',' | '-' | '>' | 'f' | 's' or spaces.is_blank(c)
 }
 
-// A colon that's part of a time or a web address doesn't mark a speaker.
-fn speaker_size(rest: Str) -> Int? {
-  (name, after) = try cut_at_colon(rest)
-  if name.char_count() > longest_name or not is_in_capitals(name) { return none }
-  colon = rest.size - after.size - 1
+// The name in a mark such as "MARA:" or "MARA (whispering):", and the mark's size.
+fn speaker_mark(rest: Str) -> (Name, Int)? {
+  Heading { name, outside, colon } = try heading_of(rest)
+  if not is_in_capitals(name) { return none }
+
+  // A colon that's part of a time or a web address doesn't mark a speaker.
+  after = rest[colon + 1..]
   is_in_time = rest[colon - 1].is_digit() and after.get(0)?.is_digit() == true
   if is_in_time or after.starts_with("//") { return none }
-  colon + 1
+
+  // Both begin with any invisible marks that come before the name.
+  start = name.size - spaces.trim(name).size
+  (Name { full: single_spaced(name[start..]), bare: single_spaced(outside[start..]) }, colon + 1)
 }
 
 // A name has to be, or "Listen: I told you" would lose its first word. A letter that has no
@@ -126,28 +148,31 @@ fn is_in_capitals(name: Str) -> Bool {
     and not letters.any(c => unicode.is_lower(c) or unicode.category(c) is :other_letter)
 }
 
-// The text on each side of a colon, leaving out any directions in parentheses that come just before
-// it.
-fn cut_at_colon(text: Str) -> (Str, Str)? {
-  var size = 0, depth = 0
-  for (at, c) in unicode.char_indices(text) {
+// A colon in parentheses is part of a direction, and doesn't end the heading.
+fn heading_of(text: Str) -> Heading? {
+  var name_size = 0, depth = 0, outside = ""
+  for index, (at, c) in unicode.char_indices(text) {
     match c {
-      ':' if depth == 0 => return (text[..size], text[at + 1..])
+      ':' if depth == 0 => {
+        (seen, _) = unicode.split_suffix_where(outside, spaces.is_blank)
+        return Heading { name: text[..name_size], outside: seen, colon: at }
+      }
       '[' | '|' => return none
       '(' => depth += 1
       ')' if depth > 0 => depth -= 1
-      else => if depth == 0 and not spaces.is_blank(c) { size = at + c.utf8_size() }
+      else => if depth == 0 {
+        outside.push_char(c)
+        if spaces.is_blank(c) { continue }
+        if index >= longest_name { return none }
+        name_size = at + c.utf8_size()
+      }
     }
   }
 
   none
 }
 
-// The name in a speaker's mark, such as "MARA:" or "MARA (whispering):".
-pub fn name_in(mark: Str) -> Text {
-  (name, _) = cut_at_colon(mark) else panic("a speaker's mark ends with its colon")
-  unicode.words(spaces.trim(name)).join(" ")
-}
+fn single_spaced(text: Str) -> Text { unicode.words(text).join(" ") }
 
 fn word_size(rest: Str) -> Int {
   var size = 0

@@ -1,13 +1,22 @@
 import ./helpers { pick }
 
+fn tokens_in(text: Str) -> List<Token> { line_spans(text).flat_map(line => scan(text, line)) }
+
 fn pieces(text: Str) -> List<Text> {
-  tokens = line_spans(text).flat_map(line => scan(text, line))
-  tokens.map(token => "{token.kind.name} {token.word_in(text)}")
+  tokens_in(text).map(token => "{word_for(token.kind)} {token.word_in(text)}")
+}
+
+table word_for(kind: Kind) -> Str {
+  :word       => "word"
+  :speaker(_) => "speaker"
+  :time       => "time"
+  :bar        => "bar"
+  :note       => "note"
 }
 
 // All that the tokens hold, in the order that it's typed.
 fn spans_in(text: Str) -> List<Span> {
-  tokens = line_spans(text).flat_map(line => scan(text, line))
+  tokens = tokens_in(text)
   spans = tokens.map(token => token.span) + tokens.filter_map(token => token.closing)
   spans.sorted_by(span => span.from)
 }
@@ -99,7 +108,22 @@ test "a name is a speaker, whatever its directions say" (named: u8, asides: List
   inside = capitals[..] + directions + speech + ["at 3:00", "aside:"]
   mark = "{name}{asides.map(aside => " ({phrase(inside, aside)})").join("")}:"
   expect pieces("{mark} no") == ["speaker {mark}", "word no"]
-  expect name_in(mark) == name
+  expect tokens_in(mark)[0].kind == :speaker(Name { full: name, bare: name })
+}
+
+test "a name is read with and without the directions that come before its end" {
+  (mark, full, bare) = each(
+    ("(O.S.)  MARA (low):", "(O.S.) MARA", "MARA"),
+    ("\u{200e} DR. (1 (2)) VOSS\u{200e}:", "DR. (1 (2)) VOSS", "DR. VOSS"),
+    ("A) B:", "A) B", "A) B"),
+  )
+  expect tokens_in(mark).map(token => token.kind) == [:speaker(Name { full, bare })]
+}
+
+test "a name has at most 40 characters, not counting the directions after it" {
+  name = "É".repeat(40)
+  expect pieces("{name} (low) :") == ["speaker {name} (low) :"]
+  expect pieces("{name}É:") == ["word {name}É:"]
 }
 
 test "other punctuation beside a time is a word of its own" {

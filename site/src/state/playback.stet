@@ -67,7 +67,8 @@ pub fn reset() { (@is_playing, @leads_caret, @sought) = (false, true, none) }
 
 pub fn follow_caret(caret: Int) {
   let_go()
-  @sought = playhead.frame_at_caret(project.subtitles, project.script.words, project.script_text, caret)
+  @sought =
+    playhead.frame_at_caret(project.subtitles, project.script.words, project.script_text, caret)
 }
 
 pub fn to_previous() {

@@ -48,7 +48,7 @@ pub live subtitles = @scene.subtitles
 pub live entries = @scene.entries
 pub live rushes = @scene.rushes
 
-pub live findings = checks.find(@script_text, @script, @cut_list, @subtitles, @rushes, @house_style)
+pub live findings = checks.find(@script, @cut_list, @subtitles, @rushes, @house_style)
 
 pub live problem_count = @findings.count(check => check.severity is :problem)
 
