@@ -15,15 +15,7 @@ pub data Speech {
   label: Text? = none,
 }
 
-// `closing` is a word's punctuation, when a time comes between them.
-pub type Look =
-  | space
-  | speech(Speech)
-  | closing(Speech)
-  | speaker(Int?)
-  | time
-  | unused_time
-  | aside
+pub type Look = space | speech(Speech) | speaker(Int?) | time | unused_time | aside
 
 pub data Piece { span: Span, look: Look }
 
@@ -35,23 +27,23 @@ pub fn rows(text: Str, script: Script, scene: Scene) -> List<Row> {
   word_frames = scene.subtitles.flat_map(each => each.word_frames(script.words))
   var marked = tokens.line_spans(text).map(span => Row { span, text: span.text_in(text) })
   var line = 0, word = 0
-  for index, token in script.tokens {
+  for token in script.tokens {
     while marked[line].span.to < token.span.to { line += 1 }
     if token.kind is :word {
       speech = speech_for(word, scene.subtitles, scene.rushes)
       marked[line].add_word(token.span, speech, word_frames[word])
       word += 1
+
+      // Its punctuation looks the same, but doesn't repeat the label.
+      if token.closing is some(span) {
+        marked[line].add(span, :speech(Speech { ..speech, label: none }))
+      }
     } else {
       marked[line].add(token.span, look_of_mark(token, script, used_times))
     }
-
-    if script.tokens.get(index - 1) is some(earlier) and earlier.closing is some(span) {
-      speech = speech_for(word - 1, scene.subtitles, scene.rushes)
-      marked[line].add(span, :closing(Speech { ..speech, label: none }))
-    }
   }
 
-  for edit row in marked { row.add_space_up_to(row.text.size) }
+  for edit row in marked { row.finish() }
 
   marked
 }
@@ -93,9 +85,23 @@ fn Row.add_word(edit self, span: Span, speech: Speech, frame: Int) {
 }
 
 fn Row.add(edit self, span: Span, take look: Look) {
-  (from, to) = (span.from - @span.from, span.to - @span.from)
-  @add_space_up_to(from)
-  @pieces.push(Piece { span: Span { from, to }, look })
+  @pieces.push(Piece {
+    span: Span { from: span.from - @span.from, to: span.to - @span.from },
+    look,
+  })
+}
+
+// Puts the pieces in the order that they're typed, with the spaces between them. A word's closing
+// punctuation was added with the word, ahead of the time that's between them.
+fn Row.finish(edit self) {
+  var added = replace(edit @pieces, [])
+  added.sort_by(piece => piece.span.from)
+  for piece in take added {
+    @add_space_up_to(piece.span.from)
+    @pieces.push(piece)
+  }
+
+  @add_space_up_to(@text.size)
 }
 
 fn Row.add_space_up_to(edit self, to: Int) {

@@ -52,3 +52,17 @@ test "the underlined words are those between two times that hold a subtitle that
   expect underlined == passages.map(passage => too_fast.has(passage))
   expect labels == too_fast.size
 }
+
+test "punctuation after a time is drawn where it's typed, with its word's subtitle" {
+  text = "[0] Far too many words [24], so [99]"
+  Outcome { script, scene, .. } = Outcome(text)
+  pieces = rows(text, script, scene)[0].pieces.filter(piece => piece.look is not :space)
+  expect pieces.map(piece => (piece.span.text_in(text), piece.look)) == [
+    ("[0]", :time),
+    ("Far too many words", :speech(Speech { subtitle: 0, is_rushed: true, label: "trim 2" })),
+    ("[24]", :time),
+    (",", :speech(Speech { subtitle: 0, is_rushed: true })),
+    ("so", :speech(Speech { subtitle: 1 })),
+    ("[99]", :time),
+  ]
+}

@@ -70,32 +70,47 @@ pub fn scan(text: Str, line: Span) -> List<Token> {
   claim are_in_order(result, line)
   claim every token in result { spaces.can_be_seen(token.span.text_in(text)) }
 
-  var tokens = List<Token>()
-  var at = skip_spaces(text[..line.to], line.from)
-  while at < line.to {
-    (kind, size) = first_token(text[at..line.to], tokens)
-    span = Span { from: at, to: at + size }
-    at = skip_spaces(text[..line.to], span.to)
-    if not spaces.can_be_seen(span.text_in(text)) { continue }
-    if closes_a_word(text, span, tokens) {
-      tokens[tokens.size - 2].closing = span
+  pieces = cut_up(text, line)
+  var tokens = List<Token>(), at = 0
+  while at < pieces.size {
+    if pieces[at..] is [word, time, marks, ..] and is_closed_after_time(word, time, marks, text) {
+      tokens.push(Token { ..word, closing: marks.span })
+      tokens.push(time)
+      at += 3
     } else {
-      tokens.push(Token { kind, span })
+      tokens.push(pieces[at])
+      at += 1
     }
   }
 
   tokens
 }
 
-// Whether this is like the full stop in "home [96].". It has to be all that the span has, so the
+// Whether these are like "home [96].". The punctuation has to be all that its piece has, so the
 // dots in "[48]...and" stay with the word that they lead into.
-fn closes_a_word(text: Str, span: Span, earlier: [Token]) -> Bool {
-  [.., word, time] = earlier else return false
+fn is_closed_after_time(word: Token, time: Token, marks: Token, text: Str) -> Bool {
   word.kind is :word
     and time.kind is :time
-    and time.span.to == span.from
-    and span.text_in(text).char_list().all(c => closing_marks.has(c) or spaces.is_blank(c))
-    and not text[span.to..].starts_with("[")
+    and time.span.to == marks.span.from
+    and marks.span.text_in(text).char_list().all(c => closing_marks.has(c) or spaces.is_blank(c))
+    and not text[marks.span.to..].starts_with("[")
+}
+
+// The line's pieces as they're typed, with any punctuation after a time as a word of its own.
+fn cut_up(text: Str, line: Span) -> List<Token> {
+  claim are_in_order(result, line)
+  claim every piece in result { spaces.can_be_seen(piece.span.text_in(text)) }
+
+  var pieces = List<Token>()
+  var at = skip_spaces(text[..line.to], line.from)
+  while at < line.to {
+    (kind, size) = first_token(text[at..line.to], pieces)
+    span = Span { from: at, to: at + size }
+    at = skip_spaces(text[..line.to], span.to)
+    if spaces.can_be_seen(span.text_in(text)) { pieces.push(Token { kind, span }) }
+  }
+
+  pieces
 }
 
 fn skip_spaces(text: Str, from: Int) -> Int {

@@ -78,7 +78,7 @@ view MarkedRow(row: Row) {
         :time => <span class="time" data-column={column}>{text}</span>
         :unused_time => <span class="unused-time" data-column={column}>{text}</span>
         :aside => <span class="aside" data-column={column}>{text}</span>
-        :speech(speech) | :closing(speech) => <Words
+        :speech(speech) => <Words
           text={text}
           from={row.span.from + column}
           column={column}
