@@ -73,6 +73,9 @@ pub fn scan(text: Str, line: Span) -> List<Token> {
   pieces = cut_up(text, line)
   var tokens = List<Token>(), at = 0
   while at < pieces.size {
+    invariant are_in_order(tokens, line)
+    invariant every token in tokens { at >= pieces.size or token.span.from < pieces[at].span.from }
+
     if pieces[at..] is [word, time, marks, ..] and is_closed_after_time(word, time, marks, text) {
       tokens.push(Token { ..word, closing: marks.span })
       tokens.push(time)
