@@ -91,13 +91,13 @@ Words and lines:
 
 - **Every word appears once, in order, as it was typed,** in the list and in each export. None is blank. Any closing punctuation that's found for it after a time is joined to it. The only other changes are the speakers' dashes, and WebVTT's escapes for `&`, `<` and `>` (script.stet, scene.stet, listing.stet, formats.stet).
 - **A subtitle has one or two lines** (cards.stet).
-- **Lines keep to the longest line, a bar or an empty line starts a subtitle, and two speakers never share a line** (track.stet, script.stet). There are two exceptions. A subtitle of one word may be too long. And all three rules may give way in a subtitle that has fewer frames than words, which is always too fast (subtitles.stet). Lines are measured in characters, and not by how wide they're drawn.
+- **Lines keep to the longest line, a bar or an empty line starts a subtitle, and two speakers never share a line** (promises.stet, script.stet). There are two exceptions. A subtitle of one word may be too long. And all three rules may give way in a subtitle that has fewer frames than words, which is always too fast (subtitles.stet). Lines are measured in characters, and not by how wide they're drawn.
 
 Times:
 
-- **Subtitles are on whole frames, last at least one, and never overlap** (track.stet).
-- **Typed anchors never move.** Each time either starts or ends a subtitle on its very frame, at the place where it was typed, or is set aside as conflicting or unreadable (script.stet, track.stet).
-- **If a passage has time for all its subtitles, each is readable** (track.stet, timing.stet). That's with the breaks that were chosen, and other breaks might have needed less time.
+- **Subtitles are on whole frames, last at least one, and never overlap** (promises.stet).
+- **Typed anchors never move.** Each time either starts or ends a subtitle on its very frame, at the place where it was typed, or is set aside as conflicting or unreadable (script.stet, promises.stet).
+- **If a passage has time for all its subtitles, each is readable** (promises.stet, timing.stet). That's with the breaks that were chosen, and other breaks might have needed less time.
 - **An untimed boundary snaps only to a near cut, and only if the subtitles that it starts or ends are then readable.** If it can snap, it does, even away from a neighbor's typed time. Otherwise it stays where sharing the time in proportion puts it (track.stet, timing.stet). The gap is taken afterward, and may bring an end back from there.
 - **Seconds and clock times go to the nearest frame.** The time that's worked out for SRT and WebVTT is within half a frame of the typed one, give or take half a millisecond (clock.stet).
 

@@ -1,10 +1,11 @@
 // Finds the passages that are too fast to read, and what it would take to mend them.
 import ./passages { Passage }
+import ./promises { gives_time_to_read }
 import ./script { Script, Word }
 import ./style { Style }
 import ./subtitles { Subtitle, cover, never_overlap }
 import ./timing { needs_of, part_of }
-import ./track { gives_time_to_read, passage_before, words_done }
+import ./track { passage_before, words_done }
 import ./trimming
 
 // The words from..to, which show from `start` to `end`. `trim` is none if they're short already, so

@@ -1,9 +1,9 @@
-// Turns a whole script into subtitles. The claims here are the page's main promises.
-import ./anchors { Anchor }
+// Turns a whole script into subtitles. promises.stet has what's promised of them.
 import ./cuts { are_in_order }
 import ./gaps
 import ./passages { Passage }
-import ./script { Script, Word }
+import ./promises
+import ./script { Script }
 import ./style { Style }
 import ./subtitles { Subtitle, cover, never_overlap }
 import ./timing { keeps_snap_rule, meets_needs, part_of }
@@ -11,52 +11,10 @@ import ./timing { keeps_snap_rule, meets_needs, part_of }
 // The room for words that no anchor follows, which is over a year of frames.
 const open_end = 1_000_000_000
 
-// No subtitle runs through the anchor, and those that it starts or ends do so on its very frame.
-spec fn keeps(subtitle: Subtitle, anchor: Anchor) -> Bool {
-  not subtitle.card.from < anchor.words_before < subtitle.card.to
-    and (not anchor.role.starts
-      or subtitle.card.from != anchor.words_before
-      or subtitle.start == anchor.frame)
-    and (not anchor.role.ends
-      or subtitle.card.to != anchor.words_before
-      or subtitle.end == anchor.frame)
-}
-
-spec fn is_ended_by_hand(subtitle: Subtitle, script: Script) -> Bool {
-  any anchor in script.anchors { anchor.role.ends and anchor.words_before == subtitle.card.to }
-}
-
-pub spec fn gives_time_to_read(track: [Subtitle], script: Script, style: Style) -> Bool {
-  every index in 0..=script.anchors.size {
-    if passage_before(script, index) is some(passage) {
-      part = part_of(track, passage)
-      passage.is_filled_by(part) and meets_needs(passage, part, script.words, style)
-    }
-  }
-}
-
+// The script's subtitles, with the house style's gap between them.
 pub fn subtitle(script: Script, cuts: [Int], style: Style) -> List<Subtitle> {
   proved require are_in_order(cuts)
-  claim cover(result, 0, script.words.size)
-  claim never_overlap(result)
-  claim every each in result {
-    every anchor in script.anchors { keeps(each, anchor) }
-  }
-
-  claim every each in result { each.is_end_typed == is_ended_by_hand(each, script) }
-
-  // Lines keep to the longest line, a bar or an empty line starts a subtitle, and two speakers
-  // never share a line. These give way only if there isn't even a frame for each word.
-  claim every each in result {
-    each.is_crammed() or each.card.is_well_laid_out(script.words, style.line_length)
-  }
-
-  claim every each in result {
-    each.is_crammed() or each.card.has_one_speaker_a_line(script.words)
-  }
-
-  // No subtitle gets less than it needs while its passage has time for them all.
-  claim gives_time_to_read(result, script, style)
+  claim promises.are_kept(result, script, style)
 
   // The lines and the starts are those with no gap, and so is which subtitles can be read. So both
   // neighbors of a snap are still long enough to read.
@@ -67,91 +25,14 @@ pub fn subtitle(script: Script, cuts: [Int], style: Style) -> List<Subtitle> {
 
   track = without_gaps(script, cuts, style)
   spaced = gaps.leave(track, script.words, style)
-  proof gaps_leave_time_to_read(spaced, track, script, style)
+  proof promises.gaps_leave_time_to_read(spaced, track, script, style)
   spaced
-}
-
-proof fn gaps_leave_time_to_read(
-  spaced: [Subtitle],
-  track: [Subtitle],
-  script: Script,
-  style: Style,
-) {
-  require gaps.does_no_harm(spaced, track, script.words, style)
-  require gives_time_to_read(track, script, style)
-  claim gives_time_to_read(spaced, script, style)
-
-  prove every index in 0..=script.anchors.size {
-    if passage_before(script, index) is some(passage) {
-      passage.is_filled_by(part_of(spaced, passage))
-        and meets_needs(passage, part_of(spaced, passage), script.words, style)
-    }
-  } by {
-    if passage_before(script, index) is some(passage) {
-      parts_are_unharmed(spaced, track, passage, script.words, style)
-      needs_stay_met(
-        part_of(spaced, passage),
-        part_of(track, passage),
-        passage,
-        script.words,
-        style,
-      )
-    }
-  }
-}
-
-proof fn parts_are_unharmed(
-  spaced: [Subtitle],
-  track: [Subtitle],
-  passage: Passage,
-  words: [Word],
-  style: Style,
-) {
-  require gaps.does_no_harm(spaced, track, words, style)
-  claim gaps.does_no_harm(part_of(spaced, passage), part_of(track, passage), words, style)
-
-  if track.size > 0 {
-    parts_are_unharmed(spaced[..track.size - 1], track[..track.size - 1], passage, words, style)
-  }
-}
-
-proof fn needs_stay_met(
-  spaced: [Subtitle],
-  part: [Subtitle],
-  passage: Passage,
-  words: [Word],
-  style: Style,
-) {
-  require gaps.does_no_harm(spaced, part, words, style)
-  require passage.is_filled_by(part) and meets_needs(passage, part, words, style)
-  claim passage.is_filled_by(spaced) and meets_needs(passage, spaced, words, style)
-
-  prove timing.needs_of(spaced, words, style) == timing.needs_of(part, words, style)
 }
 
 // The subtitles as they're divided, timed and snapped, before the gap comes off any of them.
 pub fn without_gaps(script: Script, cuts: [Int], style: Style) -> List<Subtitle> {
   proved require are_in_order(cuts)
-  claim cover(result, 0, script.words.size)
-  claim never_overlap(result)
-  claim every each in result {
-    every anchor in script.anchors { keeps(each, anchor) }
-  }
-
-  claim every each in result { each.is_end_typed == is_ended_by_hand(each, script) }
-
-  // Lines keep to the longest line, a bar or an empty line starts a subtitle, and two speakers
-  // never share a line. These give way only if there isn't even a frame for each word.
-  claim every each in result {
-    each.is_crammed() or each.card.is_well_laid_out(script.words, style.line_length)
-  }
-
-  claim every each in result {
-    each.is_crammed() or each.card.has_one_speaker_a_line(script.words)
-  }
-
-  // No subtitle gets less than it needs while its passage has time for them all.
-  claim gives_time_to_read(result, script, style)
+  claim promises.are_kept(result, script, style)
 
   // An untimed boundary near a cut snaps to it only if both neighbors remain long enough to read.
   claim every index in 0..=script.anchors.size {
@@ -163,6 +44,8 @@ pub fn without_gaps(script: Script, cuts: [Int], style: Style) -> List<Subtitle>
   var track = List<Subtitle>()
   for index in 0..script.anchors.size + 1 {
     invariant cover(track, 0, words_done(script, index)) and never_overlap(track)
+    invariant promises.keeps_anchors(track, script)
+    invariant promises.keeps_lines(track, script.words, style)
     invariant if 0 < index <= script.anchors.size {
       every each in track { each.end <= script.anchors[index - 1].frame }
     }
