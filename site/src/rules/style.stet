@@ -2,11 +2,20 @@
 import json { Json }
 import ./clock { Rate }
 
-pub type LineLength = Int where 16 <= it <= 60, "Choose from 16 to 60."
-pub type ReadingSpeed = Int where 5 <= it <= 30, "Choose from 5 to 30."
-pub type Shortest = Int where 1 <= it <= 60, "Choose from 1 to 60."
-pub type Reach = Int where 0 <= it <= 30, "Choose from 0 to 30."
-pub type Gap = Int where 0 <= it <= 12, "Choose from 0 to 12."
+// What a limit may be set to. Its type and its slider both go by this.
+pub data Range { least: Int, most: Int }
+
+pub const line_lengths = Range { least: 16, most: 60 }
+pub const reading_speeds = Range { least: 5, most: 30 }
+pub const shortest_times = Range { least: 1, most: 60 }
+pub const reaches = Range { least: 0, most: 30 }
+pub const gap_sizes = Range { least: 0, most: 12 }
+
+pub type LineLength = Int where line_lengths.least <= it <= line_lengths.most
+pub type ReadingSpeed = Int where reading_speeds.least <= it <= reading_speeds.most
+pub type Shortest = Int where shortest_times.least <= it <= shortest_times.most
+pub type Reach = Int where reaches.least <= it <= reaches.most
+pub type Gap = Int where gap_sizes.least <= it <= gap_sizes.most
 
 pub data Style {
   rate: Rate = :film,

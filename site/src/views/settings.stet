@@ -3,7 +3,7 @@
 import icons { Icon }
 import widgets/menus
 import ../rules/clock { Rate }
-import ../rules/style { Style }
+import ../rules/style { Range, Style }
 import ../state/project { set_style }
 
 pub view Settings() {
@@ -40,68 +40,64 @@ pub view Settings() {
           on.input={set_style(Style { ..@current, start: value })}
         />
       </div>
-      <div class="limit">
-        <label for="reading-speed">"Reading speed"</label>
-        <small>"{@current.reading_speed} characters a second"</small>
-        <input
-          id="reading-speed"
-          type="range"
-          min="5"
-          max="30"
-          value={@current.reading_speed}
-          on.input={set_style(Style { ..@current, reading_speed: value })}
-        />
-      </div>
-      <div class="limit">
-        <label for="line-length">"Longest line"</label>
-        <small>"{@current.line_length} characters"</small>
-        <input
-          id="line-length"
-          type="range"
-          min="16"
-          max="60"
-          value={@current.line_length}
-          on.input={set_style(Style { ..@current, line_length: value })}
-        />
-      </div>
-      <div class="limit">
-        <label for="shortest">"Shortest subtitle"</label>
-        <small>{@current.shortest.with_noun("frame", "frames")}</small>
-        <input
-          id="shortest"
-          type="range"
-          min="1"
-          max="60"
-          value={@current.shortest}
-          on.input={set_style(Style { ..@current, shortest: value })}
-        />
-      </div>
-      <div class="limit">
-        <label for="reach">"Farthest snap to a cut"</label>
-        <small>{@current.reach.with_noun("frame", "frames")}</small>
-        <input
-          id="reach"
-          type="range"
-          min="0"
-          max="30"
-          value={@current.reach}
-          on.input={set_style(Style { ..@current, reach: value })}
-        />
-      </div>
-      <div class="limit">
-        <label for="gap">"Gap between subtitles"</label>
-        <small>{@current.gap.with_noun("frame", "frames")}</small>
-        <input
-          id="gap"
-          type="range"
-          min="0"
-          max="12"
-          value={@current.gap}
-          on.input={set_style(Style { ..@current, gap: value })}
-        />
-      </div>
+      <LimitSlider
+        id="reading-speed"
+        label="Reading speed"
+        shown="{@current.reading_speed} characters a second"
+        range={style.reading_speeds}
+        amount={@current.reading_speed}
+        on.input={set_style(Style { ..@current, reading_speed: value })}
+      />
+      <LimitSlider
+        id="line-length"
+        label="Longest line"
+        shown="{@current.line_length} characters"
+        range={style.line_lengths}
+        amount={@current.line_length}
+        on.input={set_style(Style { ..@current, line_length: value })}
+      />
+      <LimitSlider
+        id="shortest"
+        label="Shortest subtitle"
+        shown={@current.shortest.with_noun("frame", "frames")}
+        range={style.shortest_times}
+        amount={@current.shortest}
+        on.input={set_style(Style { ..@current, shortest: value })}
+      />
+      <LimitSlider
+        id="reach"
+        label="Farthest snap to a cut"
+        shown={@current.reach.with_noun("frame", "frames")}
+        range={style.reaches}
+        amount={@current.reach}
+        on.input={set_style(Style { ..@current, reach: value })}
+      />
+      <LimitSlider
+        id="gap"
+        label="Gap between subtitles"
+        shown={@current.gap.with_noun("frame", "frames")}
+        range={style.gap_sizes}
+        amount={@current.gap}
+        on.input={set_style(Style { ..@current, gap: value })}
+      />
     </div>
   </menus.Popover>
+}
+
+// `shown` is the amount in words.
+view LimitSlider(id: HtmlName, label: Str, shown: Str, range: Range, amount: Int, on.input: Int) {
+  <div class="limit">
+    <label for={id}>{label}</label>
+    <small>{shown}</small>
+    <input
+      id={id}
+      type="range"
+      min={range.least}
+      max={range.most}
+      value={amount}
+      on.input={on.input(value)}
+    />
+  </div>
 }
 
 pub action edit_start() {
