@@ -1,9 +1,40 @@
-import test_tabs
+import test_tabs { open_tab }
 import ./helpers { choose, exported, open_scene }
 
 with test_tabs
 
 const scene = "[25] ANN: Tea & <cake>?\nBO: No. [3s]\n[1:00] Well, maybe. [1:02]"
+
+test "the example in README.md gives the SRT that's shown there" {
+  tab = open_tab("/")
+  tab.click("New")
+  script = """
+    [0:01] MARA: You kept the light on, all these years, with no ships coming.
+    TOMAS (quietly): Somebody had to. [0:08]
+    [0:09] MARA: Did you read my letters?
+    TOMAS: Twice. [0:12]
+    """
+  tab.paste("Script", script)
+  tab.type("Cuts", "150, 204")
+  tab.click("Copy SRT")
+  expect tab.is_visible("Checks 0")
+  expect tab.copied() == """
+    1
+    00:00:01,000 --> 00:00:06,250
+    You kept the light on,
+    all these years, with no ships coming.
+
+    2
+    00:00:06,250 --> 00:00:08,000
+    Somebody had to.
+
+    3
+    00:00:09,000 --> 00:00:12,000
+    - Did you read my letters?
+    - Twice.
+
+    """
+}
 
 test "the list is copied as SRT" {
   tab = open_scene(scene)
