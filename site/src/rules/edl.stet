@@ -32,7 +32,7 @@ type Effect = cut | blend | title
 // Its times are in frames from 00:00:00:00.
 data Picture { record_in: Int, record_out: Int, blends_in: Bool }
 
-// A number, a track and a transition are no event without a reel or a time.
+// A line this long could hold a number, a reel, a track and a transition.
 const fewest_fields = 4
 
 const in_tracks = ascii_set("ABV/0123456789")
