@@ -30,6 +30,8 @@ pub fn snap(edges: [Int], needs: [Int], passage: Passage, cuts: Set<Int>, reach:
   loop {
     var has_moved = false
     for i in 0..edges.size {
+      invariant has_moved or every j in 0..i { is_settled(snapped, needs, passage, cuts, reach, j) }
+
       snapped[i] = landing(snapped, needs, passage, cuts, reach, i) else continue
       has_moved = true
     }
